@@ -1,0 +1,20 @@
+# Notes
+
+## Open questions
+SPEC.md is a short brief. Each question has the answer that the relay gives today.
+
+- **Does travel time jump or drift between two entries?** It drifts in a straight line, as a distance does. With jumps, a frame could overtake an earlier one, or arrive sooner than its sending time plus the travel time at that moment. A timeline in which travel time falls by more than a second each second is refused for the same reason.
+- **A frame takes time to leave and to arrive. How much of it does an outage have to touch?** Any of it, including the instant of its last bit.
+- **Can the spacecraft's antenna be out too?** Yes, by the same rule as the ground's. A timeline needn't list any such outage.
+- **Has a side "received" a frame that arrived while its program was disconnected?** Yes. The report shows what a side could have known, so it goes by what reached the antenna. The program is given the frame when it dials in again.
+- **Whose reply is "a reply", and what meets the deadline?** The frame's receiver replies to its sender, and the reply's last bit has to arrive by the deadline. The board gives the reply's size. Time to think, or to act on the reply, isn't counted.
+- **Does other traffic hold up that reply?** Frames that the replier sent before the frame arrived do, since they were already committed. Later ones don't, since it could have sent the reply instead.
+
+## Rules that must always hold
+1. No frame arrives sooner than its sending time plus the travel time.
+2. An antenna outage loses incoming frames by when they arrive, and outgoing ones by when they leave. Nothing else loses a frame.
+3. A sender is never credited with knowing something that was still in flight or was lost, and is credited with all that had arrived.
+4. A reply that leaves at the reported latest moment meets the deadline, and no later one does. No reply leaves before the frame that it answers has arrived.
+5. The console and the simulator learn about each other only from frames that have arrived.
+6. Only the board moves the clock, and never backward.
+7. The record is never rewritten: a confirmed frame keeps its times and its fate, even through a crash.

@@ -1,0 +1,38 @@
+// relay --listen HOST:PORT [--data DIR]
+//
+// Carries frames between a control console and a spacecraft simulator, under a past incident's
+// signal delays and outages. README.md describes the protocol.
+import cli
+import net
+import system
+import tasks
+import server/listener
+import server/saved_state
+import ./state { database }
+import ./talk
+
+data Options is cli.Cli {
+  listen: net.Address,  // where the board, the console and the simulator dial in
+  data: cli.File?,      // the folder that holds this reenactment's record (data by default)
+}
+
+fn run_listener(address: net.Address) {
+  has_listened = listener.serve(
+    address.host,
+    address.port,
+    talk.options,
+    port => Console.line("listening on {address.line_with_port(port)}"),
+    connection => talk.handle_connection(edit connection),
+    talk.send_goodbye,
+  )
+  if not has_listened { tasks.quit(1) }
+}
+
+fn main() {
+  system.private_file_modes()  // so that this machine's other users can't read the record
+  options = cli.read<Options>("relay")
+  folder: Path = options.data?.path() else "data"
+  with saved_state.Store = database.open_in(folder) {
+    database.upkeep().run(() => run_listener(options.listen))
+  }
+}

@@ -10,6 +10,7 @@ import ./words
 const max_line_size = 1_024
 
 pub fn serve(edit connection: listener.Connection) {
+  connection.send("OK board\n")
   loop {
     connection.mark_idle()
     line = connection.read_line(max_line_size)

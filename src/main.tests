@@ -1,15 +1,83 @@
 // These tests run the real main on a simulated network, disk and clock.
-import server/scenarios { power_loss, start, write_bytes }
+import server/scenarios { close, power_loss, send_sigterm, start, wait, write_bytes }
 
 with scenarios
 
+const roles = ["board", "ground", "spacecraft"]
+
+fn token_of(role: Str) -> Text { "secret-token-of-the-{role}" }
+
+// Starts the relay, with a connection signed in for each role and named after it.
 fn with_relay(scenario: fn()) {
-  scenarios.run(main, settings: ["--listen", "127.0.0.1:8090"], scenario)
+  tokens = roles.map(role => "{role}:{token_of(role)}").join(",")
+  scenarios.run(main, settings: ["--listen", "127.0.0.1:8090", "TOKENS={tokens}"], () => {
+    for role in roles { _ = dial(role) }
+    scenario()
+  })
 }
 
 // Sends a line on the named connection, which stays open, and returns all that comes back.
 fn ask(connection: Str, line: Str) -> Text {
   write_bytes(connection, "{line}\n", 10s).bytes().utf8_lossy().trim_end()
+}
+
+// Returns what the relay has pushed to the named connection.
+fn hear(connection: Str) -> Text {
+  write_bytes(connection, "", 1s).bytes().utf8_lossy().trim_end()
+}
+
+// Signs in on the role's connection, and returns the relay's welcome.
+fn dial(role: Str) -> Text { ask(role, "HELLO {token_of(role)}") }
+
+fn redial(role: Str) -> Text {
+  close(role)
+  dial(role)
+}
+
+// ## Signing in
+
+test "a client without a token is turned away, and its later lines aren't run" {
+  with_relay(() => {
+    (greeting, refusal) = each(("HELLO a-guess-at-the-secret", "token"), ("ADVANCE 9", "unknown"))
+    reply = write_bytes("stranger", "{greeting}\nADVANCE 9\n", 5s)
+    expect reply.bytes() == "ERR {refusal}\n".bytes
+    expect reply.is_closed()
+    expect ask("board", "ADVANCE 1") == "OK 1"
+  })
+}
+
+test "a line that isn't a command closes the connection, and the lines after it aren't run" {
+  with_relay(() => {
+    reply = write_bytes("board", "REWIND\nADVANCE 9\n", 1s)
+    expect reply.bytes() == "ERR unknown\n"
+    expect reply.is_closed()
+    expect redial("board") == "OK board"
+    expect ask("board", "ADVANCE 1") == "OK 1"
+  })
+}
+
+test "a shutdown doesn't wait for idle clients" {
+  with_relay(() => {
+    since = scenarios.checkpoint()
+    send_sigterm()
+    expect since.exit_codes() == [0]
+    expect scenarios.checkpoint().at - since.at < 1_000
+  })
+}
+
+// ## The clock
+
+test "only the board moves the clock" {
+  with_relay(() => {
+    side = each("ground", "spacecraft")
+    expect ask(side, "ADVANCE 9") == "ERR unknown"
+    expect redial(side) == "OK {side}\nCLOCK 0"
+
+    wait(1h, jumps: 10)
+    expect hear(side) == ""
+    expect ask("board", "ADVANCE 1") == "OK 1"
+    expect hear(side) == "CLOCK 1"
+  })
 }
 
 test "the clock never goes back, even after a power failure" {
@@ -20,15 +88,7 @@ test "the clock never goes back, even after a power failure" {
 
     power_loss()
     start([])
-    expect ask("board again", "ADVANCE 12.499999") == "ERR past"
-  })
-}
-
-test "a line that isn't a command closes the connection, and the lines after it aren't run" {
-  with_relay(() => {
-    reply = write_bytes("board", "REWIND\nADVANCE 9\n", 1s)
-    expect reply.bytes() == "ERR unknown\n"
-    expect reply.is_closed()
-    expect ask("board again", "ADVANCE 1") == "OK 1"
+    _ = redial("board")
+    expect ask("board", "ADVANCE 12.499999") == "ERR past"
   })
 }

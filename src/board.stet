@@ -5,17 +5,42 @@ import ./refusal { Refusal }
 import ./replies
 import ./seconds
 import ./state { database }
+import ./timeline_text
 import ./words
 
 const max_line_size = 1_024
+const max_timeline_lines = 10_000
 
 pub fn serve(edit connection: listener.Connection) {
   connection.send("OK board\n")
   loop {
     connection.mark_idle()
     line = connection.read_line(max_line_size)
-    if not replies.send(edit connection, () => respond(line)) { return }
+    stays_open = if line.trim() == "LOAD" {
+      lines = read_timeline_lines(edit connection)
+      replies.send(edit connection, () => load(lines))
+    } else {
+      replies.send(edit connection, () => respond(line))
+    }
+
+    if not stays_open { return }
   }
+}
+
+fn read_timeline_lines(edit connection: listener.Connection) -> List<Text> {
+  var lines = List<Text>()
+  loop {
+    line = connection.read_line(max_line_size)
+    if line.trim() == "END" { return lines }
+    if lines.size == max_timeline_lines { fail listener.EndReason.too_long }
+    lines.push(line.utf8_lossy())
+  }
+}
+
+fn load(lines: [Text]) -> Text {
+  timeline = timeline_text.parse(lines) catch flaw { return "ERR timeline {flaw.reason}" }
+  database.change(rules.no_caller(), (state, _) => state.load(timeline))
+  "OK"
 }
 
 fn respond(line: [u8]) -> Text {

@@ -92,3 +92,25 @@ test "the clock never goes back, even after a power failure" {
     expect ask("board", "ADVANCE 12.499999") == "ERR past"
   })
 }
+
+// ## The timeline
+
+// A signal takes 100 seconds, and each byte takes a second to send.
+const plain_link = "TRAVEL 0 100\nRATE ground 0 8\nRATE spacecraft 0 8"
+
+fn load(timeline: Str) -> Text { ask("board", "LOAD\n{timeline}\nEND") }
+
+test "a flawed timeline is refused, and none of its lines is run as a command" {
+  with_relay(() => {
+    expect load("{plain_link}\nADVANCE 9") == "ERR timeline line 4 isn't a valid entry"
+    expect load(plain_link) == "OK"
+    expect ask("board", "ADVANCE 1") == "OK 1"
+  })
+}
+
+test "a timeline may have 10,000 lines" {
+  with_relay(() => {
+    expect load(plain_link + "\n#".repeat(9_997)) == "OK"
+    expect load(plain_link + "\n#".repeat(9_998)) == "ERR long"
+  })
+}

@@ -3,8 +3,16 @@ import server/saved_state
 import server/store
 import ./refusal { Refusal }
 import ./seconds { Time }
+import ./timeline { Timeline }
 
-pub type State { pub readonly clock: Time = 0 }
+// A timeline can be large, and every change copies the fields that aren't tables. So it's kept as a
+// table's only row.
+const timeline_key = 0
+
+pub type State {
+  pub readonly clock: Time = 0,
+  timelines: store.Table<Int, Timeline> = store.Table(),
+}
 
 pub State is store.Tables
 
@@ -24,3 +32,5 @@ pub fn State.advance(edit self, to: Time) {
   if to < @clock { fail Refusal.past }
   @clock = to
 }
+
+pub fn State.load(edit self, timeline: Timeline) { @timelines.put(timeline_key, timeline) }

@@ -1,5 +1,6 @@
 // These tests run the real main on a simulated network, disk and clock.
 import server/scenarios { close, power_loss, send_sigterm, start, wait, write_bytes }
+import ./samples { plain_link }
 
 with scenarios
 
@@ -94,9 +95,6 @@ test "the clock never goes back, even after a power failure" {
 }
 
 // ## The timeline
-
-// A signal takes 100 seconds, and each byte takes a second to send.
-const plain_link = "TRAVEL 0 100\nRATE ground 0 8\nRATE spacecraft 0 8"
 
 fn load(timeline: Str) -> Text { ask("board", "LOAD\n{timeline}\nEND") }
 

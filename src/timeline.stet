@@ -11,6 +11,9 @@ pub data Rate { from: Time, bits_per_second: BitsPerSecond }
 // An antenna is out at `from`, and works again at `until`.
 pub data Outage { from: Time, until: Time } where from < until
 
+// The moments from a frame's first bit to its last, including both.
+pub data Span { first: Int, last: Int }
+
 // The outages are in no order, and may overlap.
 pub data Antenna { rates: List<Rate>, outages: List<Outage> }
   where rates.size > 0
@@ -24,4 +27,49 @@ pub fn Timeline.antenna(self, side: Side) -> read Antenna {
     :ground => @ground
     :spacecraft => @spacecraft
   }
+}
+
+pub fn Antenna.rate_at(self, time: Time) -> Rate {
+  claim never panics
+  claim terminates
+  claim @rates.has(result) and result.from <= time
+  claim every rate in @rates {
+    if rate.from <= time { rate.from < result.from or rate == result }
+  }
+
+  proof @rates_are_in_order(@rates.size)
+  @rates[@rates.partition_point(rate => rate.from <= time) - 1]
+}
+
+proof fn Antenna.rates_are_in_order(self, end: Int) {
+  require end <= @rates.size
+  claim every j in 0..end {
+    every i in 0..j { @rates[i].from < @rates[j].from }
+  }
+
+  if end > 0 { @rates_are_in_order(end - 1) }
+}
+
+pub spec fn Antenna.is_out_at(self, moment: Int) -> Bool {
+  any outage in @outages { outage.from <= moment < outage.until }
+}
+
+pub spec fn Antenna.is_out_during(self, span: Span) -> Bool {
+  any outage in @outages { outage.from <= span.last and span.first < outage.until }
+}
+
+// Returns an outage that covers some moment of the span.
+pub fn Antenna.outage_during(self, span: Span) -> Outage? {
+  claim never panics
+  claim terminates
+  claim (result is not none) == @is_out_during(span)
+  claim if result is none {
+    every moment in span.first..=span.last { not @is_out_at(moment) }
+  }
+
+  claim if result is some(outage) {
+    @outages.has(outage) and outage.from <= span.last and span.first < outage.until
+  }
+
+  @outages.first_where(outage => outage.from <= span.last and span.first < outage.until)
 }

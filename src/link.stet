@@ -36,6 +36,10 @@ pub fn cross(timeline: Timeline, sender: Side, start: Time, size: FrameSize) -> 
       and passage.arriving.last == timeline.travel.arrival(end)
   }
 
+  claim if result is some(passage) {
+    start < passage.arriving.last and passage.arriving.first <= passage.arriving.last
+  }
+
   // Each antenna loses a frame by when the frame is at that antenna, and nothing else loses one.
   claim if result is some(passage) {
     (passage.fate is :lost_leaving) == timeline.antenna(sender).is_out_during(passage.leaving)

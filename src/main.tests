@@ -1,4 +1,5 @@
 // These tests run the real main on a simulated network, disk and clock.
+import tasks
 import server/scenarios { close, power_loss, send_sigterm, start, wait, write_bytes }
 import ./samples { plain_link }
 
@@ -72,7 +73,7 @@ test "only the board moves the clock" {
   with_relay(() => {
     side = each("ground", "spacecraft")
     expect ask(side, "ADVANCE 9") == "ERR unknown"
-    expect redial(side) == "OK {side}\nCLOCK 0"
+    expect redial(side) == "OK {side} sent=0\nCLOCK 0"
 
     wait(1h, jumps: 10)
     expect hear(side) == ""
@@ -110,5 +111,44 @@ test "a timeline may have 10,000 lines" {
   with_relay(() => {
     expect load(plain_link + "\n#".repeat(9_997)) == "OK"
     expect load(plain_link + "\n#".repeat(9_998)) == "ERR long"
+  })
+}
+
+// ## Sending
+
+test "frames need a timeline, which is fixed from the first one on" {
+  with_relay(() => {
+    side = each("ground", "spacecraft")
+    expect ask(side, "SEND 0 ping") == "ERR unloaded"
+    expect load(plain_link) == "OK"
+    expect load(plain_link) == "OK"
+    expect ask(side, "SEND 0 ping") == "OK {side}-1"
+    expect load(plain_link) == "ERR started"
+  })
+}
+
+test "a frame is refused if it's malformed, or names a time that isn't the clock's" {
+  with_relay(() => {
+    expect load(plain_link) == "OK"
+    expect ask("board", "ADVANCE 5") == "OK 5"
+    expect hear("ground") == "CLOCK 5"
+    for time in ["0", "5.000001"] { expect ask("ground", "SEND {time} ping") == "ERR stale" }
+    for arguments in ["5 ", "5 100%", "5 %zz", "now ping", "5 {"x".repeat(65_537)}"] {
+      expect ask("ground", "SEND {arguments}") == "ERR bad"
+    }
+
+    expect ask("board", "ADVANCE 999999999") == "OK 999999999"
+    expect hear("ground") == "CLOCK 999999999"
+    expect ask("ground", "SEND 999999999 ab") == "ERR range"
+    expect ask("ground", "SEND 999999999 a") == "OK ground-1"
+  })
+}
+
+test "consoles that send at once each get a different number" {
+  with_relay(() => {
+    expect load(plain_link) == "OK"
+    for i in 0..3 { _ = ask("console-{i}", "HELLO {token_of("ground")}") }
+    replies = simulate(only: [], () => tasks.map_index(3, i => ask("console-{i}", "SEND 0 ping")))
+    expect replies.sorted() == ["OK ground-1", "OK ground-2", "OK ground-3"]
   })
 }

@@ -1,8 +1,10 @@
 // The saved record of the reenactment, and the rules that every change to it has to follow.
 import server/saved_state
 import server/store
+import ./channel { Channel, Payload }
 import ./refusal { Refusal }
 import ./seconds { Time }
+import ./side { Side }
 import ./timeline { Timeline }
 
 // A timeline can be large, and every change copies the fields that aren't tables. So it's kept as a
@@ -12,18 +14,70 @@ const timeline_key = 0
 pub type State {
   pub readonly clock: Time = 0,
   timelines: store.Table<Int, Timeline> = store.Table(),
+  from_ground: Channel = Channel(),
+  from_spacecraft: Channel = Channel(),
 }
 
 pub State is store.Tables
 
 pub const database = saved_state.Database<State>.new()
 
+pub fn State.new() -> State { State {} }
+
 pub State is saved_state.Stored {
   fn rules(before: State, after: State, edit tx: saved_state.Tx) {
     kept_clock = tx.keeps_rule("the clock never goes back", after.clock >= before.clock)
     proved require kept_clock
+
+    timeline_is_fixed =
+      not before.has_frames() or after.timelines.all_old_rows(before.timelines, _ => false)
+    kept_timeline_is_fixed =
+      tx.keeps_rule("the timeline is fixed once a frame is sent", timeline_is_fixed)
+    proved require kept_timeline_is_fixed
+
+    frames_are_fixed = is_extended(before.from_ground, after.from_ground)
+      and is_extended(before.from_spacecraft, after.from_spacecraft)
+    kept_frames_are_fixed = tx.keeps_rule("a frame is never changed or removed", frames_are_fixed)
+    proved require kept_frames_are_fixed
+
+    none_is_early = after.new_frames_are_timely(before.from_ground, after.from_ground)
+      and after.new_frames_are_timely(before.from_spacecraft, after.from_spacecraft)
+    kept_none_is_early =
+      tx.keeps_rule("no frame arrives before its sending time plus travel time", none_is_early)
+    proved require kept_none_is_early
   }
 }
+
+fn is_extended(before: Channel, after: Channel) -> Bool {
+  after.frames.all_old_rows(before.frames, _ => false)
+    and after.contents.all_old_rows(before.contents, _ => false)
+}
+
+fn State.new_frames_are_timely(self, before: Channel, after: Channel) -> Bool {
+  after.frames.all_changes(before.frames, (_, _, new_frame) => {
+    new_frame is some(frame)
+      and frame.sent == @clock
+      and @timelines.get(timeline_key) is some(timeline)
+      and frame.keeps_to(timeline)
+  })
+}
+
+// ## Reading
+
+pub fn State.timeline(self) -> Timeline { @timelines.get(timeline_key) else fail Refusal.unloaded }
+
+pub fn State.sent_by(self, side: Side) -> read Channel {
+  match side {
+    :ground => @from_ground
+    :spacecraft => @from_spacecraft
+  }
+}
+
+fn State.has_frames(self) -> Bool {
+  @from_ground.frames.size() > 0 or @from_spacecraft.frames.size() > 0
+}
+
+// ## Changing
 
 pub fn State.advance(edit self, to: Time) {
   claim succeeds == (to >= old @clock)
@@ -33,4 +87,20 @@ pub fn State.advance(edit self, to: Time) {
   @clock = to
 }
 
-pub fn State.load(edit self, timeline: Timeline) { @timelines.put(timeline_key, timeline) }
+pub fn State.load(edit self, timeline: Timeline) {
+  if @has_frames() { fail Refusal.started }
+  @timelines.put(timeline_key, timeline)
+}
+
+// `now` is the time as the sender last heard it. If the board has moved the clock since, the frame
+// is refused. Otherwise it would be credited with arrivals that its sender hadn't been shown.
+pub fn State.send(edit self, sender: Side, now: Time, payload: Payload) -> Int {
+  claim if succeeds { now == @clock }
+
+  timeline = @timeline()
+  if now != @clock { fail Refusal.stale }
+  match sender {
+    :ground => @from_ground.send(timeline, sender, now, payload)
+    :spacecraft => @from_spacecraft.send(timeline, sender, now, payload)
+  }
+}

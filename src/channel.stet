@@ -16,10 +16,25 @@ pub type Payload = List<u8> where 1 <= it.size <= link.max_frame_size
 // `sent` is when the sender handed it over. It may then have waited for the transmitter.
 pub data Frame { sent: Time, size: FrameSize, passage: Passage }
 
+pub data FrameId { sender: Side, number: Int }
+
+pub FrameId is Shown {
+  fn text(self) -> Text { "{@sender.name}-{@number}" }
+}
+
 data Contents { payload: Payload }
 
+// Two frames can arrive in the same microsecond, so a key ends with the frame's number.
+data FrameIndexes { arrival: store.Index<(Int, Int)> }
+
+FrameIndexes is store.Indexes<Int, Frame> {
+  fn add_keys(edit self, number: Int, frame: Frame) {
+    if frame.passage.fate is :delivered { @arrival.add((frame.passage.arriving.last, number)) }
+  }
+}
+
 pub type Channel {
-  pub readonly frames: store.Table<Int, Frame> = store.Table(),
+  pub readonly frames: store.Table<Int, Frame, store.InMemory, FrameIndexes> = store.Table(),
   pub readonly contents: store.Table<Int, Contents> = store.Table(),
   bytes_sent: Size = 0,
 }
@@ -27,6 +42,8 @@ pub type Channel {
 pub Channel is store.Tables
 
 pub fn Channel.new() -> Channel { Channel {} }
+
+// ## Sending
 
 // Queues a frame behind those that haven't finished leaving, and returns its number.
 pub fn Channel.send(
@@ -73,4 +90,38 @@ fn queue_behind(
 // Whether the frame arrives after it's sent, and no sooner than the travel time at that moment.
 pub fn Frame.keeps_to(self, timeline: Timeline) -> Bool {
   @passage.arriving.last > @sent and @passage.arriving.last >= timeline.travel.arrival(@sent)
+}
+
+// ## Receiving
+
+// A frame is known from the moment that its last bit arrives.
+pub fn Frame.is_received_by(self, time: Time) -> Bool {
+  @passage.fate is :delivered and @passage.arriving.last <= time
+}
+
+// Returns the first `limit` frames that the other side had received by `time`, in order of arrival.
+// To go on from one of them, pass its number as `after`.
+pub fn Channel.received_by(self, time: Time, after: Int?, limit: Size) -> List<(Int, Frame)> {
+  claim if succeeds {
+    every (number, frame) in result { @frames.row(number) == frame and frame.is_received_by(time) }
+  }
+
+  @frames
+    .all_by(it => it.arrival)
+    .after(if after is some(number) { (@arrival_of(number, time), number) } else { none })
+    .through((time, Int.max_value()))
+    .limit(limit)
+    .to_list()
+}
+
+// A frame that's lost or in flight fails just as one that was never sent does, so that a station
+// can't probe for it.
+pub fn Channel.arrival_of(self, number: Int, time: Time) -> Int {
+  frame = @frames.get(number) else fail Refusal.missing
+  if not frame.is_received_by(time) { fail Refusal.missing }
+  frame.passage.arriving.last
+}
+
+pub fn Channel.payload(self, number: Int) -> Payload {
+  (@contents.get(number) else panic("every frame is saved with its payload")).payload
 }

@@ -28,3 +28,14 @@ test "a side can use all of its quota, and no more" {
   expect large.send(timeline, :ground, 0, bytes(4), limit) fails :full
   expect large.send(timeline, :ground, 0, bytes(3), limit) == 2
 }
+
+test "frames that arrive in the same microsecond are each received once, across pages" {
+  // Travel time falls as fast as it can, so all that leaves in the first 50 seconds arrives at 100.
+  timeline = link_with("TRAVEL 50 50")
+  var channel = Channel()
+  for _ in 0..3 { _ = channel.send(timeline, :ground, 0, bytes(1)) }
+
+  expect channel.received_by(at("99.999999"), none, 9).is_empty()
+  expect channel.received_by(at("100"), none, 2).map(row => row.0) == [1, 2]
+  expect channel.received_by(at("100"), 2, 2).map(row => row.0) == [3]
+}

@@ -152,3 +152,92 @@ test "consoles that send at once each get a different number" {
     expect replies.sorted() == ["OK ground-1", "OK ground-2", "OK ground-3"]
   })
 }
+
+// ## Receiving
+
+fn advance(time: Str) { expect ask("board", "ADVANCE {time}") == "OK {time}" }
+
+// Moves the clock, and sends a frame once the side has heard the new time.
+fn send_at(time: Str, side: Str, payload: Str) {
+  advance(time)
+  _ = hear(side)
+  expect ask(side, "SEND {time} {payload}").starts_with("OK {side}-")
+}
+
+test "a frame is given to the other side when its last bit arrives, and only once" {
+  with_relay(() => {
+    (sender, receiver) = each(("ground", "spacecraft"), ("spacecraft", "ground"))
+    expect load(plain_link) == "OK"
+    send_at("0", sender, "a b%25%0a%ff")
+    advance("105.999999")
+    expect hear(receiver) == "CLOCK 105.999999"
+    advance("106")
+    expect hear(receiver) == "FRAME {sender}-1 106 a b%25%0a%ff\nCLOCK 106"
+    advance("107")
+    expect hear(receiver) == "CLOCK 107"
+    expect not hear(sender).contains("FRAME")
+  })
+}
+
+test "an outage loses frames in both directions, and neither side is told" {
+  with_relay(() => {
+    expect load("{plain_link}\nOUTAGE ground 200 250") == "OK"
+    for time in ["120", "220"] {
+      for side in ["ground", "spacecraft"] { send_at(time, side, "x") }
+    }
+
+    advance("999")
+    expect hear("ground") == "FRAME spacecraft-2 321 x\nCLOCK 999"
+    expect hear("spacecraft") == "FRAME ground-1 221 x\nCLOCK 999"
+  })
+}
+
+test "a station that dials in again gets what it missed, and can't probe for anything else" {
+  with_relay(() => {
+    expect load("{plain_link}\nOUTAGE ground 110 120") == "OK"
+    for time in ["0", "10", "20", "30"] { send_at(time, "spacecraft", "x") }
+    advance("125")
+    expect redial("ground")
+      == "OK ground sent=0\nFRAME spacecraft-1 101 x\nFRAME spacecraft-3 121 x\nCLOCK 125"
+
+    hello = "HELLO {token_of("ground")}"
+    expect ask("resumed", "{hello} spacecraft-1")
+      == "OK ground sent=0\nFRAME spacecraft-3 121 x\nCLOCK 125"
+    expect ask("confused", "{hello} ground-1") == "ERR bad"
+
+    // These are lost, in flight and never sent.
+    for id in ["spacecraft-2", "spacecraft-4", "spacecraft-5"] {
+      expect ask(id, "{hello} {id}") == "ERR missing"
+    }
+  })
+}
+
+test "a station that stops reading holds up nobody, and misses nothing" {
+  with_relay(() => {
+    expect load("{plain_link}\nRATE spacecraft 1 8000000") == "OK"
+    large = "x".repeat(50_000)
+    for time in ["1", "2", "3"] { send_at(time, "spacecraft", large) }
+    advance("200")
+    send_at("201", "spacecraft", "still going")
+
+    frames = hear("ground").lines().filter(line => line.starts_with("FRAME")).map(line => "{line}")
+    expect frames == List.filled_by(3, i => "FRAME spacecraft-{i + 1} {101 + i}.05 {large}")
+  })
+}
+
+// This runs many times, with a crash, a power loss or a disk fault at each write in turn.
+test "whatever fails, a confirmed frame arrives once, and the welcome says if one was taken" {
+  with_relay(() => {
+    expect load(plain_link) == "OK"
+    reply = simulate(() => ask("ground", "SEND 0 safe"))
+
+    welcome = ask("ground again", "HELLO {token_of("ground")}")
+    was_taken = welcome == "OK ground sent=1\nCLOCK 0"
+    expect was_taken or (welcome == "OK ground sent=0\nCLOCK 0" and reply != "OK ground-1")
+
+    expect ask("board again", "HELLO {token_of("board")}\nADVANCE 999") == "OK board\nOK 999"
+    frames = if was_taken { "FRAME ground-1 104 safe\n" } else { "" }
+    expect ask("spacecraft again", "HELLO {token_of("spacecraft")}")
+      == "OK spacecraft sent=0\n{frames}CLOCK 999"
+  })
+}

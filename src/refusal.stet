@@ -8,3 +8,4 @@ pub type Refusal =
   | stale     // The sender named a time that isn't the clock's.
   | full      // The sender has used its quota.
   | range     // The clock would run out before the frame had left.
+  | missing   // There's no such frame, or none that had been received.

@@ -36,7 +36,7 @@ pub fn handle_connection(edit connection: listener.Connection, tokens: config.To
   connection.mark_idle()
   line = connection.read_line(max_greeting_size)
   greeting = words.split(line) catch _ { return connection.send("ERR unknown\n") }
-  ["HELLO", token] = greeting[..] else return connection.send("ERR unknown\n")
+  ["HELLO", token, ..] = greeting[..] else return connection.send("ERR unknown\n")
   name = match auth_throttle.verify_token_text(connection.socket, token, tokens) {
     :valid(owner) => owner
     :invalid => return connection.send("ERR token\n")
@@ -46,8 +46,9 @@ pub fn handle_connection(edit connection: listener.Connection, tokens: config.To
   // A client may wait for hours while the board deliberates. TCP keepalive drops a dead one.
   connection.idle_timeout = forever
   match role_named(name) else panic("read_tokens checked every name") {
+    :board if greeting.size > 2 => connection.send("ERR unknown\n")
     :board => board.serve(edit connection)
-    :station(side) => station.serve(edit connection, side)
+    :station(side) => station.serve(edit connection, side, greeting[2..])
   }
 }
 

@@ -1,13 +1,39 @@
-// Reads the words of a request. Each number's range is checked here, where it comes in.
-import ./channel { Payload }
+// Reads and writes the words of the protocol. Each number's range is checked here, where it comes
+// in.
+import ./channel { FrameId, Payload }
 import ./refusal { Refusal }
 import ./seconds { Time }
+import ./side { Side }
 
 pub fn split(line: [u8]) -> List<Str> { (line.utf8() else fail Refusal.unknown).words().list() }
 
 pub fn time(word: Str) -> Time { seconds.parse(word) else fail Refusal.bad }
 
+pub fn side(word: Str) -> Side { Side.from_name(word) else fail Refusal.bad }
+
+pub fn frame_id(word: Str) -> FrameId {
+  (sender, number) = word.cut('-')
+  FrameId { sender: side(sender), number: number?.parse_digits(10) else fail Refusal.bad }
+}
+
+// Reads the optional last word of a request, which names the frame from `sender` to go on after.
+pub fn cursor(rest: [Str], sender: Side) -> Int? {
+  if rest.size > 1 { fail Refusal.unknown }
+  id = frame_id(try rest.first())
+  if id.sender != sender { fail Refusal.bad }
+  id.number
+}
+
 // Any byte may be written as %XX. A percent sign or a line ending has to be.
 pub fn payload(escaped: [u8]) -> Payload {
   Payload.of(escaped.percent_decode() else fail Refusal.bad) else fail Refusal.bad
+}
+
+pub fn escape(bytes: [u8]) -> Text {
+  var text = ""
+  for byte in bytes {
+    if byte is ' '..='~' and byte != '%' { text.push(byte) } else { text.add("%{byte.hex(2)}") }
+  }
+
+  text
 }

@@ -3,6 +3,7 @@ import server/listener
 import server/rules
 import ./refusal { Refusal }
 import ./replies
+import ./reports
 import ./seconds
 import ./state { database }
 import ./timeline_text
@@ -44,11 +45,22 @@ fn load(lines: [Text]) -> Text {
 }
 
 fn respond(line: [u8]) -> Text {
-  match words.split(line)[..] {
+  request = words.split(line)
+  match request[..] {
     ["ADVANCE", time] => {
       to = words.time(time)
       database.change(rules.no_caller(), (state, _) => state.advance(to))
       "OK {seconds.format(to)}"
+    }
+    ["STATUS"] => reports.status(database.state())
+    ["FRAMES", side, ..] => {
+      sender = words.side(side)
+      reports.frames(database.state(), sender, words.cursor(request[2..], sender))
+    }
+    ["FRAME", id] => reports.frame(database.state(), words.frame_id(id))
+    ["KNEW", frame, ..] => {
+      id = words.frame_id(frame)
+      reports.knowledge(database.state(), id, words.cursor(request[2..], id.sender.other()))
     }
     else => fail Refusal.unknown
   }

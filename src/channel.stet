@@ -122,6 +122,11 @@ pub fn Channel.arrival_of(self, number: Int, time: Time) -> Int {
   frame.passage.arriving.last
 }
 
+pub fn Channel.next_arrival(self, now: Time) -> Int? {
+  upcoming = @frames.all_by(it => it.arrival).after((now, Int.max_value())).limit(1).values()
+  upcoming.first()?.passage.arriving.last
+}
+
 pub fn Channel.payload(self, number: Int) -> Payload {
   (@contents.get(number) else panic("every frame is saved with its payload")).payload
 }

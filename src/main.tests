@@ -241,3 +241,51 @@ test "whatever fails, a confirmed frame arrives once, and the welcome says if on
       == "OK spacecraft sent=0\n{frames}CLOCK 999"
   })
 }
+
+// ## Reports
+
+test "a station can't ask the board's questions, and the board can't send frames" {
+  with_relay(() => {
+    request = each("STATUS", "FRAMES spacecraft", "FRAME spacecraft-1", "KNEW spacecraft-1", "LOAD")
+    expect ask("ground", request) == "ERR unknown"
+    expect ask("board", "SEND 0 forged") == "ERR unknown"
+  })
+}
+
+test "the record survives a power failure" {
+  with_relay(() => {
+    expect load(plain_link) == "OK"
+    send_at("0", "spacecraft", "fault")
+    send_at("105", "ground", "safe")
+
+    power_loss()
+    start([])
+    _ = redial("board")
+    fault = "spacecraft-1 sent=0 leaves=0 arrives=105 bytes=5 state=received"
+    expect ask("board", "STATUS") == "OK clock=105 ground=1 spacecraft=1 next=209"
+    expect ask("board", "FRAME spacecraft-1") == "OK {fault} payload=fault"
+    for request in ["FRAMES spacecraft", "KNEW ground-1"] {
+      expect ask("board", request) == "OK 1\n{fault}"
+      expect ask("board", "{request} spacecraft-1") == "OK 0"
+    }
+  })
+}
+
+test "a frame that races the clock isn't credited with what the clock then brings" {
+  with_relay(() => {
+    expect load(plain_link) == "OK"
+    send_at("0", "spacecraft", "fault")
+    (heard, _) = simulate(
+      only: [],
+      () => tasks.all(() => ask("ground", "SEND 0 routine"), () => advance("200")),
+    )
+
+    if heard.contains("OK ground-1") {
+      expect ask("board", "KNEW ground-1") == "OK 0"
+      expect ask("board", "FRAME ground-1").starts_with("OK ground-1 sent=0 ")
+    } else {
+      expect heard.contains("ERR stale")
+      expect ask("board", "KNEW ground-1") == "ERR missing"
+    }
+  })
+}

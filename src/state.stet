@@ -1,7 +1,7 @@
 // The saved record of the reenactment, and the rules that every change to it has to follow.
 import server/saved_state
 import server/store
-import ./channel { Channel, Payload }
+import ./channel { Channel, Frame, FrameId, Payload }
 import ./refusal { Refusal }
 import ./seconds { Time }
 import ./side { Side }
@@ -71,6 +71,24 @@ pub fn State.sent_by(self, side: Side) -> read Channel {
     :ground => @from_ground
     :spacecraft => @from_spacecraft
   }
+}
+
+pub fn State.frame(self, id: FrameId) -> Frame {
+  @sent_by(id.sender).frames.get(id.number) else fail Refusal.missing
+}
+
+// Returns a page of the frames that this one's sender had received when it handed this one over.
+pub fn State.known_to_sender(self, id: FrameId, after: Int?, limit: Size) -> List<(Int, Frame)> {
+  // A sender is never credited with a frame that was lost or still in flight.
+  claim if succeeds {
+    @sent_by(id.sender).frames.row(id.number) is some(asked) and every (number, known) in result {
+      @sent_by(id.sender.other()).frames.row(number) == known
+        and known.passage.fate is :delivered
+        and known.passage.arriving.last <= asked.sent
+    }
+  }
+
+  @sent_by(id.sender.other()).received_by(@frame(id).sent, after, limit)
 }
 
 fn State.has_frames(self) -> Bool {

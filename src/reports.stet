@@ -1,0 +1,59 @@
+// The board's questions. Unlike the stations, it sees every frame, and each one's fate in advance.
+import ./channel { Frame, FrameId }
+import ./seconds { Time }
+import ./side { Side }
+import ./state { State }
+import ./words
+
+const page_size = 1_000
+
+pub fn status(state: State) -> Text {
+  counts = Side.all.map(side => "{side.name}={state.sent_by(side).frames.size()}").join(" ")
+  arrivals = Side.all.filter_map(side => state.sent_by(side).next_arrival(state.clock))
+  next: Text = if arrivals.min() is some(time) { seconds.format(time) } else { "none" }
+  "OK clock={seconds.format(state.clock)} {counts} next={next}"
+}
+
+pub fn frames(state: State, sender: Side, after: Int?) -> Text {
+  rows = state.sent_by(sender).frames.all().after(after).limit(page_size + 1).to_list()
+  page(sender, rows, state.clock)
+}
+
+pub fn frame(state: State, id: FrameId) -> Text {
+  description = describe(id, state.frame(id), state.clock)
+  "OK {description} payload={words.escape(state.sent_by(id.sender).payload(id.number))}"
+}
+
+pub fn knowledge(state: State, id: FrameId, after: Int?) -> Text {
+  page(id.sender.other(), state.known_to_sender(id, after, page_size + 1), state.clock)
+}
+
+// `rows` has one more than a page if the list goes on.
+fn page(sender: Side, rows: [(Int, Frame)], clock: Time) -> Text {
+  shown = rows.first_items(page_size)
+  var reply = "OK {shown.size}"
+  if rows.size > page_size { reply.add(" more") }
+  for (number, each) in shown {
+    reply.add("\n{describe(FrameId { sender, number }, each, clock)}")
+  }
+
+  reply
+}
+
+fn describe(id: FrameId, described: Frame, clock: Time) -> Text {
+  sent = seconds.format(described.sent)
+  leaves = seconds.format(described.passage.leaving.first)
+  arrives = seconds.format(described.passage.arriving.last)
+  stage = stage_of(described, clock)
+  "{id} sent={sent} leaves={leaves} arrives={arrives} bytes={described.size} state={stage}"
+}
+
+fn stage_of(described: Frame, clock: Time) -> Str {
+  match described.passage.fate {
+    :lost_leaving => "lost-leaving"
+    :lost_arriving => "lost-arriving"
+    :delivered if described.is_received_by(clock) => "received"
+    :delivered if clock < described.passage.leaving.first => "queued"
+    :delivered => "in-flight"
+  }
+}

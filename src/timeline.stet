@@ -58,7 +58,8 @@ pub spec fn Antenna.is_out_during(self, span: Span) -> Bool {
   any outage in @outages { outage.from <= span.last and span.first < outage.until }
 }
 
-// Returns an outage that covers some moment of the span.
+// Returns an outage that covers some moment of the span. It's the one that began first, which lets
+// a search for a clear span skip the rest.
 pub fn Antenna.outage_during(self, span: Span) -> Outage? {
   claim never panics
   claim terminates
@@ -71,5 +72,6 @@ pub fn Antenna.outage_during(self, span: Span) -> Outage? {
     @outages.has(outage) and outage.from <= span.last and span.first < outage.until
   }
 
-  @outages.first_where(outage => outage.from <= span.last and span.first < outage.until)
+  overlapping = @outages.filter(outage => outage.from <= span.last and span.first < outage.until)
+  overlapping.min_by(outage => outage.from)
 }

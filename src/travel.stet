@@ -37,6 +37,35 @@ pub fn Travel.arrival(self, time: Time) -> Int {
   arrival_between(earlier, later, time)
 }
 
+// Returns the last moment at which a signal can leave and arrive by `deadline`, or -1 if even the
+// first is too late.
+pub fn Travel.last_departure(self, deadline: Int) -> Int {
+  claim terminates
+  claim -1 <= result <= max_time
+  claim every time: Time { (time <= result) == (@arrival(time) <= deadline) }
+
+  var in_time = -1, too_late = max_time + 1
+  while too_late - in_time > 1 {
+    invariant -1 <= in_time < too_late <= max_time + 1
+    invariant in_time == -1 or @arrival(in_time) <= deadline
+    invariant too_late > max_time or @arrival(too_late) > deadline
+    decreases too_late - in_time
+
+    middle = (in_time + too_late) / 2
+    if @arrival(middle) <= deadline { in_time = middle } else { too_late = middle }
+  }
+
+  prove every time: Time { (time <= in_time) == (@arrival(time) <= deadline) } by {
+    if time <= in_time {
+      @nothing_overtakes(time, in_time)
+    } else {
+      @nothing_overtakes(too_late, time)
+    }
+  }
+
+  in_time
+}
+
 // Rounds up, so that no signal is early.
 fn arrival_between(earlier: Sample, later: Sample, time: Time) -> Int {
   require earlier.precedes(later), earlier.at <= time < later.at

@@ -1,0 +1,93 @@
+// Finds the last moment at which a frame can leave and still arrive by a deadline. The moments that
+// work aren't one interval, since outages cut holes in them and a rate can rise or fall. So the
+// search walks back from the deadline, and jumps over each obstacle that it meets.
+import ./link { FrameSize }
+import ./seconds { max_time, Time }
+import ./side { Side }
+import ./timeline { Span, Timeline }
+
+// Whether a frame that leaves at `start` gets through, with its last bit in by the deadline.
+pub spec fn meets(
+  timeline: Timeline,
+  sender: Side,
+  size: FrameSize,
+  start: Time,
+  deadline: Time,
+) -> Bool {
+  link.cross(timeline, sender, start, size) is some(passage)
+    and passage.fate is :delivered
+    and passage.arriving.last <= deadline
+}
+
+pub fn latest_departure(
+  timeline: Timeline,
+  sender: Side,
+  size: FrameSize,
+  deadline: Time,
+) -> Time? {
+  claim terminates
+  claim if result is some(latest) { meets(timeline, sender, size, latest, deadline) }
+  claim every later: Time {
+    if later > (result else -1) { not meets(timeline, sender, size, later, deadline) }
+  }
+
+  var start = deadline
+  loop {
+    invariant every later: Time {
+      if later > start { not meets(timeline, sender, size, later, deadline) }
+    }
+
+    decreases start
+
+    rate = timeline.antenna(sender).rate_at(start)
+    duration = link.time_to_transmit(size, rate.bits_per_second)
+    cutoff = cutoff_for(timeline, sender, start, start + duration, deadline) else return start
+
+    // Before this rate began, the frame takes a different time to transmit.
+    start = try Time.of(max(cutoff - duration, rate.from - 1))
+  }
+}
+
+// Returns none if a frame that leaves from `start` to `end` is in time. Otherwise an earlier frame
+// meets the same obstacle, unless it has finished leaving by the moment that this returns.
+fn cutoff_for(timeline: Timeline, sender: Side, start: Time, end: Int, deadline: Time) -> Int? {
+  require start < end
+  claim terminates
+  claim (result is none) == is_clear(timeline, sender, start, end, deadline)
+  claim if result is some(cutoff) {
+    -1 <= cutoff < end and every first: Time {
+      every last: Time {
+        if first <= start and cutoff < last {
+          not is_clear(timeline, sender, first, last, deadline)
+        }
+      }
+    }
+  }
+
+  if end > deadline { return deadline }
+
+  travel = timeline.travel
+  arriving = Span { first: travel.arrival(start), last: travel.arrival(end) }
+  if arriving.last > deadline { return travel.last_departure(deadline) }
+
+  if timeline.antenna(sender).outage_during(Span { first: start, last: end }) is some(outage) {
+    return outage.from - 1
+  }
+
+  outage = try timeline.antenna(sender.other()).outage_during(arriving)
+  prove every first: Time {
+    if first <= start { travel.arrival(first) <= arriving.first }
+  } by {
+    if first <= start { travel.nothing_overtakes(first, start) }
+  }
+
+  travel.last_departure(outage.from - 1)
+}
+
+spec fn is_clear(timeline: Timeline, sender: Side, first: Time, last: Int, deadline: Time) -> Bool {
+  end = Time.of(last) else return false
+  arriving = Span { first: timeline.travel.arrival(first), last: timeline.travel.arrival(end) }
+  arriving.last <= deadline
+    and not timeline.antenna(sender).is_out_during(Span { first, last: end })
+    and not timeline.antenna(sender.other()).is_out_during(arriving)
+}

@@ -62,6 +62,12 @@ fn respond(line: [u8]) -> Text {
       id = words.frame_id(frame)
       reports.knowledge(database.state(), id, words.cursor(request[2..], id.sender.other()))
     }
+    ["LATEST", id, due, size] => reports.latest_reply(
+      database.state(),
+      words.frame_id(id),
+      words.time(due),
+      words.frame_size(size),
+    )
     else => fail Refusal.unknown
   }
 }

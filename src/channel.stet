@@ -24,11 +24,12 @@ pub FrameId is Shown {
 
 data Contents { payload: Payload }
 
-// Two frames can arrive in the same microsecond, so a key ends with the frame's number.
-data FrameIndexes { arrival: store.Index<(Int, Int)> }
+// Frames can share a microsecond, so each key is a time followed by the frame's number.
+data FrameIndexes { sent: store.Index<(Int, Int)>, arrival: store.Index<(Int, Int)> }
 
 FrameIndexes is store.Indexes<Int, Frame> {
   fn add_keys(edit self, number: Int, frame: Frame) {
+    @sent.add((frame.sent, number))
     if frame.passage.fate is :delivered { @arrival.add((frame.passage.arriving.last, number)) }
   }
 }
@@ -90,6 +91,13 @@ fn queue_behind(
 // Whether the frame arrives after it's sent, and no sooner than the travel time at that moment.
 pub fn Frame.keeps_to(self, timeline: Timeline) -> Bool {
   @passage.arriving.last > @sent and @passage.arriving.last >= timeline.travel.arrival(@sent)
+}
+
+// Returns when the transmitter finishes with the frames that were sent before `time`. If there are
+// none, it's free from the start.
+pub fn Channel.busy_until(self, time: Int) -> Int {
+  newest = @frames.all_by(it => it.sent).before((time, 0)).reversed().limit(1).values()
+  newest.first()?.passage.leaving.last else 0
 }
 
 // ## Receiving

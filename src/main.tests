@@ -246,7 +246,14 @@ test "whatever fails, a confirmed frame arrives once, and the welcome says if on
 
 test "a station can't ask the board's questions, and the board can't send frames" {
   with_relay(() => {
-    request = each("STATUS", "FRAMES spacecraft", "FRAME spacecraft-1", "KNEW spacecraft-1", "LOAD")
+    request = each(
+      "STATUS",
+      "FRAMES spacecraft",
+      "FRAME spacecraft-1",
+      "KNEW spacecraft-1",
+      "LATEST spacecraft-1 9 1",
+      "LOAD",
+    )
     expect ask("ground", request) == "ERR unknown"
     expect ask("board", "SEND 0 forged") == "ERR unknown"
   })
@@ -287,5 +294,24 @@ test "a frame that races the clock isn't credited with what the clock then bring
       expect heard.contains("ERR stale")
       expect ask("board", "KNEW ground-1") == "ERR missing"
     }
+  })
+}
+
+test "a reply sent at the latest moment gets through, and one sent just after doesn't" {
+  with_relay(() => {
+    expect load("{plain_link}\nOUTAGE ground 350 450") == "OK"
+    send_at("0", "spacecraft", "fault")
+    expect ask("board", "LATEST spacecraft-1 500 4")
+      == "OK in-time known=105 earliest=105 latest=345.999999 margin=240.999999"
+    for size in ["0", "65537"] {
+      expect ask("board", "LATEST spacecraft-1 500 {size}") == "ERR bad"
+    }
+
+    expect ask("board", "LATEST spacecraft-2 500 4") == "ERR missing"
+
+    (time, gets_through) = each(("345.999999", true), ("346", false))
+    send_at(time, "ground", "safe")
+    advance("500")
+    expect hear("spacecraft").contains("FRAME ground-1") == gets_through
   })
 }

@@ -1,5 +1,7 @@
 // The board's questions. Unlike the stations, it sees every frame, and each one's fate in advance.
 import ./channel { Frame, FrameId }
+import ./link { FrameSize }
+import ./reaction { Window }
 import ./seconds { Time }
 import ./side { Side }
 import ./state { State }
@@ -26,6 +28,25 @@ pub fn frame(state: State, id: FrameId) -> Text {
 
 pub fn knowledge(state: State, id: FrameId, after: Int?) -> Text {
   page(id.sender.other(), state.known_to_sender(id, after, page_size + 1), state.clock)
+}
+
+pub fn latest_reply(state: State, id: FrameId, due: Time, size: FrameSize) -> Text {
+  received = state.frame(id)
+  replier = id.sender.other()
+  busy_until = state.sent_by(replier).busy_until(received.passage.arriving.last)
+  match reaction.judge(state.timeline(), received, replier, busy_until, size, due) {
+    :in_time(window) =>
+      "OK in-time {times_of(window)} margin={seconds.format(window.latest - window.known)}"
+    :too_late(window) =>
+      "OK too-late {times_of(window)} short={seconds.format(window.earliest - window.latest)}"
+    :unreachable => "OK unreachable"
+    :lost => "OK lost"
+  }
+}
+
+fn times_of(window: Window) -> Text {
+  (known, earliest) = (seconds.format(window.known), seconds.format(window.earliest))
+  "known={known} earliest={earliest} latest={seconds.format(window.latest)}"
 }
 
 // `rows` has one more than a page if the list goes on.

@@ -69,3 +69,32 @@ test "a long list says that it goes on" {
   expect ids_in(frames(state, :spacecraft, 1))[0] == "OK 1000"
   expect ids_in(knowledge(state, reply, 1_000)) == ["OK 1", "spacecraft-1001"]
 }
+
+test "a reply can leave the moment that the frame arrives, and no sooner" {
+  var state = state_with("")
+  fault = state.send_at("0", each(Side.all))
+  expect latest_reply(state, fault, at("500"), 10)
+    == "OK in-time known=101 earliest=101 latest=390 margin=289"
+  expect latest_reply(state, fault, at("211"), 10)
+    == "OK in-time known=101 earliest=101 latest=101 margin=0"
+  expect latest_reply(state, fault, at("210.999999"), 10)
+    == "OK too-late known=101 earliest=101 latest=100.999999 short=0.000001"
+  expect latest_reply(state, fault, at("100"), 10) == "OK unreachable"
+}
+
+test "nobody could have replied to a lost frame" {
+  var state = state_with(each("OUTAGE ground 100 102", "OUTAGE spacecraft 0 1"))
+  fault = state.send_at("0", :spacecraft)
+  expect latest_reply(state, fault, at("500"), 10) == "OK lost"
+}
+
+test "a reply waits for frames that were sent before its reason arrived, but not for later ones" {
+  var state = state_with("")
+  fault = state.send_at("0", :spacecraft)
+  for time in ["100", "100", "101", "150"] { _ = state.send_at(time, :ground, "x".repeat(50)) }
+
+  expect latest_reply(state, fault, at("310"), 10)
+    == "OK in-time known=101 earliest=200 latest=200 margin=99"
+  expect latest_reply(state, fault, at("300"), 10)
+    == "OK too-late known=101 earliest=200 latest=190 short=10"
+}

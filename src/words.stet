@@ -1,6 +1,7 @@
 // Reads and writes the words of the protocol. Each number's range is checked here, where it comes
 // in.
 import ./channel { FrameId, Payload }
+import ./link { FrameSize }
 import ./refusal { Refusal }
 import ./seconds { Time }
 import ./side { Side }
@@ -8,6 +9,10 @@ import ./side { Side }
 pub fn split(line: [u8]) -> List<Str> { (line.utf8() else fail Refusal.unknown).words().list() }
 
 pub fn time(word: Str) -> Time { seconds.parse(word) else fail Refusal.bad }
+
+pub fn frame_size(word: Str) -> FrameSize {
+  FrameSize.of(word.parse_digits(10) else fail Refusal.bad) else fail Refusal.bad
+}
 
 pub fn side(word: Str) -> Side { Side.from_name(word) else fail Refusal.bad }
 

@@ -212,6 +212,21 @@ test "a station that dials in again gets what it missed, and can't probe for any
   })
 }
 
+test "a station hears the same, whatever has been lost or is still on its way" {
+  with_relay(() => {
+    outage = each("", "OUTAGE spacecraft 200 300")
+    expect load("{plain_link}\nOUTAGE ground 100 110\n{outage}") == "OK"
+    unseen = each(0, 2)
+    for time in ["0", "50"] {
+      for _ in 0..unseen { send_at(time, "spacecraft", "x") }
+    }
+
+    advance("140")
+    expect redial("ground") == "OK ground sent=0\nCLOCK 140"
+    expect ask("ground", "SEND 140 ping") == "OK ground-1"
+  })
+}
+
 test "a station that stops reading holds up nobody, and misses nothing" {
   with_relay(() => {
     expect load("{plain_link}\nRATE spacecraft 1 8000000") == "OK"

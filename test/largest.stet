@@ -1,0 +1,124 @@
+// Runs the built relay on real sockets with the largest timeline, the largest frames and a side's
+// whole quota, and then kills it to see that the record is still there.
+//
+// It starts in an empty folder, with the program's path in PROGRAM and a free port in PORT.
+import exec
+import net
+import settings
+import tasks
+import server/listener
+
+const max_line_size = 256 << 10
+
+const tokens =
+  "board:board-0123456789ab,ground:ground-0123456789ab,spacecraft:spacecraft-0123456789ab"
+
+// The socket closes when this is dropped.
+type Client { socket: net.Conn, connection: listener.Connection }
+
+fn Client.new(role: Str) -> Client {
+  socket = net.connect("127.0.0.1", port())
+  connection = listener.wrap_outgoing(socket.id(), 2m)
+  var client = Client { socket, connection }
+  client.ask("HELLO {role}-0123456789ab", "OK {role}")
+  client
+}
+
+fn Client.hear(edit self, start: Str) {
+  line = @connection.read_line(max_line_size).utf8_lossy()
+  if not line.starts_with(start) {
+    Log.line("expected {start.first_bytes(80)}, but got {line.first_bytes(80)}")
+    panic("wrong reply")
+  }
+}
+
+fn Client.ask(edit self, request: Str, reply_start: Str) {
+  @connection.send("{request}\n")
+  @hear(reply_start)
+}
+
+fn port() -> net.Port { settings.port("PORT") else panic("PORT isn't set") }
+
+fn start_relay() -> exec.Child {
+  program = Env.get("PROGRAM") else panic("PROGRAM isn't set")
+  command = exec.any_program(program, ["--listen", "127.0.0.1:{port()}"])
+  options = exec.Start {
+    output: :pipe,
+    error: :inherit,
+    settings: [exec.EnvVar { name: "TOKENS", value: tokens }],
+  }
+
+  :started(relay) = exec.start(command, options) else panic("the relay didn't start")
+  if Exec.stream(relay, :output)?.next() is none { panic("the relay didn't listen") }
+  relay
+}
+
+// From 10,000 s on, no gap between the ground's outages fits a large frame. So a search that starts
+// after the last one has to go back through them all.
+fn largest_timeline() -> Text {
+  var text = "TRAVEL 0 100\nRATE ground 0 524288\nRATE spacecraft 0 524288\n"
+  for i in 0..9_997 {
+    text.add("OUTAGE ground {10_000 + 3 * i} {10_000 + 3 * i + 2}\n")
+  }
+
+  text
+}
+
+// Sends frames from many connections at once, so that they share the waits for the disk.
+fn send_many(side: Str, connections: Int, frames_each: Int, payload: Str) {
+  _ = tasks.map_index(connections, _ => {
+    var client = Client(side)
+    client.hear("CLOCK 0")
+    for _ in 0..frames_each { client.ask("SEND 0 {payload}", "OK {side}-") }
+  })
+}
+
+fn fill_record(largest_payload: Str) {
+  Client("board").ask("LOAD\n{largest_timeline()}END", "OK")
+
+  // The spacecraft uses up its 128 MiB, and the ground its 200,000 frames.
+  send_many("spacecraft", 8, 256, largest_payload)
+  send_many("ground", 200, 1_000, "x")
+  for side in ["ground", "spacecraft"] {
+    var client = Client(side)
+    client.hear("CLOCK 0")
+    client.ask("SEND 0 x", "ERR full")
+  }
+}
+
+fn read_record(largest_payload: Str) {
+  var board = Client("board")
+  board.ask("STATUS", "OK clock=0 ground=200000 spacecraft=2048 ")
+  board.ask(
+    "LATEST spacecraft-1 40090 65536",
+    "OK in-time known=101 earliest=101 latest=9998.999999 ",
+  )
+  board.ask("ADVANCE 5000", "OK 5000")
+
+  var ground = Client("ground"), spacecraft = Client("spacecraft")
+  for number in 1..=2_048 {
+    ground.hear("FRAME spacecraft-{number} {100 + number} {largest_payload}")
+  }
+
+  for number in 1..=200_000 { spacecraft.hear("FRAME ground-{number} ") }
+  ground.hear("CLOCK 5000")
+  spacecraft.hear("CLOCK 5000")
+
+  board.ask("KNEW ground-200000", "OK 0")
+  board.ask(
+    "FRAME spacecraft-2048",
+    "OK spacecraft-2048 sent=0 leaves=2047 arrives=2148 bytes=65536 ",
+  )
+  board.ask("FRAMES ground ground-150000", "OK 1000 more")
+}
+
+fn main() {
+  largest_payload = "%ff".repeat(65_536)
+  first_run = start_relay()
+  fill_record(largest_payload)
+  _ = exec.stop(first_run, :kill, 10s)
+
+  second_run = start_relay()
+  read_record(largest_payload)
+  if exec.stop(second_run, :term, 10s) is not :exited(0) { panic("the relay didn't stop cleanly") }
+}

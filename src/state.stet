@@ -8,12 +8,12 @@ import ./side { Side }
 import ./timeline { Timeline }
 
 // A timeline can be large, and every change copies the fields that aren't tables. So it's kept as a
-// table's only row.
+// table's only row, which is frozen so that reading it doesn't copy it either.
 const timeline_key = 0
 
 pub type State {
   pub readonly clock: Time = 0,
-  timelines: store.Table<Int, Timeline> = store.Table(),
+  timelines: store.Table<Int, Frozen<Timeline>> = store.Table(),
   from_ground: Channel = Channel(),
   from_spacecraft: Channel = Channel(),
 }
@@ -64,7 +64,9 @@ fn State.new_frames_are_timely(self, before: Channel, after: Channel) -> Bool {
 
 // ## Reading
 
-pub fn State.timeline(self) -> Timeline { @timelines.get(timeline_key) else fail Refusal.unloaded }
+pub fn State.timeline(self) -> Frozen<Timeline> {
+  @timelines.get(timeline_key) else fail Refusal.unloaded
+}
 
 pub fn State.sent_by(self, side: Side) -> read Channel {
   match side {
@@ -105,9 +107,9 @@ pub fn State.advance(edit self, to: Time) {
   @clock = to
 }
 
-pub fn State.load(edit self, timeline: Timeline) {
+pub fn State.load(edit self, take timeline: Timeline) {
   if @has_frames() { fail Refusal.started }
-  @timelines.put(timeline_key, timeline)
+  @timelines.put(timeline_key, Frozen.of(timeline))
 }
 
 // `now` is the time as the sender last heard it. If the board has moved the clock since, the frame

@@ -17,7 +17,9 @@ fn is_allowed(make_edit: fn(edit State) fails Refusal) -> Bool {
 test "the past can't be rewritten" {
   expect is_allowed(state => state.advance(at("6")))
   expect not is_allowed(state => { state.clock = at("4") })
-  expect not is_allowed(state => state.timelines.put(timeline_key, link_with("OUTAGE ground 0 9")))
+  expect not is_allowed(
+    state => state.timelines.put(timeline_key, Frozen.of(link_with("OUTAGE ground 0 9")))
+  )
   expect not is_allowed(state => { state.from_ground = Channel() })
 }
 

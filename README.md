@@ -1,2 +1,113 @@
 # Deep Space Link Reenactment
-A relay that joins a spacecraft simulator to a control console under a past incident's signal delays and blackouts, and shows what each side could have known.
+A relay that joins a spacecraft simulator to a control console under a past incident's signal delays and blackouts. A review board loads the timeline and advances the clock. For any frame, it can then ask what the sender had already received, and how late a reply could have left to meet a deadline.
+
+## Running it
+    stet build
+    export TOKENS=board:demo-board-token,ground:demo-ground-token,spacecraft:demo-spacecraft-token
+    tmp/main --listen 127.0.0.1:7400 --data data
+
+Use random tokens for a real review. The relay has no TLS, so keep it on this machine or behind a tunnel. The folder holds one reenactment, and survives a restart. For another, use a new folder.
+
+## An example
+The three clients each connect over TCP, with any program that sends lines. The console signs in as `ground`. Here `>` marks what a client sends, and `<` what it gets.
+
+    board>      HELLO demo-board-token
+    board<      OK board
+    board>      LOAD
+    board>      TRAVEL 0 600
+    board>      RATE ground 0 80
+    board>      RATE spacecraft 0 160
+    board>      OUTAGE ground 900 1500
+    board>      END
+    board<      OK
+    spacecraft> HELLO demo-spacecraft-token
+    spacecraft< OK spacecraft sent=0
+    spacecraft< CLOCK 0
+    spacecraft> SEND 0 wheel 2 overheating
+    spacecraft< OK spacecraft-1
+    board>      ADVANCE 300
+    board<      OK 300
+    ground>     HELLO demo-ground-token
+    ground<     OK ground sent=0
+    ground<     CLOCK 300
+    ground>     SEND 300 start slew
+    ground<     OK ground-1
+    board>      ADVANCE 700
+    board<      OK 700
+    ground<     FRAME spacecraft-1 600.95 wheel 2 overheating
+    ground<     CLOCK 700
+    ground>     SEND 700 safe mode
+    ground<     OK ground-2
+    board>      KNEW ground-1
+    board<      OK 0
+    board>      KNEW ground-2
+    board<      OK 1
+    board<      spacecraft-1 sent=0 leaves=0 arrives=600.95 bytes=19 state=received
+    board>      LATEST spacecraft-1 1800 9
+    board<      OK in-time known=600.95 earliest=600.95 latest=899.099999 margin=298.149999
+
+So the controllers ordered the slew while the alarm was still in flight. Once it arrived, they had 298 seconds to send a 9-byte command that would land by 1800, because their antenna was about to go out.
+
+## The protocol
+Each request is a line, and the first is `HELLO token`. A time is in seconds from the start of the timeline, with up to six decimal places, and at most 1000000000. A side is `ground` or `spacecraft`. A frame's id is its sender and its number, as in `ground-2`.
+
+### The timeline
+The board sends `LOAD`, up to 10,000 lines in any order, and `END`, all within 30 seconds. A `#` starts a comment. It can load another until the first frame is sent.
+
+| Entry | Meaning |
+|-|-|
+| `TRAVEL time seconds` | A signal that leaves then takes this long, in either direction. Travel time drifts in a straight line between entries, and is steady after the last. |
+| `RATE side time bits-per-second` | That side transmits at this rate from then on. |
+| `OUTAGE side from until` | That side's antenna is out at `from`, and works again at `until`. |
+
+`TRAVEL`, and each side's `RATE`, need an entry at 0.
+
+### The console and the simulator
+| Line | Meaning |
+|-|-|
+| `HELLO token [id]` | Signs in. The reply has the number of frames that this side has sent. Every frame that it has received follows, or just those after `id`. |
+| `SEND time payload` | Sends a frame of 1 to 65,536 bytes. `time` is from the last `CLOCK` line. The reply is `OK id`, whatever will become of the frame. |
+| `FRAME id time payload` | From the relay: this frame arrived at that time. |
+| `CLOCK time` | From the relay: the clock has moved, and every frame that arrived by then has been given. |
+
+The relay's own lines may come before any reply. A payload is the rest of its line. Any byte in it may be written as `%XX`, and `%` and line endings have to be. Each side may send 200,000 frames, and 128 MiB in all.
+
+### The board
+| Request | Reply |
+|-|-|
+| `ADVANCE time` | `OK time` |
+| `STATUS` | The clock, how many frames each side has sent, and when the next will arrive |
+| `FRAMES side [id]` | A list of the frames that the side has sent |
+| `FRAME id` | One frame, with its payload |
+| `KNEW id [id]` | A list of the frames that its sender had received when it sent this one |
+| `LATEST id deadline bytes` | Whether a reply of that size to this frame could have arrived by the deadline |
+
+A list is `OK n` and then n lines. If it begins `OK 1000 more`, ask again with its last id at the end of the request. A frame's state is `queued`, `in-flight`, `received`, `lost-leaving` or `lost-arriving`.
+
+| `LATEST` replies | Meaning |
+|-|-|
+| `OK in-time known=… earliest=… latest=… margin=…` | The frame arrives at `known`, the transmitter is free at `earliest`, and the reply has to leave by `latest`. `margin` is from `known` to `latest`. An outage may still block some of the moments between. |
+| `OK too-late known=… earliest=… latest=… short=…` | The reply would have had to leave `short` seconds before it could. |
+| `OK unreachable` | No reply could meet the deadline, whenever it left. |
+| `OK lost` | The frame never arrives. |
+
+### Errors
+A refused request gets `ERR` and a word, and changes nothing. src/refusal.stet explains most of the words. After `ERR stale`, read on to the new `CLOCK` line, and decide again what to send. A flawed timeline gets `ERR timeline` and the reason.
+
+The relay closes the connection after a refused `HELLO`, and after `ERR unknown`, `ERR long` (too much input), `ERR busy` or `ERR down` (it couldn't save). After `ERR down` or no reply, the request may have taken effect, so check `sent=` before you send a frame again.
+
+## What's proved
+- No frame is recorded as arriving sooner than its sending time plus the travel time at that moment.
+- A frame's passage is worked out as lost exactly when an outage touches it at the sender's antenna as it leaves, or at the receiver's as it arrives.
+- The frames that are looked up as known to a sender, or as due to a station, are never lost or still in flight at the time in question.
+- A reply that leaves at the latest moment meets the deadline, and no later one does. The verdict is `in-time` only if the frame has arrived by that moment, and `too-late` or `unreachable` only if the replier had no chance.
+- The clock never goes back. Once a frame is sent, neither it nor the timeline changes.
+
+These proofs take the store library's word for its tables.
+
+## What's only tested
+- That no received frame is left out of a report or a station's feed, and finding when the replier's transmitter was free. The reports are compared with a slow model on random timelines.
+- Reading timelines and requests, passing the right side and time to the proved functions, and writing replies.
+- That each role has only its own commands, and that a station learns nothing of frames that haven't arrived.
+- That confirmed frames survive crashes and power failures, and that clients can act at once.
+- The largest timeline, frames and quotas, through the built program.

@@ -330,3 +330,21 @@ test "a reply sent at the latest moment gets through, and one sent just after do
     expect hear("spacecraft").contains("FRAME ground-1") == gets_through
   })
 }
+
+test "the example in README.md" {
+  with_relay(() => {
+    expect load("TRAVEL 0 600\nRATE ground 0 80\nRATE spacecraft 0 160\nOUTAGE ground 900 1500")
+      == "OK"
+    send_at("0", "spacecraft", "wheel 2 overheating")
+    send_at("300", "ground", "start slew")
+    advance("700")
+    expect hear("ground") == "FRAME spacecraft-1 600.95 wheel 2 overheating\nCLOCK 700"
+    expect ask("ground", "SEND 700 safe mode") == "OK ground-2"
+
+    expect ask("board", "KNEW ground-1") == "OK 0"
+    expect ask("board", "KNEW ground-2")
+      == "OK 1\nspacecraft-1 sent=0 leaves=0 arrives=600.95 bytes=19 state=received"
+    expect ask("board", "LATEST spacecraft-1 1800 9")
+      == "OK in-time known=600.95 earliest=600.95 latest=899.099999 margin=298.149999"
+  })
+}

@@ -37,17 +37,7 @@ pub fn Antenna.rate_at(self, time: Time) -> Rate {
     if rate.from <= time { rate.from < result.from or rate == result }
   }
 
-  proof @rates_are_in_order(@rates.size)
   @rates[@rates.partition_point(rate => rate.from <= time) - 1]
-}
-
-proof fn Antenna.rates_are_in_order(self, end: Int) {
-  require end <= @rates.size
-  claim every j in 0..end {
-    every i in 0..j { @rates[i].from < @rates[j].from }
-  }
-
-  if end > 0 { @rates_are_in_order(end - 1) }
 }
 
 pub spec fn Antenna.is_out_at(self, moment: Int) -> Bool {

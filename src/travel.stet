@@ -46,7 +46,6 @@ pub fn Travel.last_departure(self, deadline: Int) -> Int {
 
   var in_time = -1, too_late = max_time + 1
   while too_late - in_time > 1 {
-    invariant -1 <= in_time < too_late <= max_time + 1
     invariant in_time == -1 or @arrival(in_time) <= deadline
     invariant too_late > max_time or @arrival(too_late) > deadline
     decreases too_late - in_time

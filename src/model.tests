@@ -12,8 +12,16 @@ const horizon = 120
 // Each list has a value for every microsecond.
 data Antenna { bits_per_second: List<Int>, is_out: List<Bool> }
 data Sent { sender: Side, number: Int, sent: Int, size: Int, flight: Flight }
-data Flight { leaves: Int, left: Int, arrives: Int, is_lost: Bool }
-type World { travel: List<Int>, antennas: List<Antenna>, entries: List<Text>, log: List<Sent> = [] }
+data Flight { leaves: Int, left: Int, arrives: Int, loss: Loss? }
+type Loss = leaving | arriving
+
+type World {
+  travel: List<Int> = [],
+  antennas: List<Antenna> = [],
+  entries: List<Text> = [],
+  clock: Int = 0,
+  log: List<Sent> = [],
+}
 
 fn written(micros: Int) -> Text {
   var text = "0.{micros.zero_pad(6)}"
@@ -21,15 +29,28 @@ fn written(micros: Int) -> Text {
   if micros == 0 { "0" } else { text }
 }
 
-fn random_world(edit rng: random.Rng) -> World {
-  var world = World { travel: [], antennas: [], entries: [] }
-  (first, turn) = (rng.below(20), 1 + rng.below(60))
-  last = max(first - turn, rng.below(30))
-  world.entries = ["TRAVEL 0 {written(first)}", "TRAVEL {written(turn)} {written(last)}"]
-  world.travel = List.filled_by(8 * horizon, t => {
-    if t >= turn { last } else { (first * (turn - t) + last * t).ceil_div(turn) }
-  })
+// Draws from one to eight TRAVEL entries. Travel time often falls as fast as it may, so that frames
+// arrive together.
+fn World.draw_travel(edit self, edit rng: random.Rng) {
+  var from = rng.below(20)
+  @entries.push("TRAVEL 0 {written(from)}")
+  for _ in 0..rng.below(8) {
+    length = 1 + rng.below(30)
+    to = max(from - length, if rng.below(3) == 0 { 0 } else { rng.below(30) })
+    for t in 0..length {
+      @travel.push((from * (length - t) + to * t).ceil_div(length))
+    }
 
+    @entries.push("TRAVEL {written(@travel.size)} {written(to)}")
+    from = to
+  }
+
+  @travel.grow_to(8 * horizon, from)
+}
+
+fn random_world(edit rng: random.Rng) -> World {
+  var world = World {}
+  world.draw_travel(edit rng)
   for side in Side.all {
     var antenna = Antenna { bits_per_second: [], is_out: List.filled(8 * horizon, false) }
     var rate = 0
@@ -61,9 +82,10 @@ fn World.fly(self, sender: Side, leaves: Int, size: Int) -> Flight {
   while (left - leaves) * near.bits_per_second[leaves] < size * 8_000_000 { left += 1 }
 
   (first_arrives, arrives) = (leaves + @travel[leaves], left + @travel[left])
-  is_lost =
-    near.is_out[leaves..left + 1].has(true) or far.is_out[first_arrives..arrives + 1].has(true)
-  Flight { leaves, left, arrives, is_lost }
+  var loss: Loss? = none
+  if far.is_out[first_arrives..arrives + 1].has(true) { loss = :arriving }
+  if near.is_out[leaves..left + 1].has(true) { loss = :leaving }
+  Flight { leaves, left, arrives, loss }
 }
 
 // The first moment from `time` at which a side is done with what it sent before `cutoff`.
@@ -76,36 +98,57 @@ fn World.free_at(self, sender: Side, time: Int, cutoff: Int) -> Int {
   free
 }
 
-fn World.send(edit self, sender: Side, now: Int, size: Int) {
-  number = 1 + @log.count(frame => frame.sender == sender)
-  flight = @fly(sender, @free_at(sender, now, now + 1), size)
-  @log.push(Sent { sender, number, sent: now, size, flight })
+fn World.sent_by(self, sender: Side) -> List<Sent> { @log.filter(frame => frame.sender == sender) }
+
+fn World.send(edit self, sender: Side, size: Int) {
+  flight = @fly(sender, @free_at(sender, @clock, @clock + 1), size)
+  @log.push(Sent { sender, number: 1 + @sent_by(sender).size, sent: @clock, size, flight })
 }
 
-fn World.knowledge(self, asked: Sent) -> Text {
-  known = @log.filter(frame => {
-    frame.sender != asked.sender and not frame.flight.is_lost and frame.flight.arrives <= asked.sent
+// The frames that had reached a side by `time`. None overtakes another, so the log has their order.
+fn World.received(self, side: Side, time: Int) -> List<Sent> {
+  @log.filter(frame => {
+    frame.sender != side and frame.flight.loss is none and frame.flight.arrives <= time
   })
+}
 
-  var reply = "OK {known.size}"
-  for frame in known { reply.add("\n{times_of(frame)} state=received") }
+// ## The board's reports
+
+fn Sent.id(self) -> Text { "{@sender.name}-{@number}" }
+
+fn World.stage(self, flight: Flight) -> Text {
+  if flight.loss is some(loss) { return "lost-{loss.name}" }
+  if @clock < flight.leaves { return "queued" }
+  if @clock < flight.arrives { "in-flight" } else { "received" }
+}
+
+fn World.describe(self, frame: Sent) -> Text {
+  (leaves, arrives) = (written(frame.flight.leaves), written(frame.flight.arrives))
+  times = "sent={written(frame.sent)} leaves={leaves} arrives={arrives}"
+  "{frame.id()} {times} bytes={frame.size} state={@stage(frame.flight)}"
+}
+
+fn World.listing(self, frames: [Sent]) -> Text {
+  var reply = "OK {frames.size}"
+  for frame in frames { reply.add("\n{@describe(frame)}") }
   reply
 }
 
-fn times_of(frame: Sent) -> Text {
-  (leaves, arrives) = (written(frame.flight.leaves), written(frame.flight.arrives))
-  times = "sent={written(frame.sent)} leaves={leaves} arrives={arrives}"
-  "{frame.sender.name}-{frame.number} {times} bytes={frame.size}"
+fn World.status(self) -> Text {
+  coming = @log.filter(frame => frame.flight.loss is none and frame.flight.arrives > @clock)
+  next = coming.map(frame => frame.flight.arrives).min().map(time => written(time)) else "none"
+  counts = "ground={@sent_by(:ground).size} spacecraft={@sent_by(:spacecraft).size}"
+  "OK clock={written(@clock)} {counts} next={next}"
 }
 
 fn World.latest_reply(self, asked: Sent, due: Int, size: Int) -> Text {
-  if asked.flight.is_lost { return "OK lost" }
+  if asked.flight.loss is not none { return "OK lost" }
 
   replier = Side.all[1 - Int(asked.sender)]
   var chances = List<Int>()
   for leaves in 0..=due {
     flight = @fly(replier, leaves, size)
-    if not flight.is_lost and flight.arrives <= due { chances.push(leaves) }
+    if flight.loss is none and flight.arrives <= due { chances.push(leaves) }
   }
 
   latest = chances.last() else return "OK unreachable"
@@ -120,23 +163,30 @@ fn World.latest_reply(self, asked: Sent, due: Int, size: Int) -> Text {
 }
 
 test "the reports agree with the model" (seed: u64) {
-  var rng = random.new(seed), state = State.new(), now = 0
+  var rng = random.new(seed), state = State.new()
   var world = random_world(edit rng)
   state.load(timeline_text.parse(world.entries))
   for _ in 0..16 {
-    now += rng.below(3) * rng.below(8)
+    world.clock += rng.below(3) * rng.below(8)
     (sender, size) = (Side.all[rng.below(2)], 1 + rng.below(3))
-    state.advance(now)
-    _ = state.send(sender, now, List.filled(size, u8(0)))
-    world.send(sender, now, size)
+    state.advance(world.clock)
+    _ = state.send(sender, world.clock, List.filled(size, u8('x')))
+    world.send(sender, size)
+    expect reports.status(state) == world.status()
+    expect reports.frames(state, sender, none) == world.listing(world.sent_by(sender))
   }
 
   for frame in world.log {
     id = FrameId { sender: frame.sender, number: frame.number }
-    report = reports.frame(state, id)
-    expect report.starts_with("OK {times_of(frame)} ")
-    expect report.contains("state=lost") == frame.flight.is_lost
-    expect reports.knowledge(state, id, none) == world.knowledge(frame)
+    expect reports.frame(state, id) == "OK {world.describe(frame)} payload={"x".repeat(frame.size)}"
+    expect reports.frames(state, frame.sender, frame.number)
+      == world.listing(world.sent_by(frame.sender)[frame.number..])
+
+    known = world.received(frame.sender, frame.sent)
+    expect reports.knowledge(state, id, none) == world.listing(known)
+    for at, last in known {
+      expect reports.knowledge(state, id, last.number) == world.listing(known[at + 1..])
+    }
 
     (due, size) = (rng.below(horizon), 1 + rng.below(3))
     expect reports.latest_reply(state, id, due, size) == world.latest_reply(frame, due, size)

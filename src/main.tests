@@ -1,7 +1,10 @@
 // These tests run the real main on a simulated network, disk and clock.
+import random
 import tasks
 import server/scenarios { close, power_loss, send_sigterm, start, wait, write_bytes }
+import ./model { World, written }
 import ./samples { plain_link }
+import ./side { Side }
 
 with scenarios
 
@@ -346,5 +349,67 @@ test "the example in README.md" {
       == "OK 1\nspacecraft-1 sent=0 leaves=0 arrives=600.95 bytes=19 state=received"
     expect ask("board", "LATEST spacecraft-1 1800 9")
       == "OK in-time known=600.95 earliest=600.95 latest=899.099999 margin=298.149999"
+  })
+}
+
+// ## Against the model
+
+// Each station hears just the frames that have newly arrived, and then the time.
+fn tick_with(edit world: World, micros: Int) {
+  was = world.clock
+  world.clock += micros
+  advance(written(world.clock))
+  for side in Side.all {
+    expect hear(side.name)
+      == if micros == 0 { "" } else { world.feed(side, has: world.received(side, was).size) }
+  }
+}
+
+// The board is told that the sender knew just what its feed had given it.
+fn send_with(edit world: World, side: Side, payload: Str) {
+  world.send(side, payload)
+  id = "{side.name}-{world.sent_by(side).size}"
+  expect ask(side.name, "SEND {written(world.clock)} {payload}") == "OK {id}"
+  expect hear(side.other().name) == ""
+  expect ask("board", "KNEW {id}") == world.listing(world.received(side, world.clock))
+}
+
+// A second client tries to resume from each of the other side's frames, and from one more.
+fn resume_with(world: World, side: Side) {
+  received = world.received(side, world.clock)
+  for number in 1..=world.sent_by(side.other()).size + 1 {
+    reply = ask("resumed", "HELLO {token_of(side.name)} {side.other().name}-{number}")
+    close("resumed")
+    expect reply == match received.find_where(frame => frame.number == number) {
+      some(at) => world.welcome(side, has: at + 1)
+      none => "ERR missing"
+    }
+  }
+}
+
+fn restart_with(world: World) {
+  power_loss()
+  start([])
+  expect redial("board") == "OK board"
+  for side in Side.all { expect redial(side.name) == world.welcome(side, has: 0) }
+}
+
+test "the feeds, resumed feeds and STATUS agree with the model, across restarts" (seed: u64) {
+  with_relay(() => {
+    var rng = random.new(seed)
+    var world = model.random_world(edit rng)
+    expect load(world.entries.join("\n")) == "OK"
+    for _ in 0..16 {
+      side = Side.all[rng.below(2)]
+      tick_with(edit world, rng.below(3) * rng.below(8))
+      send_with(edit world, side, model.random_payload(edit rng))
+      if rng.below(8) == 0 { resume_with(world, side) }
+      if rng.below(16) == 0 { restart_with(world) }
+      expect ask("board", "STATUS") == world.status()
+    }
+
+    tick_with(edit world, 1_000)
+    for side in Side.all { resume_with(world, side) }
+    expect ask("board", "STATUS") == world.status()
   })
 }

@@ -1,5 +1,6 @@
-// Compares the board's reports with a slow model, in a world so short that the model can try every
-// microsecond. The model is written from the rules' words, and calls none of the relay's code.
+// A slow model of the relay, in a world so short that it can try every microsecond. The model is
+// written from the rules' words, and calls none of the relay's code. The test here compares the
+// board's reports with it, and main.tests compares what the running relay sends.
 import random
 import ./channel { FrameId }
 import ./reports
@@ -11,19 +12,19 @@ const horizon = 120
 
 // Each list has a value for every microsecond.
 data Antenna { bits_per_second: List<Int>, is_out: List<Bool> }
-data Sent { sender: Side, number: Int, sent: Int, size: Int, flight: Flight }
-data Flight { leaves: Int, left: Int, arrives: Int, loss: Loss? }
-type Loss = leaving | arriving
+pub data Sent { sender: Side, number: Int, sent: Int, payload: Text, flight: Flight }
+pub data Flight { leaves: Int, left: Int, arrives: Int, loss: Loss? }
+pub type Loss = leaving | arriving
 
-type World {
+pub type World {
   travel: List<Int> = [],
   antennas: List<Antenna> = [],
-  entries: List<Text> = [],
-  clock: Int = 0,
+  pub entries: List<Text> = [],
+  pub clock: Int = 0,
   log: List<Sent> = [],
 }
 
-fn written(micros: Int) -> Text {
+pub fn written(micros: Int) -> Text {
   var text = "0.{micros.zero_pad(6)}"
   while text.ends_with("0") { _ = text.pop() }
   if micros == 0 { "0" } else { text }
@@ -48,7 +49,7 @@ fn World.draw_travel(edit self, edit rng: random.Rng) {
   @travel.grow_to(8 * horizon, from)
 }
 
-fn random_world(edit rng: random.Rng) -> World {
+pub fn random_world(edit rng: random.Rng) -> World {
   var world = World {}
   world.draw_travel(edit rng)
   for side in Side.all {
@@ -76,6 +77,10 @@ fn random_world(edit rng: random.Rng) -> World {
   world
 }
 
+pub fn random_payload(edit rng: random.Rng) -> Text {
+  "{100 + rng.below(900)}".first_bytes(1 + rng.below(3))
+}
+
 fn World.fly(self, sender: Side, leaves: Int, size: Int) -> Flight {
   (near, far) = (@antennas[Int(sender)], @antennas[1 - Int(sender)])
   var left = leaves
@@ -98,23 +103,41 @@ fn World.free_at(self, sender: Side, time: Int, cutoff: Int) -> Int {
   free
 }
 
-fn World.sent_by(self, sender: Side) -> List<Sent> { @log.filter(frame => frame.sender == sender) }
+pub fn World.sent_by(self, sender: Side) -> List<Sent> {
+  @log.filter(frame => frame.sender == sender)
+}
 
-fn World.send(edit self, sender: Side, size: Int) {
-  flight = @fly(sender, @free_at(sender, @clock, @clock + 1), size)
-  @log.push(Sent { sender, number: 1 + @sent_by(sender).size, sent: @clock, size, flight })
+pub fn World.send(edit self, sender: Side, payload: Str) {
+  flight = @fly(sender, @free_at(sender, @clock, @clock + 1), payload.size)
+  @log.push(Sent { sender, number: 1 + @sent_by(sender).size, sent: @clock, payload, flight })
 }
 
 // The frames that had reached a side by `time`. None overtakes another, so the log has their order.
-fn World.received(self, side: Side, time: Int) -> List<Sent> {
+pub fn World.received(self, side: Side, time: Int) -> List<Sent> {
   @log.filter(frame => {
     frame.sender != side and frame.flight.loss is none and frame.flight.arrives <= time
   })
 }
 
-// ## The board's reports
+pub fn Sent.id(self) -> Text { "{@sender.name}-{@number}" }
 
-fn Sent.id(self) -> Text { "{@sender.name}-{@number}" }
+// ## A station's feed
+
+// What a station is given now, if it already has this many frames.
+pub fn World.feed(self, side: Side, has: Int) -> Text {
+  var lines = ""
+  for frame in @received(side, @clock)[has..] {
+    lines.add("FRAME {frame.id()} {written(frame.flight.arrives)} {frame.payload}\n")
+  }
+
+  "{lines}CLOCK {written(@clock)}"
+}
+
+pub fn World.welcome(self, side: Side, has: Int) -> Text {
+  "OK {side.name} sent={@sent_by(side).size}\n{@feed(side, has)}"
+}
+
+// ## The board's reports
 
 fn World.stage(self, flight: Flight) -> Text {
   if flight.loss is some(loss) { return "lost-{loss.name}" }
@@ -125,16 +148,16 @@ fn World.stage(self, flight: Flight) -> Text {
 fn World.describe(self, frame: Sent) -> Text {
   (leaves, arrives) = (written(frame.flight.leaves), written(frame.flight.arrives))
   times = "sent={written(frame.sent)} leaves={leaves} arrives={arrives}"
-  "{frame.id()} {times} bytes={frame.size} state={@stage(frame.flight)}"
+  "{frame.id()} {times} bytes={frame.payload.size} state={@stage(frame.flight)}"
 }
 
-fn World.listing(self, frames: [Sent]) -> Text {
+pub fn World.listing(self, frames: [Sent]) -> Text {
   var reply = "OK {frames.size}"
   for frame in frames { reply.add("\n{@describe(frame)}") }
   reply
 }
 
-fn World.status(self) -> Text {
+pub fn World.status(self) -> Text {
   coming = @log.filter(frame => frame.flight.loss is none and frame.flight.arrives > @clock)
   next = coming.map(frame => frame.flight.arrives).min().map(time => written(time)) else "none"
   counts = "ground={@sent_by(:ground).size} spacecraft={@sent_by(:spacecraft).size}"
@@ -168,17 +191,17 @@ test "the reports agree with the model" (seed: u64) {
   state.load(timeline_text.parse(world.entries))
   for _ in 0..16 {
     world.clock += rng.below(3) * rng.below(8)
-    (sender, size) = (Side.all[rng.below(2)], 1 + rng.below(3))
+    (sender, payload) = (Side.all[rng.below(2)], random_payload(edit rng))
     state.advance(world.clock)
-    _ = state.send(sender, world.clock, List.filled(size, u8('x')))
-    world.send(sender, size)
+    _ = state.send(sender, world.clock, copy payload.bytes)
+    world.send(sender, payload)
     expect reports.status(state) == world.status()
     expect reports.frames(state, sender, none) == world.listing(world.sent_by(sender))
   }
 
   for frame in world.log {
     id = FrameId { sender: frame.sender, number: frame.number }
-    expect reports.frame(state, id) == "OK {world.describe(frame)} payload={"x".repeat(frame.size)}"
+    expect reports.frame(state, id) == "OK {world.describe(frame)} payload={frame.payload}"
     expect reports.frames(state, frame.sender, frame.number)
       == world.listing(world.sent_by(frame.sender)[frame.number..])
 

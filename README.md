@@ -99,14 +99,14 @@ The relay closes the connection after a refused `HELLO`, and after `ERR unknown`
 ## What's proved
 - No frame is recorded as arriving sooner than its sending time plus the travel time at that moment.
 - A frame's passage is worked out as lost exactly when an outage touches it at the sender's antenna as it leaves, or at the receiver's as it arrives.
-- The frames that are looked up as known to a sender, or as due to a station, are never lost or still in flight at the time in question.
+- The frames that are looked up as known to a sender, or as due to a station, are never lost or still in flight at the time in question. None that had arrived is left out, and they're in order of arrival. That none comes twice is checked on every call.
 - A reply that leaves at the latest moment meets the deadline, and no later one does. The verdict is `in-time` only if the frame has arrived by that moment, and `too-late` or `unreachable` only if the replier had no chance.
 - The clock never goes back. Once a frame is sent, neither it nor the timeline changes.
 
 These proofs take the store library's word for its tables.
 
 ## What's only tested
-- That no received frame is left out of a report or a station's feed, and finding when the replier's transmitter was free. The reports are compared with a slow model on random timelines.
+- Finding when the replier's transmitter was free. The reports and the feeds are compared with a slow model on random timelines.
 - Reading timelines and requests, passing the right side and time to the proved functions, and writing replies.
 - That each role has only its own commands, and that a station learns nothing of frames that haven't arrived.
 - That confirmed frames survive crashes and power failures, and that clients can act at once.

@@ -90,6 +90,15 @@ pub fn State.known_to_sender(self, id: FrameId, after: Int?, limit: Size) -> Lis
     }
   }
 
+  // It's credited with all that had arrived, once and in order.
+  spec incoming = @sent_by(id.sender.other())
+  claim if @sent_by(id.sender).frames.row(id.number) is some(asked)
+      and incoming.can_resume(after, asked.sent) {
+    succeeds and incoming.is_page(result, asked.sent, after, limit)
+  } else {
+    fails Refusal.missing
+  }
+
   @sent_by(id.sender.other()).received_by(@frame(id).sent, after, limit)
 }
 

@@ -5,7 +5,7 @@ part proofs/arrivals
 import server/store
 import ./link { FrameSize, Passage }
 import ./refusal { Refusal }
-import ./seconds { Time }
+import ./seconds { max_time, Time }
 import ./side { Side }
 import ./timeline { Timeline }
 
@@ -48,6 +48,52 @@ pub fn Channel.new() -> Channel { Channel {} }
 
 // ## Sending
 
+pub spec fn Channel.count(self) -> Size { @frames.size() }
+
+// When a frame that's sent at `now` can start to leave, if it's behind the one with this number.
+pub spec fn Channel.turn_after(self, number: Int, now: Time) -> Int {
+  max(now, @frames.row(number)?.passage.leaving.last else now)
+}
+
+// Whether this frame is saved with the times and the fate that the timeline gives it, for its own
+// side, its own payload's size and its own turn at the transmitter.
+pub spec fn Channel.has_true_frame(self, number: Int, timeline: Timeline, sender: Side) -> Bool {
+  number >= 1
+    and @frames.row(number) is some(frame)
+    and @contents.row(number)?.payload.size == frame.size
+    and Time.of(@turn_after(number - 1, frame.sent)) is some(start)
+    and link.cross(timeline, sender, start, frame.size) == frame.passage
+}
+
+pub spec fn Channel.has_room(self, size: FrameSize, limit: Quota) -> Bool {
+  @count() < limit.frames and @bytes_sent + size <= limit.bytes
+}
+
+// Whether the next frame would finish leaving before the clock runs out.
+pub spec fn Channel.has_time(
+  self,
+  timeline: Timeline,
+  sender: Side,
+  now: Time,
+  size: FrameSize,
+) -> Bool {
+  start = Time.of(@turn_after(@count(), now)) else return false
+  rate = timeline.antenna(sender).rate_at(start).bits_per_second
+  start + link.time_to_transmit(size, rate) <= max_time
+}
+
+// Whether this channel is `before` with one more frame, which has this sending time and payload.
+pub spec fn Channel.has_taken(self, before: Channel, now: Time, payload: Payload) -> Bool {
+  number = before.count() + 1
+  @count() == number
+    and @frames.row(number)?.sent == now
+    and @contents.row(number) is some(saved)
+    and saved.payload == payload
+    and @frames.differs_only_at(before.frames, number)
+    and @contents.differs_only_at(before.contents, number)
+    and @bytes_sent == before.bytes_sent + payload.size
+}
+
 // Queues a frame behind those that haven't finished leaving, and returns its number.
 pub fn Channel.send(
   edit self,
@@ -57,6 +103,19 @@ pub fn Channel.send(
   payload: Payload,
   limit: Quota = quota,
 ) -> Int {
+  claim if not (old self).has_room(payload.size, limit) {
+    fails Refusal.full
+  } else if not (old self).has_time(timeline, sender, now, payload.size) {
+    fails Refusal.range
+  } else {
+    succeeds
+      and result == @count()
+      and @has_taken(old self, now, payload)
+      and @has_true_frame(result, timeline, sender)
+  }
+
+  claim if fails { identical(self, old self) }
+
   count = @frames.size()
   if count >= limit.frames or payload.size > limit.bytes - @bytes_sent { fail Refusal.full }
 

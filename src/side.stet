@@ -5,3 +5,5 @@ pub table Side.other(self) -> Side {
   :ground     => :spacecraft
   :spacecraft => :ground
 }
+
+claim every side: Side { side.other() != side }

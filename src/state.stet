@@ -1,7 +1,7 @@
 // The saved record of the reenactment, and the rules that every change to it has to follow.
 import server/saved_state
 import server/store
-import ./channel { Channel, Frame, FrameId, Payload }
+import ./channel { Channel, Frame, FrameId, Payload, Quota }
 import ./refusal { Refusal }
 import ./seconds { Time }
 import ./side { Side }
@@ -64,11 +64,15 @@ fn State.new_frames_are_timely(self, before: Channel, after: Channel) -> Bool {
 
 // ## Reading
 
+pub spec fn State.loaded(self) -> Frozen<Timeline>? { @timelines.row(timeline_key) }
+
 pub fn State.timeline(self) -> Frozen<Timeline> {
   @timelines.get(timeline_key) else fail Refusal.unloaded
 }
 
 pub fn State.sent_by(self, side: Side) -> read Channel {
+  claim identical(result, if side is :ground { @from_ground } else { @from_spacecraft })
+
   match side {
     :ground => @from_ground
     :spacecraft => @from_spacecraft
@@ -125,6 +129,26 @@ pub fn State.load(edit self, take timeline: Timeline) {
 // is refused. Otherwise it would be credited with arrivals that its sender hadn't been shown.
 pub fn State.send(edit self, sender: Side, now: Time, payload: Payload) -> Int {
   claim if succeeds { now == @clock }
+
+  // A frame is refused only for README.md's reasons. Any other is saved, as it really fares.
+  spec before = (old self).sent_by(sender)
+  spec quota = Quota { frames: 200_000, bytes: 128 * 1_024 * 1_024 }
+  claim match (old self).loaded() {
+    none => fails Refusal.unloaded
+    some(_) if now != @clock => fails Refusal.stale
+    some(_) if not before.has_room(payload.size, quota) => fails Refusal.full
+    some(timeline) if not before.has_time(timeline, sender, now, payload.size) =>
+      fails Refusal.range
+    some(timeline) => succeeds
+      and result == @sent_by(sender).count()
+      and @sent_by(sender).has_taken(before, now, payload)
+      and @sent_by(sender).has_true_frame(result, timeline, sender)
+  }
+
+  claim if fails { identical(self, old self) }
+  claim @clock == old @clock
+    and identical(@timelines, old @timelines)
+    and identical(@sent_by(sender.other()), (old self).sent_by(sender.other()))
 
   timeline = @timeline()
   if now != @clock { fail Refusal.stale }

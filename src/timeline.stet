@@ -23,6 +23,8 @@ pub data Antenna { rates: List<Rate>, outages: List<Outage> }
 pub data Timeline { travel: Travel, ground: Antenna, spacecraft: Antenna }
 
 pub fn Timeline.antenna(self, side: Side) -> read Antenna {
+  claim result == if side is :ground { @ground } else { @spacecraft }
+
   match side {
     :ground => @ground
     :spacecraft => @spacecraft

@@ -98,7 +98,7 @@ The relay closes the connection after a refused `HELLO`, and after `ERR unknown`
 
 ## What's proved
 - No frame is recorded as arriving sooner than its sending time plus the travel time at that moment.
-- A frame's passage is worked out as lost exactly when an outage touches it at the sender's antenna as it leaves, or at the receiver's as it arrives.
+- Every saved frame has the times that the timeline gives it, for its own side, its own payload's size and its turn at the transmitter. It's lost exactly when an outage touches it at the sender's antenna as it leaves, or at the receiver's as it arrives.
 - A well-formed frame is accepted, unless there's no timeline, its time isn't the clock's, its side's quota is used up, or the clock would run out before it had left. It's saved with its payload and its passage. A refused one changes nothing.
 - The frames that are looked up as known to a sender, or as due to a station, are never lost or still in flight at the time in question. None that had arrived is left out, and they're in order of arrival. That none comes twice is checked on every call.
 - A reply that leaves at the latest moment meets the deadline, and no later one does. The verdict is `in-time` only if the frame has arrived by that moment, and `too-late` or `unreachable` only if the replier had no chance.

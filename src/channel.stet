@@ -161,6 +161,33 @@ pub fn Channel.busy_until(self, time: Int) -> Int {
   newest.first()?.passage.leaving.last else 0
 }
 
+// Frames are numbered from 1 with no gaps, in the order that they were sent and leave.
+pub spec fn Channel.is_in_order(self) -> Bool {
+  (every number: Int {
+    (@frames.row(number) is not none) == (1 <= number <= @count())
+  })
+    and every number: Int {
+      every later: Int {
+        if number <= later
+            and @frames.row(number) is some(frame)
+            and @frames.row(later) is some(next) {
+          frame.sent <= next.sent and 0 <= frame.passage.leaving.last <= next.passage.leaving.last
+        }
+      }
+    }
+}
+
+pub spec fn Channel.is_unused(self) -> Bool { @count() == 0 and @bytes_sent == 0 }
+
+// What's true of a side's whole record, after any number of changes.
+pub spec fn Channel.is_valid(self, timeline: Timeline, sender: Side, clock: Time) -> Bool {
+  @is_in_order() and @bytes_sent == @frames.sum(frame => frame.size) and every number: Int {
+    if @frames.row(number) is some(frame) {
+      frame.sent <= clock and @has_true_frame(number, timeline, sender)
+    }
+  }
+}
+
 // ## Receiving
 
 // A frame is known from the moment that its last bit arrives.

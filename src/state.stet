@@ -45,6 +45,11 @@ pub State is saved_state.Stored {
     kept_none_is_early =
       tx.keeps_rule("no frame arrives before its sending time plus travel time", none_is_early)
     proved require kept_none_is_early
+
+    // This one is only proved, since a check would scan the outages a second time for each frame.
+    if not tx.skips_proof {
+      proved require if before.is_valid() { after.is_valid() }
+    }
   }
 }
 
@@ -60,6 +65,29 @@ fn State.new_frames_are_timely(self, before: Channel, after: Channel) -> Bool {
       and @timelines.get(timeline_key) is some(timeline)
       and frame.keeps_to(timeline)
   })
+}
+
+// Every frame in the record has the times and the fate that the loaded timeline gives it.
+pub spec fn State.is_valid(self) -> Bool {
+  timeline = @loaded() else return @from_ground.is_unused() and @from_spacecraft.is_unused()
+  @from_ground.is_valid(timeline, :ground, @clock)
+    and @from_spacecraft.is_valid(timeline, :spacecraft, @clock)
+}
+
+pub proof fn new_state_is_valid() { claim State {}.is_valid() }
+
+// Rule 2 of NOTES.md, for any frame that was ever saved.
+pub proof fn only_outages_lose_frames(state: State, sender: Side, number: Int) {
+  require state.is_valid()
+  claim if state.sent_by(sender).frames.row(number) is some(frame) {
+    state.loaded() is some(timeline)
+      and frame.sent <= frame.passage.leaving.first < frame.passage.leaving.last
+      and frame.passage.arriving.first == timeline.travel.arrival(frame.passage.leaving.first)
+      and frame.passage.arriving.last == timeline.travel.arrival(frame.passage.leaving.last)
+      and (frame.passage.fate is not :delivered)
+        == (timeline.antenna(sender).is_out_during(frame.passage.leaving)
+          or timeline.antenna(sender.other()).is_out_during(frame.passage.arriving))
+  }
 }
 
 // ## Reading

@@ -101,13 +101,14 @@ The relay closes the connection after a refused `HELLO`, and after `ERR unknown`
 - Every saved frame has the times that the timeline gives it, for its own side, its own payload's size and its turn at the transmitter. It's lost exactly when an outage touches it at the sender's antenna as it leaves, or at the receiver's as it arrives.
 - A well-formed frame is accepted, unless there's no timeline, its time isn't the clock's, its side's quota is used up, or the clock would run out before it had left. It's saved with its payload and its passage. A refused one changes nothing.
 - The frames that are looked up as known to a sender, or as due to a station, are never lost or still in flight at the time in question. None that had arrived is left out, and they're in order of arrival. That none comes twice is checked on every call.
-- A reply that leaves at the latest moment meets the deadline, and no later one does. The verdict is `in-time` only if the frame has arrived by that moment, and `too-late` or `unreachable` only if the replier had no chance.
+- A reply that leaves at the latest moment meets the deadline, and no later one does. `earliest` is the first moment at which the frame has arrived, and all that the replier sent before then has left. The verdict is `in-time` exactly when that's no later than `latest`, and `unreachable` only if no moment would do.
+- If the verdict is `in-time` and the reply is really sent at `latest`, it's received by the deadline. That's unless the replier's quota is used up, or it has sent something else since the frame arrived.
 - The clock never goes back. Once a frame is sent, neither it nor the timeline changes.
 
 These proofs take the store library's word for its tables.
 
 ## What's only tested
-- Finding when the replier's transmitter was free. The reports and the feeds are compared with a slow model on random timelines.
+- The reports and the feeds are compared with a slow model on random timelines.
 - Reading timelines and requests, passing the right side and time to the proved functions, and writing replies.
 - That each role has only its own commands, and that a station learns nothing of frames that haven't arrived.
 - That confirmed frames survive crashes and power failures, and that clients can act at once.

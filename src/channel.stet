@@ -154,11 +154,26 @@ pub fn Frame.keeps_to(self, timeline: Timeline) -> Bool {
   @passage.arriving.last > @sent and @passage.arriving.last >= timeline.travel.arrival(@sent)
 }
 
+// Whether every frame that was sent before `time` has left by `moment`.
+pub spec fn Channel.is_clear_at(self, moment: Int, time: Int) -> Bool {
+  every number: Int {
+    if @frames.row(number) is some(frame) and frame.sent < time {
+      frame.passage.leaving.last <= moment
+    }
+  }
+}
+
 // Returns when the transmitter finishes with the frames that were sent before `time`. If there are
 // none, it's free from the start.
 pub fn Channel.busy_until(self, time: Int) -> Int {
-  newest = @frames.all_by(it => it.sent).before((time, 0)).reversed().limit(1).values()
-  newest.first()?.passage.leaving.last else 0
+  claim if @is_in_order() { @is_clear_at(result, time) }
+  claim if @is_in_order() {
+    every sooner in 0..result { not @is_clear_at(sooner, time) }
+  }
+
+  newest = @frames.all_by(it => it.sent).before((time, 0)).reversed().limit(1).to_list()
+  (_, frame) = newest.first() else return 0
+  frame.passage.leaving.last
 }
 
 // Frames are numbered from 1 with no gaps, in the order that they were sent and leave.

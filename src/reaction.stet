@@ -1,9 +1,11 @@
 // Whether a frame's receiver could have replied in time.
-import ./channel { Frame }
+import ./channel { Frame, FrameId, Payload }
 import ./deadline { meets }
 import ./link { FrameSize }
+import ./refusal { Refusal }
 import ./seconds { Time }
 import ./side { Side }
+import ./state { State }
 import ./timeline { Timeline }
 
 // `known` is when the frame arrives. A reply can leave from `earliest`, which is later if the
@@ -16,8 +18,56 @@ pub type Verdict =
   | unreachable  // No reply could meet the deadline, whenever it left.
   | lost         // The frame never arrives, so there's nothing to reply to.
 
+// Whether a reply to `frame` could leave at `start`. The frame has to have arrived, and what the
+// replier had sent before then has to have left.
+spec fn can_leave(state: State, replier: Side, frame: Frame, start: Int) -> Bool {
+  known = frame.passage.arriving.last
+  known <= start and state.sent_by(replier).is_clear_at(start, known)
+}
+
+// Whether `verdict` is right about a reply to `frame`, going only by the record.
+spec fn is_right(
+  verdict: Verdict,
+  state: State,
+  replier: Side,
+  frame: Frame,
+  size: FrameSize,
+  due: Time,
+) -> Bool {
+  timeline = state.loaded() else return false
+  if frame.passage.fate is not :delivered { return verdict is :lost }
+  match verdict {
+    :lost => false
+    :unreachable => every start: Time { not meets(timeline, replier, size, start, due) }
+    :in_time(window) | :too_late(window) => window.known == frame.passage.arriving.last
+      and (every start: Int {
+        can_leave(state, replier, frame, start) == (start >= window.earliest)
+      })
+      and meets(timeline, replier, size, window.latest, due)
+      and (every later: Time {
+        if later > window.latest { not meets(timeline, replier, size, later, due) }
+      })
+      and (verdict is :in_time(_)) == can_leave(state, replier, frame, window.latest)
+  }
+}
+
+// Judges whether this frame's receiver could have got a reply of `size` bytes back by `due`.
+pub fn judge_reply(state: State, id: FrameId, size: FrameSize, due: Time) -> Verdict {
+  claim if state.is_valid() {
+    match state.sent_by(id.sender).frames.row(id.number) {
+      some(frame) => succeeds and is_right(result, state, id.sender.other(), frame, size, due)
+      none => fails Refusal.missing
+    }
+  }
+
+  frame = state.frame(id)
+  replier = id.sender.other()
+  busy_until = state.sent_by(replier).busy_until(frame.passage.arriving.last)
+  judge(state.timeline(), frame, replier, busy_until, size, due)
+}
+
 // `busy_until` is when the replier finishes transmitting what it sent before `frame` arrived.
-pub fn judge(
+fn judge(
   timeline: Timeline,
   frame: Frame,
   replier: Side,
@@ -48,10 +98,43 @@ pub fn judge(
     }
   }
 
+  claim if result is :unreachable {
+    every start: Time { not meets(timeline, replier, size, start, due) }
+  }
+
+  claim if result is :too_late(window) { window.latest < window.earliest }
+
   if frame.passage.fate is not :delivered { return :lost }
 
   latest = deadline.latest_departure(timeline, replier, size, due) else return :unreachable
   known = frame.passage.arriving.last
   window = Window { known, earliest: max(known, busy_until), latest }
   if window.earliest <= latest { :in_time(window) } else { :too_late(window) }
+}
+
+// Nothing calls this. It proves that `in-time` never blames a side for a chance that it didn't
+// have: if the board moves the clock to `latest` and the reply is really sent then, it gets there.
+pub fn reply_at_latest_is_in_time(
+  edit state: State,
+  id: FrameId,
+  reply: Payload,
+  due: Time,
+) -> ProofOnly<Bool> fails nothing {
+  claim if (old state).is_valid() { result }
+
+  verdict = judge_reply(state, id, reply.size, due) catch _ { return proof_only(true) }
+  :in_time(window) = verdict else return proof_only(true)
+  state.advance(window.latest) catch _ { return proof_only(true) }
+
+  // The reply takes the place of anything that was sent once the frame had arrived.
+  replier = id.sender.other()
+  spec has_sent_since = any sent: Int {
+    state.sent_by(replier).frames.row(sent) is some(frame) and frame.sent >= window.known
+  }
+
+  number = state.send(replier, window.latest, reply) catch refusal {
+    return proof_only(has_sent_since or refusal is :full)
+  }
+
+  proof_only(has_sent_since or state.sent_by(replier).received(number, due) is not none)
 }

@@ -31,10 +31,7 @@ pub fn knowledge(state: State, id: FrameId, after: Int?) -> Text {
 }
 
 pub fn latest_reply(state: State, id: FrameId, due: Time, size: FrameSize) -> Text {
-  received = state.frame(id)
-  replier = id.sender.other()
-  busy_until = state.sent_by(replier).busy_until(received.passage.arriving.last)
-  match reaction.judge(state.timeline(), received, replier, busy_until, size, due) {
+  match reaction.judge_reply(state, id, size, due) {
     :in_time(window) =>
       "OK in-time {times_of(window)} margin={seconds.format(window.latest - window.known)}"
     :too_late(window) =>

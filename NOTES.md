@@ -7,6 +7,7 @@ SPEC.md is a short brief. Each question has the answer that the relay gives toda
 - **A frame takes time to leave and to arrive. How much of it does an outage have to touch?** Any of it, including the instant of its last bit.
 - **Can the spacecraft's antenna be out too?** Yes, by the same rule as the ground's. A timeline needn't list any such outage.
 - **Has a side "received" a frame that arrived while its program was disconnected?** Yes. The report shows what a side could have known, so it goes by what reached the antenna. The program is given the frame when it dials in again.
+- **May a frame that arrives show that earlier ones were lost?** Yes. Its id has its sender's count, as a real frame's counter does, so a station that's given `spacecraft-3` after `spacecraft-1` can tell that one is missing. It may also arrive later for having waited behind a lost one. Until such a frame arrives, the station can tell nothing.
 - **Whose reply is "a reply", and what meets the deadline?** The frame's receiver replies to its sender, and the reply's last bit has to arrive by the deadline. The board gives the reply's size. Time to think, or to act on the reply, isn't counted.
 - **Does other traffic hold up that reply?** Frames that the replier sent before the frame arrived do, since they were already committed. Later ones don't, since it could have sent the reply instead.
 

@@ -82,6 +82,13 @@ pub spec fn Channel.has_time(
   start + link.time_to_transmit(size, rate) <= max_time
 }
 
+// Whether two channels have used as much of their quotas, and can next transmit at the same time.
+pub spec fn Channel.has_same_load(self, other: Channel, now: Time) -> Bool {
+  @count() == other.count()
+    and @bytes_sent == other.bytes_sent
+    and @turn_after(@count(), now) == other.turn_after(other.count(), now)
+}
+
 // Whether this channel is `before` with one more frame, which has this sending time and payload.
 pub spec fn Channel.has_taken(self, before: Channel, now: Time, payload: Payload) -> Bool {
   number = before.count() + 1

@@ -1,0 +1,91 @@
+// Proves that a station learns of the other only from frames that have arrived. It compares any two
+// records that look alike from one side, and shows that the side is told the same in both. Nothing
+// calls this code.
+part proofs/pages
+
+import ./channel { Channel, Frame, Payload, place }
+import ./refusal { Refusal }
+import ./seconds { Time }
+import ./side { Side }
+import ./state { State }
+import ./view
+
+// Two records look alike if they agree on the clock, on the side's own transmitter, and on what it
+// has received. They may differ in all else: the travel times, the outages, the other side's rates,
+// its frames that are lost or in flight, and what became of this side's own.
+spec fn look_alike(one: State, other: State, side: Side) -> Bool {
+  one.clock == other.clock
+    and one.loaded()?.antenna(side).rates == other.loaded()?.antenna(side).rates
+    and one.sent_by(side).has_same_load(other.sent_by(side), one.clock)
+    and bring_the_same(one.sent_by(side.other()), other.sent_by(side.other()), one.clock)
+}
+
+// Whether each frame that has arrived has the same number, time of arrival and payload in both.
+spec fn bring_the_same(one: Channel, other: Channel, clock: Time) -> Bool {
+  every number: Int {
+    one.received(number, clock)?.passage.arriving.last
+        == other.received(number, clock)?.passage.arriving.last
+      and if one.received(number, clock) is not none {
+        one.contents.row(number) == other.contents.row(number)
+      }
+  }
+}
+
+// A refusal could give a frame away too, so it's compared like any reply.
+type Outcome<T> = replied(T) | refused(Refusal)
+
+fn outcome<T>(ask: fn() -> T fails Refusal) -> Outcome<T> {
+  :replied(ask() catch refusal { return :refused(refusal) })
+}
+
+pub fn welcome_is_the_same(one: State, other: State, side: Side, after: Int?) -> Bool
+    fails nothing {
+  claim if look_alike(one, other, side) { result }
+
+  outcome(() => view.welcome(one, side, after)) == outcome(() => view.welcome(other, side, after))
+}
+
+pub fn batch_is_the_same(one: State, other: State, side: Side, time: Time, after: Int?) -> Bool
+    fails nothing {
+  claim if look_alike(one, other, side) { result }
+
+  proof pages_agree(
+    one.sent_by(side.other()),
+    other.sent_by(side.other()),
+    one.clock,
+    time,
+    after,
+    view.frames_per_batch,
+  )
+  outcome(() => view.next_batch(one, side, time, after))
+    == outcome(() => view.next_batch(other, side, time, after))
+}
+
+pub fn frame_line_is_the_same(one: State, other: State, side: Side, number: Int) -> Bool
+    fails nothing {
+  claim if look_alike(one, other, side) { result }
+
+  outcome(() => view.frame_line(one, side, number))
+    == outcome(() => view.frame_line(other, side, number))
+}
+
+// The records still look alike afterward, so no later request can tell them apart either.
+pub fn send_is_the_same(
+  edit one: State,
+  edit other: State,
+  side: Side,
+  now: Time,
+  payload: Payload,
+) -> Bool fails nothing {
+  claim if look_alike(old one, old other, side) { result and look_alike(one, other, side) }
+
+  outcome(() => view.send(edit one, side, now, payload))
+    == outcome(() => view.send(edit other, side, now, payload))
+}
+
+// Whatever the other side sends, and whether or not it's taken, the record looks as it did.
+pub fn send_is_unseen(edit state: State, side: Side, now: Time, payload: Payload) fails nothing {
+  claim look_alike(old state, state, side)
+
+  _ = outcome(() => view.send(edit state, side.other(), now, payload))
+}

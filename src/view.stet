@@ -1,0 +1,37 @@
+// All that a station is told of the record, apart from the clock. privacy.stet proves that none of
+// it depends on a frame that hasn't arrived, so add a proof there for any function that's new here.
+import ./channel { FrameId, Payload }
+import ./seconds { Time }
+import ./side { Side }
+import ./state { State }
+import ./words
+
+pub const frames_per_batch = 1_000
+
+// `after` is the last frame that the client says it has. After a lost reply, the count tells it
+// whether its own frame was taken.
+pub fn welcome(state: State, side: Side, after: Int?) -> Text {
+  if after is some(number) {
+    _ = state.sent_by(side.other()).arrival_of(number, state.clock)
+  }
+
+  "OK {side.name} sent={state.sent_by(side).frames.size()}"
+}
+
+// Returns the numbers of the next frames that this side had received by `time`.
+pub fn next_batch(state: State, side: Side, time: Time, after: Int?) -> List<Int> {
+  require time <= state.clock
+
+  state.sent_by(side.other()).received_by(time, after, frames_per_batch).map(row => row.0)
+}
+
+pub fn frame_line(state: State, side: Side, number: Int) -> Text {
+  id = FrameId { sender: side.other(), number }
+  arrival = state.sent_by(id.sender).arrival_of(number, state.clock)
+  "FRAME {id} {seconds.format(arrival)} {words.escape(state.sent_by(id.sender).payload(number))}"
+}
+
+// The reply is the same whatever the frame's fate, which its sender has no way to know.
+pub fn send(edit state: State, side: Side, now: Time, payload: Payload) -> Text {
+  "OK {FrameId { sender: side, number: state.send(side, now, payload) }}"
+}

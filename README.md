@@ -104,6 +104,7 @@ The relay closes the connection after a refused `HELLO`, and after `ERR unknown`
 - A reply that leaves at the latest moment meets the deadline, and no later one does. `earliest` is the first moment at which the frame has arrived, and all that the replier sent before then has left. The verdict is `in-time` exactly when that's no later than `latest`, and `unreachable` only if no moment would do.
 - If the verdict is `in-time` and the reply is really sent at `latest`, it's received by the deadline. That's unless the replier's quota is used up, or it has sent something else since the frame arrived.
 - A station's welcome, the frames that it's given and the replies to its `SEND`, refusals included, depend only on the clock, its own transmitter, and the id, arrival time and payload of each frame that has reached it.
+- Only a client that signed in with the board's token moves the clock or loads a timeline, and only a station sends a frame. A load is accepted until the first frame is sent.
 - The clock never goes back. Once a frame is sent, neither it nor the timeline changes.
 
 These proofs take the store library's word for its tables.

@@ -9,9 +9,19 @@ import tasks
 import server/config
 import server/listener
 import server/saved_state
+import ./board
 import ./privacy
-import ./state { database }
+import ./state { database, State }
+import ./station
 import ./talk
+
+// Only the board moves the clock or loads a timeline, and only a station sends a frame. Each
+// has to sign in first.
+claim never uses State.advance except [board.serve]
+claim never uses State.load except [board.serve]
+claim never uses State.send except [station.serve]
+claim never uses board.serve except [talk.handle_connection]
+claim never uses station.serve except [talk.handle_connection]
 
 data Options is cli.Cli {
   listen: net.Address,  // where the board, the console and the simulator dial in

@@ -149,6 +149,10 @@ pub fn State.advance(edit self, to: Time) {
 }
 
 pub fn State.load(edit self, take timeline: Timeline) {
+  claim succeeds == not (old self).has_frames()
+  claim if succeeds { @loaded() is some(loaded) and loaded == old timeline }
+  claim @clock == old @clock
+
   if @has_frames() { fail Refusal.started }
   @timelines.put(timeline_key, Frozen.of(timeline))
 }

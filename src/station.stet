@@ -6,7 +6,7 @@ import ./refusal { Refusal }
 import ./replies
 import ./seconds { Time }
 import ./side { Side }
-import ./state { database }
+import ./state { database, State }
 import ./view
 import ./words
 
@@ -14,6 +14,10 @@ const max_line_size = 64 + 3 * link.max_frame_size  // Every byte of a payload m
 
 // `resume` is the rest of the greeting, which may name the last frame that the client has.
 pub fn serve(edit connection: listener.Connection, side: Side, resume: [Str]) {
+  // A station reaches the frames and the timeline only through view.stet.
+  claim never uses State.sent_by except [view.welcome, view.next_batch, view.frame_line]
+  claim never uses State.timeline except [view.send]
+
   var last_given = words.cursor(resume, side.other()) catch reason {
     return connection.send("ERR {reason.name}\n")
   }

@@ -33,6 +33,15 @@ pub fn read_tokens() -> config.Tokens {
 }
 
 pub fn handle_connection(edit connection: listener.Connection, tokens: config.Tokens) {
+  // A client is only served in the role that its token was issued for.
+  claim before board.serve(_) {
+    last auth_throttle.verify_token_text returned :valid(owner) and owner == "board"
+  }
+
+  claim before station.serve(_, side, _) {
+    last auth_throttle.verify_token_text returned :valid(owner) and owner == side.name
+  }
+
   connection.mark_idle()
   line = connection.read_line(max_greeting_size)
   greeting = words.split(line) catch _ { return connection.send("ERR unknown\n") }

@@ -230,6 +230,45 @@ test "a station hears the same, whatever has been lost or is still on its way" {
   })
 }
 
+// Returns all that a side hears in 300 seconds, while it sends and probes as `seed` says. The other
+// side's first frames arrive. If there's a `secret`, it then sends others that are lost or are
+// still in flight at the end, and an outage of its own loses some of this side's.
+fn transcript(side: Side, seed: u64, secret: u64?) -> List<Text> {
+  (near, far) = (side.name, side.other().name)
+  var heard = List<Text>(), rng = random.new(seed), hidden = random.new(secret else 0)
+  with_relay(() => {
+    far_outage: Text = if secret is none { "" } else { "OUTAGE {far} {50 + hidden.below(200)} 300" }
+    expect load("{plain_link}\nOUTAGE {near} 150 290\n{far_outage}") == "OK"
+    for time in 0..=300 by 25 {
+      advance("{time}")
+      if time < 50 {
+        send_at("{time}", far, model.random_payload(edit rng))
+      } else if secret is not none {
+        for _ in 0..hidden.below(3) { send_at("{time}", far, model.random_payload(edit hidden)) }
+      }
+
+      heard.push(hear(near))
+      heard.push(ask(near, "SEND {time + rng.below(4) / 3} {model.random_payload(edit rng)}"))
+      heard.push(ask("probe", "HELLO {token_of(near)} {far}-{1 + rng.below(8)}"))
+      close("probe")
+    }
+
+    heard.push(redial(near))
+  })
+
+  heard
+}
+
+test "a station hears the same in two worlds that differ in what hasn't reached it" (
+  seed: u64,
+  secret: u64,
+) {
+  side = each(Side.all)
+  heard = transcript(side, seed, none)
+  expect heard[heard.size - 1].count("FRAME") == 2
+  expect transcript(side, seed, secret) == heard
+}
+
 test "a station that stops reading holds up nobody, and misses nothing" {
   with_relay(() => {
     expect load("{plain_link}\nRATE spacecraft 1 8000000") == "OK"
@@ -257,6 +296,20 @@ test "whatever fails, a confirmed frame arrives once, and the welcome says if on
     frames = if was_taken { "FRAME ground-1 104 safe\n" } else { "" }
     expect ask("spacecraft again", "HELLO {token_of("spacecraft")}")
       == "OK spacecraft sent=0\n{frames}CLOCK 999"
+  })
+}
+
+test "whatever fails, a time or a frame that a station has heard isn't taken back" {
+  with_relay(() => {
+    expect load(plain_link) == "OK"
+    send_at("0", "spacecraft", "fault")
+    (reply, heard) =
+      simulate(() => tasks.all(() => ask("board", "ADVANCE 200"), () => hear("ground")))
+
+    welcome = ask("ground again", "HELLO {token_of("ground")}")
+    has_moved = welcome == "OK ground sent=0\nFRAME spacecraft-1 105 fault\nCLOCK 200"
+    expect has_moved
+      or (welcome == "OK ground sent=0\nCLOCK 0" and reply != "OK 200" and heard == "")
   })
 }
 

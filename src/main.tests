@@ -61,6 +61,30 @@ test "a line that isn't a command closes the connection, and the lines after it 
   })
 }
 
+test "a request with a word too many or too few is unknown, and closes the connection" {
+  with_relay(() => {
+    (connection, line) = each(
+      ("new", "HELLO"),
+      ("new", "HELLO {token_of("board")} ground-1"),
+      ("new", "HELLO {token_of("ground")} spacecraft-1 spacecraft-2"),
+      ("board", "KNEW ground-1 spacecraft-1 spacecraft-2"),
+      ("board", "LATEST ground-1 9"),
+      ("ground", "SEND 0"),
+    )
+    reply = write_bytes(connection, "{line}\n", 1s)
+    expect reply.bytes() == "ERR unknown\n"
+    expect reply.is_closed()
+  })
+}
+
+test "a line that isn't UTF-8 is unknown, and closes the connection" {
+  with_relay(() => {
+    reply = write_bytes(each("new", "board"), concat(["HELLO ", [u8(0xff)], "\n"]), 1s)
+    expect reply.bytes() == "ERR unknown\n"
+    expect reply.is_closed()
+  })
+}
+
 test "a shutdown doesn't wait for idle clients" {
   with_relay(() => {
     since = scenarios.checkpoint()

@@ -149,7 +149,7 @@ pub fn State.advance(edit self, to: Time) {
 }
 
 pub fn State.load(edit self, take timeline: Timeline) {
-  claim succeeds == not (old self).has_frames()
+  claim succeeds == (old @from_ground.count() == 0 and old @from_spacecraft.count() == 0)
   claim if succeeds { @loaded() is some(loaded) and loaded == old timeline }
   claim @clock == old @clock
 

@@ -21,6 +21,11 @@ pub fn welcome(state: State, side: Side, after: Int?) -> Text {
 // Returns the numbers of the next frames that this side had received by `time`.
 pub fn next_batch(state: State, side: Side, time: Time, after: Int?) -> List<Int> {
   require time <= state.clock
+  spec incoming = state.sent_by(side.other())
+  claim succeeds == incoming.can_resume(after, time)
+  claim if succeeds and incoming.received_by(time, after, 1_000) returns page {
+    result == page.map(row => row.0)
+  }
 
   state.sent_by(side.other()).received_by(time, after, frames_per_batch).map(row => row.0)
 }

@@ -97,21 +97,33 @@ A refused request gets `ERR` and a word, and changes nothing. src/refusal.stet e
 The relay closes the connection after a refused `HELLO`, and after `ERR unknown`, `ERR long` (too much input), `ERR busy` or `ERR down` (it couldn't save). After `ERR down` or no reply, the request may have taken effect, so check `sent=` before you send a frame again.
 
 ## What's proved
-- No frame is recorded as arriving sooner than its sending time plus the travel time at that moment.
-- Every saved frame has the times that the timeline gives it, for its own side, its own payload's size and its turn at the transmitter. It's lost exactly when an outage touches it at the sender's antenna as it leaves, or at the receiver's as it arrives.
-- A well-formed frame is accepted, unless there's no timeline, its time isn't the clock's, its side's quota is used up, or the clock would run out before it had left. It's saved with its payload and its passage. A refused one changes nothing.
-- The frames that are looked up as known to a sender, or as due to a station, are never lost or still in flight at the time in question. None that had arrived is left out, and they're in order of arrival. That none comes twice is checked on every call.
-- A reply that leaves at the latest moment meets the deadline, and no later one does. `earliest` is the first moment at which the frame has arrived, and all that the replier sent before then has left. The verdict is `in-time` exactly when that's no later than `latest`, and `unreachable` only if no moment would do.
-- If the verdict is `in-time` and the reply is really sent at `latest`, it's received by the deadline. That's unless the replier's quota is used up, or it has sent something else since the frame arrived.
-- A station's welcome, the frames that it's given and the replies to its `SEND`, refusals included, depend only on the clock, its own transmitter, and the id, arrival time and payload of each frame that has reached it.
-- Only a client that signed in with the board's token moves the clock or loads a timeline, and only a station sends a frame. A load is accepted until the first frame is sent.
-- The clock never goes back. Once a frame is sent, neither it nor the timeline changes.
+The numbers are those of the rules in NOTES.md.
 
-These proofs take the store library's word for its tables.
+1. No frame is recorded as arriving sooner than its sending time plus the travel time at that moment.
+2. Every saved frame has the times that the timeline gives it, for its own side, its own payload's size and its turn at the transmitter. It's lost exactly when an outage touches it at the sender's antenna as it leaves, or at the receiver's as it arrives.
+   - The record takes any well-formed frame, with its payload, unless there's no timeline, its time isn't the clock's, its side's quota is used up, or the clock would run out before it had left. A refused one changes nothing.
+3. The frames that are looked up as known to a sender, or as due to a station, are never lost or still in flight at the time in question. They're in order of arrival, and a page only leaves one out if it has filled up with earlier ones.
+4. A reply that leaves at `latest` meets the deadline, and no later one does. `earliest` is the first moment at which the frame has arrived, and all that the replier sent before then has left. The verdict is `in-time` exactly when that's no later than `latest`, and `unreachable` only if no moment would do.
+   - If the verdict is `in-time` and the reply is really sent at `latest`, it's received by the deadline. That's unless the replier's quota is used up, or it has sent something else since the frame arrived.
+5. A station's welcome, the frames that it's given and the replies to its `SEND`, refusals included, depend on just these: the clock, whether a timeline is loaded, its own rates, queue and quota, and the id, arrival time and payload of each frame that has reached it.
+6. Only a client that signed in with the board's token moves the clock or loads a timeline, and only a station sends a frame. The clock never goes back.
+7. Once a frame is sent, neither it nor the timeline changes.
+
+### Where the proofs stop
+- They take the libraries' word for the store's tables, and for whose token is whose.
+- They're about the record and the answers that are worked out from it. Reading requests and sending the answers are only tested, and a save can still fail with `ERR down`.
+- Rules 2 and 4 are proved for a record that the relay built from an empty folder. Nothing checks the frames again when a folder is opened.
+- Rule 5 is proved for the functions in src/view.stet, and the compiler checks that a station's connection reaches the frames and the timeline only through those. It says nothing of how long a reply takes, or of a failure that both sides share, such as a full disk. A frame that does arrive can show that earlier ones were lost, as NOTES.md explains.
+
+## What's checked as it runs
+- That no frame comes twice in a page, and that a station's feed isn't asked about a time beyond the clock. If either were false, the connection would end with no answer.
+- Rules 1 and 7, and that the clock never goes back, are checked before each change is saved, as well as proved.
 
 ## What's only tested
-- The reports and the feeds are compared with a slow model on random timelines.
-- Reading timelines and requests, passing the right side and time to the proved functions, and writing replies.
-- That each role has only its own commands, and that a station learns nothing of frames that haven't arrived.
-- That confirmed frames survive crashes and power failures, and that clients can act at once.
+- Reading timelines and requests, passing the right side and time to the proved functions, and writing replies, including `STATUS`, each frame's state, `margin` and `short`.
+- Going on from one page to the next, so that a feed gives every frame once, and before the `CLOCK` line that covers it.
+- That a station's whole connection, and not just src/view.stet, gives it the same lines in two worlds that differ in what hasn't reached it.
+- That confirmed frames and times survive crashes and power failures, and that clients can act at once.
 - The largest timeline, frames and quotas, through the built program.
+
+The board's reports, the stations' feeds and resumed feeds are all compared with a slow model, on random timelines of up to eight `TRAVEL` entries.

@@ -337,6 +337,35 @@ test "whatever fails, a time or a frame that a station has heard isn't taken bac
   })
 }
 
+// ## Sending again
+
+// Sends the ground's first frames at time 0, without waiting for each reply.
+fn send_burst(payloads: [Text], patience: Duration) {
+  lines = payloads.map(payload => "SEND 0 {payload}\n").join("")
+  _ = write_bytes("ground", lines, patience)
+}
+
+// Does what README.md says to do after no reply.
+fn send_again(payloads: [Text]) {
+  welcome = redial("ground").lines()[0].strip_prefix("OK ground sent=")?.to_int()
+  sent = welcome else panic("the welcome has a count")
+  for payload in payloads[sent..] { _ = ask("ground", "SEND 0 {payload}") }
+}
+
+test "a frame that's sent again while the first is still being saved arrives once" {
+  with_relay(() => {
+    expect load(plain_link) == "OK"
+    scenarios.set_disk_fault(:slow(3s))
+    send_burst(["burn"], patience: 1s)
+    send_again(["burn"])
+
+    scenarios.set_disk_fault(:ok)
+    wait(1m)
+    advance("999")
+    expect hear("spacecraft") == "FRAME ground-1 104 burn\nCLOCK 999"
+  })
+}
+
 // ## Reports
 
 test "a station can't ask the board's questions, and the board can't send frames" {

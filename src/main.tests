@@ -339,30 +339,68 @@ test "whatever fails, a time or a frame that a station has heard isn't taken bac
 
 // ## Sending again
 
-// Sends the ground's first frames at time 0, without waiting for each reply.
-fn send_burst(payloads: [Text], patience: Duration) {
-  lines = payloads.map(payload => "SEND 0 {payload}\n").join("")
-  _ = write_bytes("ground", lines, patience)
-}
+// The lines that send the ground's first frames at time 0.
+fn send_lines(payloads: [Text]) -> List<Text> { payloads.map(payload => "SEND 0 {payload}") }
 
 // Does what README.md says to do after no reply.
 fn send_again(payloads: [Text]) {
-  welcome = redial("ground").lines()[0].strip_prefix("OK ground sent=")?.to_int()
-  sent = welcome else panic("the welcome has a count")
-  for payload in payloads[sent..] { _ = ask("ground", "SEND 0 {payload}") }
+  welcome = ask("ground again", "HELLO {token_of("ground")}").lines()[0]
+  sent = welcome.strip_prefix("OK ground sent=")?.to_int() else panic("the welcome has a count")
+  for line in send_lines(payloads)[sent..] { _ = ask("ground again", line) }
 }
 
 test "a frame that's sent again while the first is still being saved arrives once" {
   with_relay(() => {
     expect load(plain_link) == "OK"
     scenarios.set_disk_fault(:slow(3s))
-    send_burst(["burn"], patience: 1s)
+    _ = write_bytes("ground", "{send_lines(["burn"])[0]}\n", 1s)
+    close("ground")
     send_again(["burn"])
 
     scenarios.set_disk_fault(:ok)
     wait(1m)
     advance("999")
     expect hear("spacecraft") == "FRAME ground-1 104 burn\nCLOCK 999"
+  })
+}
+
+type Mishap = slow_network | slow_disk | failing_disk | full_disk | power_failure
+
+// The console sends a burst without waiting for replies. Only the start of it gets through before
+// the console gives up, and the rest reaches the old connection at the very end.
+test "whatever becomes of a burst, a console that sends it again gets each frame there once" (
+  seed: u64,
+) {
+  with_relay(() => {
+    var rng = random.new(seed)
+    payloads = List.filled_by(1 + rng.below(4), _ => "{rng.below(3)}")
+    burst = "{send_lines(payloads).join("\n")}\n"
+    cut = min(rng.below(2 * burst.size), burst.size)
+    mishap = each(Mishap.all)
+
+    expect load(plain_link) == "OK"
+    scenarios.set_disk_fault(match mishap {
+      :slow_network => :ok
+      :slow_disk | :power_failure => :slow(Duration.from_ms(rng.below(3_000)))
+      :failing_disk => :error
+      :full_disk => :full
+    })
+
+    _ = write_bytes("ground", burst[..cut], Duration.from_ms(1 + rng.below(2_000)))
+
+    if mishap is :power_failure { power_loss() }
+    scenarios.set_disk_fault(:ok)
+    if mishap is :power_failure { start([]) }
+    if mishap is :failing_disk | :full_disk { wait(1m) }
+
+    send_again(payloads)
+    _ = write_bytes("ground", burst[cut..], 1s)
+    wait(1m)
+
+    _ = redial("board")
+    advance("999")
+    frames = List.filled_by(payloads.size, i => "FRAME ground-{i + 1} {101 + i} {payloads[i]}\n")
+    expect redial("spacecraft") == "OK spacecraft sent=0\n{frames.join("")}CLOCK 999"
   })
 }
 

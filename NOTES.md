@@ -19,6 +19,7 @@ SPEC.md is a short brief. Each question has the answer that the relay gives toda
 5. The console and the simulator learn about each other only from frames that have arrived.
 6. Only the board moves the clock, and never backward.
 7. The record is never rewritten: a confirmed frame keeps its times and its fate, even through a crash.
+8. A frame that names its id is in the record at most once, however often it's sent.
 
 ## Other rules
 - Each side transmits one frame at a time, in the order that they were sent. A frame that's lost still takes its turn, and an outage doesn't pause the queue.
@@ -26,5 +27,5 @@ SPEC.md is a short brief. Each question has the answer that the relay gives toda
 - Times to transmit and travel times are rounded up to a microsecond.
 - A frame is received when its last bit arrives. A sender is credited with one that arrives at the very moment that it sends, but not with one that arrives while its own frame waits for the transmitter.
 - The board sees a frame's fate and arrival time as soon as it's sent. It can ask `LATEST` about a frame that's still in flight, but the replier may yet send frames that make `earliest` later.
-- Several clients may sign in with the same role. Those of one side share its transmitter and its quota, and each is given every frame.
+- Several clients may sign in with the same role. Those of one side share its transmitter and its quota, and each is given every frame. They share its ids too, so `ERR taken` may be about another client's frame.
 - Advancing to the time that the clock already shows succeeds, and does nothing.

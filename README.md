@@ -67,6 +67,7 @@ The board sends `LOAD`, up to 10,000 lines in any order, and `END`, all within 3
 |-|-|
 | `HELLO token [id]` | Signs in. The reply has the number of frames that this side has sent. Every frame that it has received follows, or just those after `id`. |
 | `SEND time payload` | Sends a frame of 1 to 65,536 bytes. `time` is from the last `CLOCK` line. The reply is `OK id`, whatever will become of the frame. |
+| `SEND id time payload` | The same, but safe to repeat. `id` has to be this side's next, which is one more than it has sent. |
 | `FRAME id time payload` | From the relay: this frame arrived at that time. |
 | `CLOCK time` | From the relay: the clock has moved, and every frame that arrived by then has been given. |
 
@@ -94,25 +95,28 @@ A list is `OK n` and then n lines. If it begins `OK 1000 more`, ask again with i
 ### Errors
 A refused request gets `ERR` and a word, and changes nothing. src/refusal.stet explains most of the words. After `ERR stale`, read on to the new `CLOCK` line, and decide again what to send. A flawed timeline gets `ERR timeline` and the reason.
 
-The relay closes the connection after a refused `HELLO`, and after `ERR unknown`, `ERR long` (too much input), `ERR busy` or `ERR down` (it couldn't save). After `ERR down` or no reply, the request may have taken effect, so check `sent=` before you send a frame again.
+The relay closes the connection after a refused `HELLO`, and after `ERR unknown`, `ERR long` (too much input), `ERR busy` or `ERR down` (it couldn't save).
+
+After `ERR down` or no reply, a frame may have been taken, or may yet be, even if `sent=` doesn't count it. So name the id in any `SEND` that you might have to repeat. Then dial in again, and repeat those lines unchanged, from the first that `sent=` doesn't count. `ERR taken` means that the record already has a frame with that id, and `ERR order` that the id isn't the next. A `SEND` with no id is a new frame every time.
 
 ## What's proved
 The numbers are those of the rules in NOTES.md.
 
 1. No frame is recorded as arriving sooner than its sending time plus the travel time at that moment.
 2. Every saved frame has the times that the timeline gives it, for its own side, its own payload's size and its turn at the transmitter. It's lost exactly when an outage touches it at the sender's antenna as it leaves, or at the receiver's as it arrives.
-   - The record takes any well-formed frame, with its payload, unless there's no timeline, its time isn't the clock's, its side's quota is used up, or the clock would run out before it had left. A refused one changes nothing.
+   - The record takes any well-formed frame, with its payload, unless it names an id that isn't next, there's no timeline, its time isn't the clock's, its side's quota is used up, or the clock would run out before it had left. A refused one changes nothing.
 3. The frames that are looked up as known to a sender, or as due to a station, are never lost or still in flight at the time in question. They're in order of arrival, and a page only leaves one out if it has filled up with earlier ones.
 4. A reply that leaves at `latest` meets the deadline, and no later one does. `earliest` is the first moment at which the frame has arrived, and all that the replier sent before then has left. The verdict is `in-time` exactly when that's no later than `latest`, and `unreachable` only if no moment would do.
    - If the verdict is `in-time` and the reply is really sent at `latest`, it's received by the deadline. That's unless the replier's quota is used up, or it has sent something else since the frame arrived.
 5. A station's welcome, the frames that it's given and the replies to its `SEND`, refusals included, depend on just these: the clock, whether a timeline is loaded, its own rates, queue and quota, and the id, arrival time and payload of each frame that has reached it.
 6. Only a client that signed in with the board's token moves the clock or loads a timeline, and only a station sends a frame. The clock never goes back.
 7. Once a frame is sent, neither it nor the timeline changes.
+8. A frame that names its id is saved under that id or not at all, so it's never saved twice. It's refused as `taken` exactly when the record has that id.
 
 ### Where the proofs stop
 - They take the libraries' word for the store's tables, and for whose token is whose.
 - They're about the record and the answers that are worked out from it. Reading requests and sending the answers are only tested, and a save can still fail with `ERR down`.
-- Rules 2 and 4 are proved for a record that the relay built from an empty folder. Nothing checks the frames again when a folder is opened.
+- Rules 2, 4 and 8 are proved for a record that the relay built from an empty folder. Nothing checks the frames again when a folder is opened.
 - Rule 5 is proved for the functions in src/view.stet, and the compiler checks that a station's connection reaches the frames and the timeline only through those. It says nothing of how long a reply takes, or of a failure that both sides share, such as a full disk. A frame that does arrive can show that earlier ones were lost, as NOTES.md explains.
 
 ## What's checked as it runs

@@ -101,6 +101,12 @@ pub spec fn Channel.has_taken(self, before: Channel, now: Time, payload: Payload
     and @bytes_sent == before.bytes_sent + payload.size
 }
 
+// Fails unless the next frame would get this number.
+pub fn Channel.check_next(self, number: Int) {
+  if 1 <= number <= @frames.size() { fail Refusal.taken }
+  if number != @frames.size() + 1 { fail Refusal.order }
+}
+
 // Queues a frame behind those that haven't finished leaving, and returns its number.
 pub fn Channel.send(
   edit self,

@@ -70,6 +70,8 @@ test "a request with a word too many or too few is unknown, and closes the conne
       ("board", "KNEW ground-1 spacecraft-1 spacecraft-2"),
       ("board", "LATEST ground-1 9"),
       ("ground", "SEND 0"),
+      ("ground", "SEND ground-1"),
+      ("ground", "SEND ground-1 0"),
     )
     reply = write_bytes(connection, "{line}\n", 1s)
     expect reply.bytes() == "ERR unknown\n"
@@ -340,7 +342,9 @@ test "whatever fails, a time or a frame that a station has heard isn't taken bac
 // ## Sending again
 
 // The lines that send the ground's first frames at time 0.
-fn send_lines(payloads: [Text]) -> List<Text> { payloads.map(payload => "SEND 0 {payload}") }
+fn send_lines(payloads: [Text]) -> List<Text> {
+  List.filled_by(payloads.size, i => "SEND ground-{i + 1} 0 {payloads[i]}")
+}
 
 // Does what README.md says to do after no reply.
 fn send_again(payloads: [Text]) {
@@ -361,6 +365,44 @@ test "a frame that's sent again while the first is still being saved arrives onc
     wait(1m)
     advance("999")
     expect hear("spacecraft") == "FRAME ground-1 104 burn\nCLOCK 999"
+  })
+}
+
+test "a frame that names an id gets that one, or is told why not" {
+  with_relay(() => {
+    (side, other) = each(("ground", "spacecraft"), ("spacecraft", "ground"))
+    expect load(plain_link) == "OK"
+    expect ask(side, "SEND {side}-1 0 a") == "OK {side}-1"
+    expect ask(side, "SEND 0 b-9 0") == "OK {side}-2"
+    expect ask(side, "SEND {side}-2 0 c") == "ERR taken"
+    for number in [0, 4, Int.max_value()] {
+      expect ask(side, "SEND {side}-{number} 0 c") == "ERR order"
+    }
+
+    for id in ["{other}-3", "{side}-", "-3"] { expect ask(side, "SEND {id} 0 c") == "ERR bad" }
+
+    // A repeat that's told `stale` can be sure that the frame isn't in the record.
+    advance("999")
+    expect hear(side) == "CLOCK 999"
+    expect ask(side, "SEND {side}-1 0 a") == "ERR taken"
+    expect ask(side, "SEND {side}-3 0 c") == "ERR stale"
+    expect hear(other) == "FRAME {side}-1 101 a\nFRAME {side}-2 106 b-9 0\nCLOCK 999"
+  })
+}
+
+// This runs many times, with the two in either order, and with a fault at each write in turn.
+test "whatever fails, a frame that's sent twice at once is kept once if either is told so" {
+  with_relay(() => {
+    expect load(plain_link) == "OK"
+    _ = ask("console", "HELLO {token_of("ground")}")
+    line = "SEND ground-1 0 burn"
+    replies = simulate(() => tasks.map(["ground", "console"], name => ask(name, line)))
+    expect replies.count(reply => reply == "OK ground-1") <= 1
+
+    welcome = ask("ground again", "HELLO {token_of("ground")}")
+    is_promised = replies.any(reply => reply == "OK ground-1" or reply == "ERR taken")
+    expect welcome == "OK ground sent=1\nCLOCK 0"
+      or (welcome == "OK ground sent=0\nCLOCK 0" and not is_promised)
   })
 }
 

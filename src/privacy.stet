@@ -76,16 +76,18 @@ pub fn send_is_the_same(
   side: Side,
   now: Time,
   payload: Payload,
+  named: Int?,
 ) -> Bool fails nothing {
   claim if look_alike(old one, old other, side) { result and look_alike(one, other, side) }
 
-  outcome(() => view.send(edit one, side, now, payload))
-    == outcome(() => view.send(edit other, side, now, payload))
+  outcome(() => view.send(edit one, side, now, payload, named))
+    == outcome(() => view.send(edit other, side, now, payload, named))
 }
 
 // Whatever the other side sends, and whether or not it's taken, the record looks as it did.
-pub fn send_is_unseen(edit state: State, side: Side, now: Time, payload: Payload) fails nothing {
+pub fn send_is_unseen(edit state: State, side: Side, now: Time, payload: Payload, named: Int?)
+    fails nothing {
   claim look_alike(old state, state, side)
 
-  _ = outcome(() => view.send(edit state, side.other(), now, payload))
+  _ = outcome(() => view.send(edit state, side.other(), now, payload, named))
 }

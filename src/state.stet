@@ -159,13 +159,18 @@ pub fn State.load(edit self, take timeline: Timeline) {
 
 // `now` is the time as the sender last heard it. If the board has moved the clock since, the frame
 // is refused. Otherwise it would be credited with arrivals that its sender hadn't been shown.
-pub fn State.send(edit self, sender: Side, now: Time, payload: Payload) -> Int {
+//
+// `named` is the number that the sender wants it to have. It's checked first, so that a repeat
+// learns that the frame was taken even if the clock has moved or the quota has run out since.
+pub fn State.send(edit self, sender: Side, now: Time, payload: Payload, named: Int? = none) -> Int {
   claim if succeeds { now == @clock }
 
   // A frame is refused only for README.md's reasons. Any other is saved, as it really fares.
   spec before = (old self).sent_by(sender)
   spec quota = Quota { frames: 200_000, bytes: 128 * 1_024 * 1_024 }
   claim match (old self).loaded() {
+    _ if named is some(number) and 1 <= number <= before.count() => fails Refusal.taken
+    _ if named is some(number) and number != before.count() + 1 => fails Refusal.order
     none => fails Refusal.unloaded
     some(_) if now != @clock => fails Refusal.stale
     some(_) if not before.has_room(payload.size, quota) => fails Refusal.full
@@ -181,6 +186,13 @@ pub fn State.send(edit self, sender: Side, now: Time, payload: Payload) -> Int {
   claim @clock == old @clock
     and identical(@timelines, old @timelines)
     and identical(@sent_by(sender.other()), (old self).sent_by(sender.other()))
+
+  if named is some(number) {
+    match sender {
+      :ground => @from_ground.check_next(number)
+      :spacecraft => @from_spacecraft.check_next(number)
+    }
+  }
 
   timeline = @timeline()
   if now != @clock { fail Refusal.stale }

@@ -73,8 +73,16 @@ fn give_frames(
 
 fn respond(side: Side, line: [u8]) -> Text {
   arguments = line.strip_prefix("SEND ") else fail Refusal.unknown
-  (time, escaped) = arguments.cut(' ')
+  (named, rest) = cut_id(arguments, side)
+  (time, escaped) = rest.cut(' ')
   payload = words.payload(escaped else fail Refusal.unknown)
   now = words.time(time.utf8_lossy())
-  database.change(rules.no_caller(), (state, _) => view.send(edit state, side, now, payload))
+  database.change(rules.no_caller(), (state, _) => view.send(edit state, side, now, payload, named))
+}
+
+// Takes off the id that may come first. An id has a hyphen, and a time never does.
+fn cut_id(arguments: [u8], side: Side) -> (Int?, [u8]) {
+  (first, rest) = arguments.cut(' ')
+  if not first.has('-') { return (none, arguments) }
+  (words.frame_number(first.utf8_lossy(), side), rest else fail Refusal.unknown)
 }

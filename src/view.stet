@@ -1,6 +1,7 @@
 // All that a station is told of the record, apart from the clock. privacy.stet proves that none of
 // it depends on a frame that hasn't arrived, so add a proof there for any function that's new here.
 import ./channel { FrameId, Payload }
+import ./refusal { Refusal }
 import ./seconds { Time }
 import ./side { Side }
 import ./state { State }
@@ -8,8 +9,8 @@ import ./words
 
 pub const frames_per_batch = 1_000
 
-// `after` is the last frame that the client says it has. After a lost reply, the count tells it
-// whether its own frame was taken.
+// `after` is the last frame that the client says it has. The count is of the frames that are saved
+// so far, and a SEND from an earlier connection may still add to it.
 pub fn welcome(state: State, side: Side, after: Int?) -> Text {
   if after is some(number) {
     _ = state.sent_by(side.other()).arrival_of(number, state.clock)
@@ -37,6 +38,17 @@ pub fn frame_line(state: State, side: Side, number: Int) -> Text {
 }
 
 // The reply is the same whatever the frame's fate, which its sender has no way to know.
-pub fn send(edit state: State, side: Side, now: Time, payload: Payload) -> Text {
-  "OK {FrameId { sender: side, number: state.send(side, now, payload) }}"
+pub fn send(edit state: State, side: Side, now: Time, payload: Payload, named: Int?) -> Text {
+  // A frame that names its id is only saved under that id, while it's free. No frame is ever
+  // removed, so however often it's sent, it's in the record at most once.
+  spec before = (old state).sent_by(side)
+  claim if (old state).is_valid() and named is some(number) {
+    state.sent_by(side).frames.differs_only_at(before.frames, number)
+      and succeeds
+        == (before.frames.row(number) is none
+          and state.sent_by(side).frames.row(number) is not none)
+      and (fails Refusal.taken) == (before.frames.row(number) is not none)
+  }
+
+  "OK {FrameId { sender: side, number: state.send(side, now, payload, named) }}"
 }

@@ -21,12 +21,17 @@ pub fn frame_id(word: Str) -> FrameId {
   FrameId { sender: side(sender), number: number?.parse_digits(10) else fail Refusal.bad }
 }
 
+// Reads an id that has to be one of `sender`'s.
+pub fn frame_number(word: Str, sender: Side) -> Int {
+  id = frame_id(word)
+  if id.sender != sender { fail Refusal.bad }
+  id.number
+}
+
 // Reads the optional last word of a request, which names the frame from `sender` to go on after.
 pub fn cursor(rest: [Str], sender: Side) -> Int? {
   if rest.size > 1 { fail Refusal.unknown }
-  id = frame_id(try rest.first())
-  if id.sender != sender { fail Refusal.bad }
-  id.number
+  frame_number(try rest.first(), sender)
 }
 
 // Any byte may be written as %XX. A percent sign or a line ending has to be.

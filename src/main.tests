@@ -368,6 +368,26 @@ test "a frame that's sent again while the first is still being saved arrives onc
   })
 }
 
+test "the welcome counts a frame that was still being saved" {
+  with_relay(() => {
+    expect load(plain_link) == "OK"
+    scenarios.set_disk_fault(:slow(3s))
+    _ = write_bytes("ground", "SEND 0 burn\n", 1s)
+    expect redial("ground") == "OK ground sent=1\nCLOCK 0"
+  })
+}
+
+test "a station can sign in and get its frames while nothing can be saved" {
+  with_relay(() => {
+    expect load(plain_link) == "OK"
+    send_at("0", "spacecraft", "fault")
+    send_at("200", "ground", "safe")
+    scenarios.set_disk_fault(each(:full, :error))
+    expect ask("ground", "SEND 200 again") == "ERR down"
+    expect redial("ground") == "OK ground sent=1\nFRAME spacecraft-1 105 fault\nCLOCK 200"
+  })
+}
+
 test "a frame that names an id gets that one, or is told why not" {
   with_relay(() => {
     (side, other) = each(("ground", "spacecraft"), ("spacecraft", "ground"))

@@ -97,7 +97,7 @@ A refused request gets `ERR` and a word, and changes nothing. src/refusal.stet e
 
 The relay closes the connection after a refused `HELLO`, and after `ERR unknown`, `ERR long` (too much input), `ERR busy` or `ERR down` (it couldn't save).
 
-After `ERR down` or no reply, a frame may have been taken, or may yet be, even if `sent=` doesn't count it. So name the id in any `SEND` that you might have to repeat. Then dial in again, and repeat those lines unchanged, from the first that `sent=` doesn't count. `ERR taken` means that the record already has a frame with that id, and `ERR order` that the id isn't the next. A `SEND` with no id is a new frame every time.
+After `ERR down` or no reply, a frame may have been taken. `sent=` counts it even if it was still being saved, but not if the relay has yet to get to it, as in a burst. So name the id in any `SEND` that you might have to repeat. Then dial in again, and repeat those lines unchanged, from the first that `sent=` doesn't count. `ERR taken` means that the record already has a frame with that id, and `ERR order` that the id isn't the next. A `SEND` with no id is a new frame every time.
 
 ## What's proved
 The numbers are those of the rules in NOTES.md.

@@ -22,6 +22,7 @@ pub fn serve(edit connection: listener.Connection, side: Side, resume: [Str]) {
     return connection.send("ERR {reason.name}\n")
   }
 
+  wait_for_saves()
   welcome = view.welcome(database.state(), side, last_given) catch reason {
     return connection.send("ERR {reason.name}\n")
   }
@@ -44,6 +45,12 @@ pub fn serve(edit connection: listener.Connection, side: Side, resume: [Str]) {
     line = connection.read_line_or(max_line_size, news.key, () => news.is_due()) else continue
     if not replies.send(edit connection, () => respond(side, line)) { return }
   }
+}
+
+// Lets the welcome count a frame that's still being saved, since even an empty change waits for
+// those before it. It fails if nothing can be saved, and a station still gets its frames then.
+fn wait_for_saves() {
+  database.change(rules.no_caller(), (_, _) => {}) catch _ {}
 }
 
 // The record serves as every client's outbox, so a slow one holds up nobody and misses nothing.

@@ -6,7 +6,7 @@ A relay that joins a spacecraft simulator to a control console under a past inci
     export TOKENS=board:demo-board-token,ground:demo-ground-token,spacecraft:demo-spacecraft-token
     tmp/main --listen 127.0.0.1:7400 --data data
 
-Use random tokens for a real review. The relay has no TLS, so keep it on this machine or behind a tunnel. The folder holds one reenactment, and survives a restart. For another, use a new folder.
+Use random tokens for a real review, with no spaces in them. The relay has no TLS, so keep it on this machine or behind a tunnel. The folder holds one reenactment, and survives a restart. For another, use a new folder.
 
 ## An example
 The three clients each connect over TCP, with any program that sends lines. The console signs in as `ground`. Here `>` marks what a client sends, and `<` what it gets.
@@ -49,15 +49,17 @@ The three clients each connect over TCP, with any program that sends lines. The 
 So the controllers ordered the slew while the alarm was still in flight. Once it arrived, they had 298 seconds to send a 9-byte command that would land by 1800, because their antenna was about to go out.
 
 ## The protocol
-Each request is a line, and the first is `HELLO token`. A time is in seconds from the start of the timeline, with up to six decimal places, and at most 1000000000. A side is `ground` or `spacecraft`. A frame's id is its sender and its number, as in `ground-2`.
+Each request is a line, and the first is `HELLO token`. Any line but a `SEND` may have up to 1,024 bytes. A time is in seconds from the start of the timeline, with up to six decimal places, and at most 1000000000. A side is `ground` or `spacecraft`. A frame's id is its sender and its number, as in `ground-2`.
+
+The relay hangs up without a word on a client that takes 30 seconds to finish a request, or 60 to begin its `HELLO`. It also does if a client stops reading for 60 seconds while its lines are backed up, so keep reading during a long burst of `SEND`s.
 
 ### The timeline
-The board sends `LOAD`, up to 10,000 lines in any order, and `END`, all within 30 seconds. A `#` starts a comment. It can load another until the first frame is sent.
+The board sends `LOAD`, up to 10,000 lines in any order, and `END`, all within 30 seconds. In the lines between, a `#` starts a comment. It can load another until the first frame is sent.
 
 | Entry | Meaning |
 |-|-|
 | `TRAVEL time seconds` | A signal that leaves then takes this long, in either direction. Travel time drifts in a straight line between entries, and is steady after the last. |
-| `RATE side time bits-per-second` | That side transmits at this rate from then on. |
+| `RATE side time bits-per-second` | That side transmits at this rate from then on. It's a whole number. |
 | `OUTAGE side from until` | That side's antenna is out at `from`, and works again at `until`. |
 
 `TRAVEL`, and each side's `RATE`, need an entry at 0.
@@ -117,7 +119,8 @@ The numbers are those of the rules in NOTES.md.
 - They take the libraries' word for the store's tables, and for whose token is whose.
 - They're about the record and the answers that are worked out from it. Reading requests and sending the answers are only tested, and a save can still fail with `ERR down`.
 - Rules 2, 4 and 8 are proved for a record that the relay built from an empty folder. Nothing checks the frames again when a folder is opened.
-- Rule 5 is proved for the functions in src/view.stet, and the compiler checks that a station's connection reaches the frames and the timeline only through those. It says nothing of how long a reply takes, or of a failure that both sides share, such as a full disk. A frame that does arrive can show that earlier ones were lost, as NOTES.md explains.
+- For rules 5 and 6, the compiler checks who calls the record's present methods. A new method in src/state.stet that read the frames or set the clock directly wouldn't be noticed until it was added to those checks.
+- Rule 5 is proved for the functions in src/view.stet, which are how a station's connection reaches the frames and the timeline. It says nothing of how long a reply takes, or of a failure that both sides share, such as a full disk. A frame that does arrive can show that earlier ones were lost, as NOTES.md explains.
 
 ## What's checked as it runs
 - That no frame comes twice in a page, and that a station's feed isn't asked about a time beyond the clock. If either were false, the connection would end with no answer.
@@ -128,6 +131,7 @@ The numbers are those of the rules in NOTES.md.
 - Going on from one page to the next, so that a feed gives every frame once, and before the `CLOCK` line that covers it.
 - That a station's whole connection, and not just src/view.stet, gives it the same lines in two worlds that differ in what hasn't reached it.
 - That confirmed frames and times survive crashes and power failures, and that clients can act at once.
+- That `sent=` counts a frame that was being saved, and that repeating a burst gets each frame there once.
 - The largest timeline, frames and quotas, through the built program.
 
 The board's reports, the stations' feeds and resumed feeds are all compared with a slow model, on random timelines of up to eight `TRAVEL` entries.

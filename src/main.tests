@@ -558,6 +558,69 @@ test "the example in README.md" {
   })
 }
 
+// ## Rates that change
+
+// Loads a timeline with these entries for the ground.
+fn load_deep_space(entries: Str) {
+  expect load("TRAVEL 0 600\nRATE spacecraft 0 160\n{entries}") == "OK"
+}
+
+// It arrives at 600.95.
+fn send_alarm() { send_at("0", "spacecraft", "wheel 2 overheating") }
+
+// The board's line about a frame, without its payload.
+fn described(id: Str) -> Text { ask("board", "FRAME {id}").cut_text(" payload=").0 }
+
+const falling_rate = "RATE ground 0 2000\nRATE ground 1000 8"
+
+test "a frame slows down when the rate falls, and LATEST allows for that" {
+  with_relay(() => {
+    load_deep_space(falling_rate)
+    send_alarm()
+    advance("999.999999")
+    expect ask("board", "LATEST spacecraft-1 1700 1000")
+      == "OK in-time known=600.95 earliest=600.95 latest=996.4 margin=395.45"
+
+    send_at("999.999999", "ground", "x".repeat(1_000))
+    expect described("ground-1").contains(" leaves=999.999999 arrives=2599.99975 ")
+  })
+}
+
+test "a frame speeds up when the rate rises, and the next one leaves sooner" {
+  with_relay(() => {
+    load_deep_space("RATE ground 0 8\nRATE ground 1000 2000")
+    for payload in ["x".repeat(1_000), "safe mode"] { send_at("900", "ground", payload) }
+    expect described("ground-1").contains(" leaves=900 arrives=1603.6 ")
+    expect described("ground-2").contains(" leaves=1003.6 arrives=1603.636 ")
+  })
+}
+
+test "a frame that slows down can run into an outage" {
+  with_relay(() => {
+    load_deep_space("{falling_rate}\nOUTAGE ground 1050 1060")
+    send_alarm()
+    advance("996.4")
+    expect ask("board", "LATEST spacecraft-1 1700 1000")
+      == "OK in-time known=600.95 earliest=600.95 latest=996.199999 margin=395.249999"
+
+    send_at("996.4", "ground", "x".repeat(1_000))
+    expect described("ground-1").ends_with(" arrives=1700 bytes=1000 state=lost-leaving")
+  })
+}
+
+test "the rates along the way decide whether a frame leaves before the clock runs out" {
+  with_relay(() => {
+    (rates, reply) = each(
+      ("RATE ground 0 8\nRATE ground 999999999.5 7", "ERR range"),
+      ("RATE ground 0 1\nRATE ground 999999999.5 15", "OK ground-1"),
+    )
+    load_deep_space(rates)
+    advance("999999999")
+    _ = hear("ground")
+    expect ask("ground", "SEND 999999999 x") == reply
+  })
+}
+
 // ## Against the model
 
 // Each station hears just the frames that have newly arrived, and then the time.

@@ -1,7 +1,7 @@
 // What happens to one frame as it crosses the link.
 import ./seconds { max_time, second, Time }
 import ./side { Side }
-import ./timeline { BitsPerSecond, Span, Timeline }
+import ./timeline { BitsPerSecond, Rate, Span, Timeline }
 
 pub const max_frame_size = 65_536
 
@@ -12,6 +12,22 @@ pub type Fate = delivered | lost_leaving | lost_arriving
 // `leaving` is at the sender's antenna, and `arriving` is at the receiver's. A lost frame has the
 // times that it would have had.
 pub data Passage { leaving: Span, arriving: Span, fate: Fate }
+
+// The rate that's in force for the microsecond that begins at `moment`.
+spec fn rate_in(rates: [Rate], moment: Int) -> Int {
+  rates.last_where(rate => rate.from <= moment)?.bits_per_second else 0
+}
+
+// All that the rates can carry from 0 until `time`, a microsecond at a time, in millionths of a
+// bit.
+spec fn carried_by(rates: [Rate], time: Int) -> Int {
+  if time <= 0 { 0 } else { carried_by(rates, time - 1) + rate_in(rates, time - 1) }
+}
+
+// Whether the rates from `start` until `end` carry all of a frame's bits.
+pub spec fn carries(rates: [Rate], size: FrameSize, start: Int, end: Int) -> Bool {
+  carried_by(rates, end) - carried_by(rates, start) >= size * 8 * second
+}
 
 // Returns how long a frame takes to transmit, rounded up so that the rate is never exceeded.
 pub fn time_to_transmit(size: FrameSize, rate: BitsPerSecond) -> Time {
@@ -26,6 +42,15 @@ pub fn time_to_transmit(size: FrameSize, rate: BitsPerSecond) -> Time {
 pub fn cross(timeline: Timeline, sender: Side, start: Time, size: FrameSize) -> Passage? {
   claim never panics
   claim terminates
+
+  // No frame leaves faster than the rates allow, or takes a microsecond longer than they need.
+  spec rates = timeline.antenna(sender).rates
+  claim (result is not none) == carries(rates, size, start, max_time)
+  claim if result is some(passage) {
+    every moment: Time {
+      carries(rates, size, start, moment) == (moment >= passage.leaving.last)
+    }
+  }
 
   spec rate = timeline.antenna(sender).rate_at(start).bits_per_second
   spec end = start + time_to_transmit(size, rate)

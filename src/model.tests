@@ -55,8 +55,9 @@ pub fn random_world(edit rng: random.Rng) -> World {
   for side in Side.all {
     var antenna = Antenna { bits_per_second: [], is_out: List.filled(8 * horizon, false) }
     var rate = 0
+    steadiness = [2, 30][rng.below(2)]  // Some rates change many times within a frame.
     for t in 0..8 * horizon {
-      if t == 0 or (t < horizon and rng.below(30) == 0) {
+      if t == 0 or (t < horizon and rng.below(steadiness) == 0) {
         rate = (1 + rng.below(12)) * 1_000_000
         world.entries.push("RATE {side.name} {written(t)} {rate}")
       }
@@ -83,8 +84,11 @@ pub fn random_payload(edit rng: random.Rng) -> Text {
 
 fn World.fly(self, sender: Side, leaves: Int, size: Int) -> Flight {
   (near, far) = (@antennas[Int(sender)], @antennas[1 - Int(sender)])
-  var left = leaves
-  while (left - leaves) * near.bits_per_second[leaves] < size * 8_000_000 { left += 1 }
+  var left = leaves, carried = 0
+  while carried < size * 8_000_000 {
+    carried += near.bits_per_second[left]
+    left += 1
+  }
 
   (first_arrives, arrives) = (leaves + @travel[leaves], left + @travel[left])
   var loss: Loss? = none

@@ -59,7 +59,7 @@ The board sends `LOAD`, up to 10,000 lines in any order, and `END`, all within 3
 | Entry | Meaning |
 |-|-|
 | `TRAVEL time seconds` | A signal that leaves then takes this long, in either direction. Travel time drifts in a straight line between entries, and is steady after the last. |
-| `RATE side time bits-per-second` | That side transmits at this rate from then on. It's a whole number. |
+| `RATE side time bits-per-second` | That side transmits at this rate from then on, even partway through a frame. It's a whole number. |
 | `OUTAGE side from until` | That side's antenna is out at `from`, and works again at `until`. |
 
 `TRAVEL`, and each side's `RATE`, need an entry at 0.
@@ -114,6 +114,7 @@ The numbers are those of the rules in NOTES.md.
 6. Only a client that signed in with the board's token moves the clock or loads a timeline, and only a station sends a frame. The clock never goes back.
 7. Once a frame is sent, neither it nor the timeline changes.
 8. A frame that names its id is saved under that id or not at all, so it's never saved twice. It's refused as `taken` exactly when the record has that id.
+9. A frame's last bit leaves at the first microsecond by which its side's rates since its start have carried all its bits. The times in rules 2 and 4 follow from that.
 
 ### Where the proofs stop
 - They take the libraries' word for the store's tables, and for whose token is whose.

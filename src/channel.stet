@@ -8,6 +8,7 @@ import ./refusal { Refusal }
 import ./seconds { max_time, Time }
 import ./side { Side }
 import ./timeline { Timeline }
+import ./transmission
 
 pub data Quota { frames: Size, bytes: Size }
 
@@ -78,8 +79,7 @@ pub spec fn Channel.has_time(
   size: FrameSize,
 ) -> Bool {
   start = Time.of(@turn_after(@count(), now)) else return false
-  rate = timeline.antenna(sender).rate_at(start).bits_per_second
-  start + link.time_to_transmit(size, rate) <= max_time
+  transmission.carries(timeline.antenna(sender).rates, size, start, max_time)
 }
 
 // Whether two channels have used as much of their quotas, and can next transmit at the same time.

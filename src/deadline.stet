@@ -1,10 +1,11 @@
 // Finds the last moment at which a frame can leave and still arrive by a deadline. The moments that
-// work aren't one interval, since outages cut holes in them and a rate can rise or fall. So the
-// search walks back from the deadline, and jumps over each obstacle that it meets.
+// work aren't one interval, since outages cut holes in them. So the search walks back from the
+// deadline, and jumps over each obstacle that it meets.
 import ./link { FrameSize }
 import ./seconds { max_time, Time }
 import ./side { Side }
 import ./timeline { Span, Timeline }
+import ./transmission
 
 // Whether a frame that leaves at `start` gets through, with its last bit in by the deadline.
 pub spec fn meets(
@@ -31,6 +32,7 @@ pub fn latest_departure(
     if later > (result else -1) { not meets(timeline, sender, size, later, deadline) }
   }
 
+  antenna = timeline.antenna(sender)
   var start = deadline
   loop {
     invariant every later: Time {
@@ -39,12 +41,9 @@ pub fn latest_departure(
 
     decreases start
 
-    rate = timeline.antenna(sender).rate_at(start)
-    duration = link.time_to_transmit(size, rate.bits_per_second)
-    cutoff = cutoff_for(timeline, sender, start, start + duration, deadline) else return start
-
-    // Before this rate began, the frame takes a different time to transmit.
-    start = try Time.of(max(cutoff - duration, rate.from - 1))
+    end = transmission.finish(antenna, size, start) else max_time + 1
+    cutoff = cutoff_for(timeline, sender, start, end, deadline) else return start
+    start = try transmission.last_start(antenna, size, try Time.of(cutoff))
   }
 }
 

@@ -26,7 +26,7 @@ test "a gap between outages is used only if the frame fits in it" {
 }
 
 test "a change of rate can make the last chance earlier or later" {
-  expect latest("RATE ground 350 1") == at("349.999999")
+  expect latest("RATE ground 350 1") == at("346.25")
   expect latest("RATE ground 395 80") == at("399")
-  expect latest("RATE ground 399.5 80") == at("390")
+  expect latest("RATE ground 399.5 80") == at("394.5")
 }

@@ -1,7 +1,8 @@
 // What happens to one frame as it crosses the link.
-import ./seconds { max_time, second, Time }
+import ./seconds { max_time, Time }
 import ./side { Side }
-import ./timeline { BitsPerSecond, Rate, Span, Timeline }
+import ./timeline { Span, Timeline }
+import ./transmission { carries }
 
 pub const max_frame_size = 65_536
 
@@ -13,32 +14,8 @@ pub type Fate = delivered | lost_leaving | lost_arriving
 // times that it would have had.
 pub data Passage { leaving: Span, arriving: Span, fate: Fate }
 
-// The rate that's in force for the microsecond that begins at `moment`.
-spec fn rate_in(rates: [Rate], moment: Int) -> Int {
-  rates.last_where(rate => rate.from <= moment)?.bits_per_second else 0
-}
-
-// All that the rates can carry from 0 until `time`, a microsecond at a time, in millionths of a
-// bit.
-spec fn carried_by(rates: [Rate], time: Int) -> Int {
-  if time <= 0 { 0 } else { carried_by(rates, time - 1) + rate_in(rates, time - 1) }
-}
-
-// Whether the rates from `start` until `end` carry all of a frame's bits.
-pub spec fn carries(rates: [Rate], size: FrameSize, start: Int, end: Int) -> Bool {
-  carried_by(rates, end) - carried_by(rates, start) >= size * 8 * second
-}
-
-// Returns how long a frame takes to transmit, rounded up so that the rate is never exceeded.
-pub fn time_to_transmit(size: FrameSize, rate: BitsPerSecond) -> Time {
-  claim result > 0
-  claim (result - 1) * rate < size * 8 * second <= result * rate
-
-  (size * 8 * second).ceil_div(rate)
-}
-
 // Returns the passage of a frame whose first bit leaves at `start`, or none if the clock would run
-// out before its last bit left. The whole frame goes at the rate that's in force at `start`.
+// out before its last bit left.
 pub fn cross(timeline: Timeline, sender: Side, start: Time, size: FrameSize) -> Passage? {
   claim never panics
   claim terminates
@@ -52,13 +29,11 @@ pub fn cross(timeline: Timeline, sender: Side, start: Time, size: FrameSize) -> 
     }
   }
 
-  spec rate = timeline.antenna(sender).rate_at(start).bits_per_second
-  spec end = start + time_to_transmit(size, rate)
-  claim (result is none) == (end > max_time)
   claim if result is some(passage) {
-    passage.leaving == Span { first: start, last: end }
+    passage.leaving.first == start
+      and start < passage.leaving.last <= max_time
       and passage.arriving.first == timeline.travel.arrival(start)
-      and passage.arriving.last == timeline.travel.arrival(end)
+      and passage.arriving.last == timeline.travel.arrival(passage.leaving.last)
   }
 
   claim if result is some(passage) {
@@ -75,7 +50,7 @@ pub fn cross(timeline: Timeline, sender: Side, start: Time, size: FrameSize) -> 
 
   // No bit of a delivered frame went through an antenna that was out.
   claim if result is some(passage) and passage.fate is :delivered {
-    every moment in start..=end {
+    every moment in start..=passage.leaving.last {
       not timeline.antenna(sender).is_out_at(moment)
         and not timeline.antenna(sender.other()).is_out_at(timeline.travel.arrival(moment))
     }
@@ -83,7 +58,7 @@ pub fn cross(timeline: Timeline, sender: Side, start: Time, size: FrameSize) -> 
 
   transmitter = timeline.antenna(sender)
   receiver = timeline.antenna(sender.other())
-  last = try Time.of(start + time_to_transmit(size, transmitter.rate_at(start).bits_per_second))
+  last = try transmission.finish(transmitter, size, start)
   leaving = Span { first: start, last }
   arriving = Span { first: timeline.travel.arrival(start), last: timeline.travel.arrival(last) }
   prove every moment in start..=last {

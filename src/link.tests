@@ -8,15 +8,22 @@ test "a frame arrives after its time to transmit and its travel time" {
   }
 }
 
-test "a frame goes at its own side's rate, as that is when its first bit leaves" {
+test "a frame goes at its own side's rate, as that is while each part of it leaves" {
   timeline = link_with("RATE ground 10 80")
-  expect cross(timeline, :ground, at("9.999999"), 10)?.leaving.last == at("19.999999")
+  expect cross(timeline, :ground, at("9.999999"), 10)?.leaving.last == at("11")
+  expect cross(timeline, :ground, at("5"), 10)?.leaving.last == at("10.5")
   expect cross(timeline, :ground, at("10"), 10)?.leaving.last == at("11")
   expect cross(timeline, :spacecraft, at("10"), 10)?.leaving.last == at("20")
 }
 
-expect time_to_transmit(1, 3) == 2_666_667
-expect time_to_transmit(1, Int.max_value()) == 1
+test "a frame's end is rounded up to a microsecond, and only once" {
+  (rates, last) = each(
+    ("RATE ground 1 3", "3.666667"),
+    ("RATE ground 1 3\nRATE ground 1.000001 2\nRATE ground 1.000002 3", "3.666667"),
+    ("RATE ground 1 {Int.max_value()}", "1.000001"),
+  )
+  expect cross(link_with(rates), :ground, at("1"), 1)?.leaving.last == at(last)
+}
 
 // The fate of a frame that takes ten seconds to send.
 fn fate(outages: Str, sender: Side, start: Str) -> Fate? {

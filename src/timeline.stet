@@ -1,5 +1,5 @@
 // The conditions on the link during the incident.
-import ./seconds { Time }
+import ./seconds { max_time, Time }
 import ./side { Side }
 import ./travel { Travel }
 
@@ -31,15 +31,23 @@ pub fn Timeline.antenna(self, side: Side) -> read Antenna {
   }
 }
 
-pub fn Antenna.rate_at(self, time: Time) -> Rate {
+// The rate that's in force for the microsecond that begins at `moment`.
+pub spec fn rate_in(rates: [Rate], moment: Int) -> Int {
+  rates.last_where(rate => rate.from <= moment)?.bits_per_second else 0
+}
+
+// Returns the rate that's in force at `time`, and the moment that it ends.
+pub fn Antenna.rate_at(self, time: Time) -> (Rate, Time) {
+  proved require time < max_time
   claim never panics
   claim terminates
-  claim @rates.has(result) and result.from <= time
-  claim every rate in @rates {
-    if rate.from <= time { rate.from < result.from or rate == result }
+  claim result.0.from <= time < result.1
+  claim every moment in result.0.from..result.1 {
+    rate_in(@rates, moment) == result.0.bits_per_second
   }
 
-  @rates[@rates.partition_point(rate => rate.from <= time) - 1]
+  next = @rates.partition_point(rate => rate.from <= time)
+  (@rates[next - 1], @rates.get(next)?.from else max_time)
 }
 
 pub spec fn Antenna.is_out_at(self, moment: Int) -> Bool {

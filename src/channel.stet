@@ -66,6 +66,21 @@ pub spec fn Channel.has_true_frame(self, number: Int, timeline: Timeline, sender
     and link.cross(timeline, sender, start, frame.size) == frame.passage
 }
 
+// Whether every frame is true, apart from any that were already saved in `before` and weren't.
+pub spec fn Channel.adds_only_true_frames(
+  self,
+  before: Channel,
+  timeline: Timeline,
+  sender: Side,
+) -> Bool {
+  every number: Int {
+    if @frames.row(number) is not none
+        and (before.frames.row(number) is none or before.has_true_frame(number, timeline, sender)) {
+      @has_true_frame(number, timeline, sender)
+    }
+  }
+}
+
 pub spec fn Channel.has_room(self, size: FrameSize, limit: Quota) -> Bool {
   @count() < limit.frames and @bytes_sent + size <= limit.bytes
 }
@@ -207,11 +222,15 @@ pub spec fn Channel.is_in_order(self) -> Bool {
 
 pub spec fn Channel.is_unused(self) -> Bool { @count() == 0 and @bytes_sent == 0 }
 
-// What's true of a side's whole record, after any number of changes.
+// What's true of a side's whole record, after any number of changes. It leaves out how long each
+// frame took to leave, which an older relay worked out from the frame's starting rate alone.
 pub spec fn Channel.is_valid(self, timeline: Timeline, sender: Side, clock: Time) -> Bool {
   @is_in_order() and @bytes_sent == @frames.sum(frame => frame.size) and every number: Int {
     if @frames.row(number) is some(frame) {
-      frame.sent <= clock and @has_true_frame(number, timeline, sender)
+      frame.sent <= clock
+        and @contents.row(number)?.payload.size == frame.size
+        and frame.passage.leaving.first == @turn_after(number - 1, frame.sent)
+        and frame.passage.follows(timeline, sender)
     }
   }
 }

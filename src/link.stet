@@ -14,6 +14,19 @@ pub type Fate = delivered | lost_leaving | lost_arriving
 // times that it would have had.
 pub data Passage { leaving: Span, arriving: Span, fate: Fate }
 
+// Whether the rest of a passage is what the timeline gives a frame that left when this one did.
+pub spec fn Passage.follows(self, timeline: Timeline, sender: Side) -> Bool {
+  first = Time.of(@leaving.first) else return false
+  last = Time.of(@leaving.last) else return false
+  is_out_leaving = timeline.antenna(sender).is_out_during(@leaving)
+  is_out_arriving = timeline.antenna(sender.other()).is_out_during(@arriving)
+  first < last
+    and @arriving.first == timeline.travel.arrival(first)
+    and @arriving.last == timeline.travel.arrival(last)
+    and (@fate is :lost_leaving) == is_out_leaving
+    and (@fate is :delivered) == not (is_out_leaving or is_out_arriving)
+}
+
 // Returns the passage of a frame whose first bit leaves at `start`, or none if the clock would run
 // out before its last bit left.
 pub fn cross(timeline: Timeline, sender: Side, start: Time, size: FrameSize) -> Passage? {

@@ -46,9 +46,10 @@ pub State is saved_state.Stored {
       tx.keeps_rule("no frame arrives before its sending time plus travel time", none_is_early)
     proved require kept_none_is_early
 
-    // This one is only proved, since a check would scan the outages a second time for each frame.
+    // These are only proved, since a check would scan the outages a second time for each frame.
     if not tx.skips_proof {
       proved require if before.is_valid() { after.is_valid() }
+      proved require if before.is_valid() { after.adds_only_true_frames(before) }
     }
   }
 }
@@ -67,11 +68,19 @@ fn State.new_frames_are_timely(self, before: Channel, after: Channel) -> Bool {
   })
 }
 
-// Every frame in the record has the times and the fate that the loaded timeline gives it.
+// Every frame in the record left in its turn, and has the arrival and the fate that the loaded
+// timeline then gives it. That's true of an older relay's record too.
 pub spec fn State.is_valid(self) -> Bool {
   timeline = @loaded() else return @from_ground.is_unused() and @from_spacecraft.is_unused()
   @from_ground.is_valid(timeline, :ground, @clock)
     and @from_spacecraft.is_valid(timeline, :spacecraft, @clock)
+}
+
+// Rule 9 of NOTES.md, for every frame that this relay saves.
+spec fn State.adds_only_true_frames(self, before: State) -> Bool {
+  timeline = @loaded() else return true
+  @from_ground.adds_only_true_frames(before.from_ground, timeline, :ground)
+    and @from_spacecraft.adds_only_true_frames(before.from_spacecraft, timeline, :spacecraft)
 }
 
 pub proof fn new_state_is_valid() { claim State {}.is_valid() }

@@ -6,7 +6,7 @@ A relay that joins a spacecraft simulator to a control console under a past inci
     export TOKENS=board:demo-board-token,ground:demo-ground-token,spacecraft:demo-spacecraft-token
     tmp/main --listen 127.0.0.1:7400 --data data
 
-Use random tokens for a real review, with no spaces in them. The relay has no TLS, so keep it on this machine or behind a tunnel. The folder holds one reenactment, and survives a restart. For another, use a new folder.
+Use random tokens for a real review, with no spaces in them. The relay has no TLS, so keep it on this machine or behind a tunnel. The folder holds one reenactment, and survives a restart. For another, use a new folder. One that an older relay saved still opens, as NOTES.md describes, but that relay can't open it again afterward.
 
 ## An example
 The three clients each connect over TCP, with any program that sends lines. The console signs in as `ground`. Here `>` marks what a client sends, and `<` what it gets.
@@ -59,7 +59,7 @@ The board sends `LOAD`, up to 10,000 lines in any order, and `END`, all within 3
 | Entry | Meaning |
 |-|-|
 | `TRAVEL time seconds` | A signal that leaves then takes this long, in either direction. Travel time drifts in a straight line between entries, and is steady after the last. |
-| `RATE side time bits-per-second` | That side transmits at this rate from then on, even partway through a frame. It's a whole number. |
+| `RATE side time bits-per-second` | That side transmits at this rate from then on, even partway through a frame. It's written as a time is, and is above 0 and at most 1000000000000. |
 | `OUTAGE side from until` | That side's antenna is out at `from`, and works again at `until`. |
 
 `TRAVEL`, and each side's `RATE`, need an entry at 0.

@@ -20,7 +20,7 @@ test "a frame's end is rounded up to a microsecond, and only once" {
   (rates, last) = each(
     ("RATE ground 1 3", "3.666667"),
     ("RATE ground 1 3\nRATE ground 1.000001 2\nRATE ground 1.000002 3", "3.666667"),
-    ("RATE ground 1 {Int.max_value()}", "1.000001"),
+    ("RATE ground 1 1000000000000", "1.000001"),
   )
   expect cross(link_with(rates), :ground, at("1"), 1)?.leaving.last == at(last)
 }

@@ -13,12 +13,20 @@ const roles = ["board", "ground", "spacecraft"]
 fn token_of(role: Str) -> Text { "secret-token-of-the-{role}" }
 
 // Starts the relay, with a connection signed in for each role and named after it.
-fn with_relay(scenario: fn()) {
+fn with_relay(scenario: fn()) { with_relay_on([], scenario) }
+
+// The same, on a disk that starts with these files.
+fn with_relay_on(files: [(Str, [u8])], scenario: fn()) {
   tokens = roles.map(role => "{role}:{token_of(role)}").join(",")
-  scenarios.run(main, settings: ["--listen", "127.0.0.1:8090", "TOKENS={tokens}"], () => {
-    for role in roles { _ = dial(role) }
-    scenario()
-  })
+  scenarios.run(
+    main,
+    settings: ["--listen", "127.0.0.1:8090", "TOKENS={tokens}"],
+    files: files,
+    () => {
+      for role in roles { _ = dial(role) }
+      scenario()
+    },
+  )
 }
 
 // Sends a line on the named connection, which stays open, and returns all that comes back.
@@ -618,6 +626,74 @@ test "the rates along the way decide whether a frame leaves before the clock run
     advance("999999999")
     _ = hear("ground")
     expect ask("ground", "SEND 999999999 x") == reply
+  })
+}
+
+test "a frame is rounded up only once, however often its rate changes" {
+  with_relay(() => {
+    load_deep_space("RATE ground 0 3\nRATE ground 1 0.5\nRATE ground 3 7")
+    send_at("0", "ground", "x")
+    expect described("ground-1").contains(" arrives=603.571429 ")
+  })
+}
+
+test "a rate has up to six decimal places, and is above 0 and at most 1000000000000" {
+  with_relay(() => {
+    for rate in ["0", "0.000000", "0.0000001", "1000000000000.000001"] {
+      expect load("TRAVEL 0 600\nRATE spacecraft 0 160\nRATE ground 0 {rate}")
+        == "ERR timeline line 3 isn't a valid entry"
+    }
+
+    (rate, size, arrives) =
+      each(("0.000001", 125, "1000000600"), ("1000000000000", 65_536, "600.000001"))
+    load_deep_space("RATE ground 0 {rate}")
+    send_at("0", "ground", "x".repeat(size))
+    expect described("ground-1").contains(" arrives={arrives} ")
+  })
+}
+
+// ## Older folders
+
+// The relay saved these when a frame kept its starting rate, and a rate was any whole number. In
+// each, the spacecraft has sent the alarm, and the ground 1,000 bytes at 999.999999. The ground's
+// rates are `falling_rate` in one, and 9223372036854775807 and then 1000000000001 in the other.
+// They're without the store's reserved space and its secret, which it makes again.
+const older_folders: [(Str, [u8])] = embed "older_folders/"
+
+fn with_older_folder(name: Str, scenario: fn()) {
+  files = older_folders.filter(((path, _)) => path.starts_with(name))
+  paths = files.map(((path, _)) => path.replace(name, "data"))
+  with_relay_on(List.filled_by(files.size, i => (paths[i][..], files[i].1)), scenario)
+}
+
+test "an older folder's frames keep their times, and new ones queue behind them at today's rates" {
+  with_older_folder("falling_rate", () => {
+    expect ask("board", "LATEST spacecraft-1 1700 1000")
+      == "OK in-time known=600.95 earliest=600.95 latest=996.4 margin=395.45"
+    expect ask("ground", "SEND 999.999999 safe mode") == "OK ground-2"
+
+    if each(false, true) {
+      power_loss()
+      start([])
+      _ = redial("board")
+    }
+
+    expect ask("board", "FRAMES ground") == """
+      OK 2
+      ground-1 sent=999.999999 leaves=999.999999 arrives=1603.999999 bytes=1000 state=in-flight
+      ground-2 sent=999.999999 leaves=1003.999999 arrives=1612.999999 bytes=9 state=queued
+      """
+    expect ask("board", "LATEST spacecraft-1 1700 1000").contains(" latest=996.4 ")
+  })
+}
+
+test "an older folder's rates that are above the limit give the same times" {
+  with_older_folder("huge_rates", () => {
+    expect ask("board", "LATEST spacecraft-1 1700 1000")
+      == "OK in-time known=600.95 earliest=600.95 latest=1099.999999 margin=499.049999"
+    expect ask("board", "LATEST spacecraft-1 1500 65536").contains(" latest=899.999999 ")
+    send_at("999.999999", "ground", "x".repeat(65_536))
+    expect described("ground-2").contains(" leaves=1000 arrives=1600.000001 ")
   })
 }
 

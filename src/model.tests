@@ -11,7 +11,7 @@ import ./timeline_text
 const horizon = 120
 
 // Each list has a value for every microsecond.
-data Antenna { bits_per_second: List<Int>, is_out: List<Bool> }
+data Antenna { microbits_per_second: List<Int>, is_out: List<Bool> }
 pub data Sent { sender: Side, number: Int, sent: Int, payload: Text, flight: Flight }
 pub data Flight { leaves: Int, left: Int, arrives: Int, loss: Loss? }
 pub type Loss = leaving | arriving
@@ -49,20 +49,27 @@ fn World.draw_travel(edit self, edit rng: random.Rng) {
   @travel.grow_to(8 * horizon, from)
 }
 
+// It's a whole number of bits each microsecond, or a microbit a second off that. So the last
+// decimal place often decides in which microsecond a frame ends.
+fn random_rate(edit rng: random.Rng) -> Int {
+  (1 + rng.below(12)) * 1_000_000_000_000 + [0, 0, 1, -1][rng.below(4)]
+}
+
 pub fn random_world(edit rng: random.Rng) -> World {
   var world = World {}
   world.draw_travel(edit rng)
   for side in Side.all {
-    var antenna = Antenna { bits_per_second: [], is_out: List.filled(8 * horizon, false) }
+    var antenna = Antenna { microbits_per_second: [], is_out: List.filled(8 * horizon, false) }
     var rate = 0
     steadiness = [2, 30][rng.below(2)]  // Some rates change many times within a frame.
     for t in 0..8 * horizon {
       if t == 0 or (t < horizon and rng.below(steadiness) == 0) {
-        rate = (1 + rng.below(12)) * 1_000_000
-        world.entries.push("RATE {side.name} {written(t)} {rate}")
+        rate = random_rate(edit rng)
+        bits_per_second = "{rate / 1_000_000}.{(rate % 1_000_000).zero_pad(6)}"
+        world.entries.push("RATE {side.name} {written(t)} {bits_per_second}")
       }
 
-      antenna.bits_per_second.push(rate)
+      antenna.microbits_per_second.push(rate)
     }
 
     for _ in 0..rng.below(4) {
@@ -85,8 +92,8 @@ pub fn random_payload(edit rng: random.Rng) -> Text {
 fn World.fly(self, sender: Side, leaves: Int, size: Int) -> Flight {
   (near, far) = (@antennas[Int(sender)], @antennas[1 - Int(sender)])
   var left = leaves, carried = 0
-  while carried < size * 8_000_000 {
-    carried += near.bits_per_second[left]
+  while carried < size * 8_000_000_000_000 {
+    carried += near.microbits_per_second[left]
     left += 1
   }
 

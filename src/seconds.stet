@@ -7,16 +7,18 @@ pub const max_time = 1_000_000_000 * second  // About 31 years.
 // A moment or a length of time that a client may name.
 pub type Time = Int where 0 <= it <= max_time
 
+pub fn parse(word: Str) -> Time? { Time.of(try parse_millionths(word)) }
+
 // Accepts up to six decimal places. Anything finer is refused, since rounding could move a moment
-// across the edge of an outage.
-pub fn parse(word: Str) -> Time? {
+// across the edge of an outage. A rate is written in the same way.
+pub fn parse_millionths(word: Str) -> Int? {
   (before_point, after_point) = word.cut('.')
   places = after_point else "0"
   if not (1 <= places.size <= 6) { return none }
 
   whole = try before_point.parse_digits(10)
   fraction = try places.pad_end(6, '0').parse_digits(10)
-  Time.of(try (try whole.checked_mul(second)).checked_add(fraction))
+  (try whole.checked_mul(1_000_000)).checked_add(fraction)
 }
 
 pub fn format(micros: Int) -> Text {

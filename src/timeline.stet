@@ -1,12 +1,33 @@
 // The conditions on the link during the incident.
+import server/store
 import ./seconds { max_time, Time }
 import ./side { Side }
 import ./travel { Travel }
 
-pub type BitsPerSecond = Int where it >= 1
+pub const microbits_per_bit = 1_000_000
+
+const max_bits_per_second = 1_000_000_000_000
+
+pub type MicrobitsPerSecond = Int where 1 <= it <= max_bits_per_second * microbits_per_bit
 
 // The rate at which an antenna transmits, from `from` until the next Rate.
-pub data Rate { from: Time, bits_per_second: BitsPerSecond }
+pub data Rate { from: Time, microbits_per_second: MicrobitsPerSecond }
+
+pub Rate is store.Row {
+  version = 2
+
+  // The largest frame leaves within a microsecond at the limit, as it does at any rate above it.
+  fn upgrade(take old: RateV1) -> Rate {
+    bits_per_second = min(old.bits_per_second, max_bits_per_second)
+    Rate { from: old.from, microbits_per_second: bits_per_second * microbits_per_bit }
+  }
+}
+
+// A rate as older folders have it, which is a whole number with no limit.
+data RateV1 { from: Time, bits_per_second: BitsPerSecond }
+pub RateV1 is store.Row
+
+type BitsPerSecond = Int where it >= 1
 
 // An antenna is out at `from`, and works again at `until`.
 pub data Outage { from: Time, until: Time } where from < until
@@ -33,7 +54,7 @@ pub fn Timeline.antenna(self, side: Side) -> read Antenna {
 
 // The rate that's in force for the microsecond that begins at `moment`.
 pub spec fn rate_in(rates: [Rate], moment: Int) -> Int {
-  rates.last_where(rate => rate.from <= moment)?.bits_per_second else 0
+  rates.last_where(rate => rate.from <= moment)?.microbits_per_second else 0
 }
 
 // Returns the rate that's in force at `time`, and the moment that it ends.
@@ -43,7 +64,7 @@ pub fn Antenna.rate_at(self, time: Time) -> (Rate, Time) {
   claim terminates
   claim result.0.from <= time < result.1
   claim every moment in result.0.from..result.1 {
-    rate_in(@rates, moment) == result.0.bits_per_second
+    rate_in(@rates, moment) == result.0.microbits_per_second
   }
 
   next = @rates.partition_point(rate => rate.from <= time)

@@ -1,7 +1,7 @@
 // Reads a timeline as the board writes it, with one entry on each line, in any order.
 import ./seconds
 import ./side { Side }
-import ./timeline { Antenna, BitsPerSecond, Outage, Rate, Timeline }
+import ./timeline { Antenna, MicrobitsPerSecond, Outage, Rate, Timeline }
 import ./travel { Sample, Travel }
 
 // What's wrong with a timeline, in words for the board.
@@ -31,7 +31,7 @@ fn parse_entry(line: Str) -> Entry? {
       :travel(Sample { at: try seconds.parse(at), travel: try seconds.parse(travel) })
     ["RATE", side, from, rate] => :rate(try Side.from_name(side), Rate {
       from: try seconds.parse(from),
-      bits_per_second: try BitsPerSecond.of(try rate.parse_digits(10)),
+      microbits_per_second: try MicrobitsPerSecond.of(try seconds.parse_millionths(rate)),
     })
     ["OUTAGE", side, first, last] => {
       (from, until) = (try seconds.parse(first), try seconds.parse(last))

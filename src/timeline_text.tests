@@ -6,16 +6,16 @@ test "entries may come in any order, among comments and blank lines" {
   timeline = parse_text("""
     # From the station's log.
     TRAVEL 100 500  # As fast a fall as there can be.
-    RATE ground 50 16
+    RATE ground 50 7.8125
 
     OUTAGE spacecraft 3 4.5
     {complete}
     """)
   expect timeline.travel.samples.map(sample => sample.travel) == [600_000_000, 500_000_000]
-  expect timeline.ground.rates.map(rate => rate.bits_per_second) == [8, 16]
+  expect timeline.ground.rates.map(rate => rate.microbits_per_second) == [8_000_000, 7_812_500]
   expect timeline.ground.outages.is_empty()
   expect timeline.spacecraft == Antenna {
-    rates: [Rate { from: 0, bits_per_second: 80 }],
+    rates: [Rate { from: 0, microbits_per_second: 80_000_000 }],
     outages: [Outage { from: 3_000_000, until: 4_500_000 }],
   }
 }
@@ -32,6 +32,11 @@ test "a malformed entry is named by its line" {
     "TRAVEL 5 -1",
     "RATE moon 5 8",
     "RATE ground 5 0",
+    "RATE ground 5 .5",
+    "RATE ground 5 8.",
+    "RATE ground 5 -0.5",
+    "RATE ground 5 1e3",
+    "RATE ground 5 1000000000001",
     "RATE ground 5 99999999999999999999",
     "OUTAGE ground 5 5",
     "OUTAGE ground 6 5",

@@ -1,11 +1,11 @@
 // How long a frame takes to leave an antenna. Every part of it goes at the rate that's in force
-// while that part leaves. Data is counted in millionths of a bit, so that a microsecond carries a
-// whole number of them, and only the frame's end is rounded.
+// while that part leaves. Data is counted in millionths of a microbit, so that a microsecond
+// carries a whole number of them, and only the frame's end is rounded.
 import ./link { FrameSize }
 import ./seconds { max_time, second, Time }
-import ./timeline { Antenna, Rate, rate_in }
+import ./timeline { Antenna, microbits_per_bit, Rate, rate_in }
 
-const per_byte = 8 * second
+const per_byte = 8 * microbits_per_bit * second
 
 // All that the rates can carry from 0 until `time`, added up a microsecond at a time.
 spec fn carried_by(rates: [Rate], time: Int) -> Int {
@@ -14,7 +14,7 @@ spec fn carried_by(rates: [Rate], time: Int) -> Int {
 
 // Whether the rates from `start` until `end` carry all of a frame's bits.
 pub spec fn carries(rates: [Rate], size: FrameSize, start: Int, end: Int) -> Bool {
-  carried_by(rates, end) - carried_by(rates, start) >= size * 8 * second
+  carried_by(rates, end) - carried_by(rates, start) >= size * 8 * 1_000_000_000_000
 }
 
 // Returns when a frame that starts at `start` has left, or none if the clock would run out first.
@@ -34,16 +34,16 @@ pub fn finish(antenna: Antenna, size: FrameSize, start: Time) -> Time? {
     decreases max_time - at
 
     (rate, until) = antenna.rate_at(at)
-    needed = unsent.ceil_div(rate.bits_per_second)
+    needed = unsent.ceil_div(rate.microbits_per_second)
     if needed <= until - at {
-      proof steady(rates, at, at + needed, rate.bits_per_second)
-      proof steady(rates, at, at + needed - 1, rate.bits_per_second)
+      proof steady(rates, at, at + needed, rate.microbits_per_second)
+      proof steady(rates, at, at + needed - 1, rate.microbits_per_second)
       proof never_falls(rates)
       return at + needed
     }
 
-    proof steady(rates, at, until, rate.bits_per_second)
-    unsent -= rate.bits_per_second * (until - at)
+    proof steady(rates, at, until, rate.microbits_per_second)
+    unsent -= rate.microbits_per_second * (until - at)
     at = until
   }
 
@@ -67,16 +67,16 @@ pub fn last_start(antenna: Antenna, size: FrameSize, end: Time) -> Time? {
     decreases at
 
     (rate, _) = antenna.rate_at(at - 1)
-    needed = unsent.ceil_div(rate.bits_per_second)
+    needed = unsent.ceil_div(rate.microbits_per_second)
     if needed <= at - rate.from {
-      proof steady(rates, at - needed, at, rate.bits_per_second)
-      proof steady(rates, at - needed + 1, at, rate.bits_per_second)
+      proof steady(rates, at - needed, at, rate.microbits_per_second)
+      proof steady(rates, at - needed + 1, at, rate.microbits_per_second)
       proof never_falls(rates)
       return at - needed
     }
 
-    proof steady(rates, rate.from, at, rate.bits_per_second)
-    unsent -= rate.bits_per_second * (at - rate.from)
+    proof steady(rates, rate.from, at, rate.microbits_per_second)
+    unsent -= rate.microbits_per_second * (at - rate.from)
     at = rate.from
   }
 

@@ -94,6 +94,8 @@ A list is `OK n` and then n lines. If it begins `OK 1000 more`, ask again with i
 | `OK unreachable` | No reply could meet the deadline, whenever it left. |
 | `OK lost` | The frame never arrives. |
 
+An `in-time` or `too-late` reply ends with the word `provisional` while `known` is later than the clock. Until then the frame's receiver can send things that hold up its reply, so `in-time` can turn into `too-late`. Any other `OK` is final.
+
 ### Errors
 A refused request gets `ERR` and a word, and changes nothing. src/refusal.stet explains most of the words. After `ERR stale`, read on to the new `CLOCK` line, and decide again what to send. A flawed timeline gets `ERR timeline` and the reason.
 
@@ -115,6 +117,7 @@ The numbers are those of the rules in NOTES.md.
 7. Once a frame is sent, neither it nor the timeline changes.
 8. A frame that names its id is saved under that id or not at all, so it's never saved twice. It's refused as `taken` exactly when the record has that id.
 9. A frame's last bit leaves at the first microsecond by which its side's rates since its start have carried all its bits. The times in rules 2 and 4 follow from that.
+10. A verdict is provisional exactly when it's `in-time` or `too-late` and `known` is later than the clock. No change to the record alters any other verdict, or its times.
 
 ### Where the proofs stop
 - They take the libraries' word for the store's tables, and for whose token is whose.

@@ -194,6 +194,7 @@ pub spec fn Channel.is_clear_at(self, moment: Int, time: Int) -> Bool {
 // Returns when the transmitter finishes with the frames that were sent before `time`. If there are
 // none, it's free from the start.
 pub fn Channel.busy_until(self, time: Int) -> Int {
+  claim if @is_in_order() { result >= 0 }
   claim if @is_in_order() { @is_clear_at(result, time) }
   claim if @is_in_order() {
     every sooner in 0..result { not @is_clear_at(sooner, time) }
@@ -233,6 +234,25 @@ pub spec fn Channel.is_valid(self, timeline: Timeline, sender: Side, clock: Time
         and frame.passage.follows(timeline, sender)
     }
   }
+}
+
+// Whether this has all the frames that `before` has, and any others were sent at `time` or later.
+pub spec fn Channel.continues(self, before: Channel, time: Time) -> Bool {
+  every number: Int {
+    @frames.row(number) == before.frames.row(number)
+      or (before.frames.row(number) is none
+        and @frames.row(number) is some(frame)
+        and frame.sent >= time)
+  }
+}
+
+// No later frame changes how long the transmitter was busy at a time that the clock has reached.
+pub proof fn Channel.stays_as_busy(self, before: Channel, clock: Time, time: Int) {
+  require @is_in_order(), before.is_in_order(), @continues(before, clock), time <= clock
+  claim @busy_until(time) == before.busy_until(time)
+
+  prove @is_clear_at(before.busy_until(time), time)
+  prove before.is_clear_at(@busy_until(time), time)
 }
 
 // ## Receiving

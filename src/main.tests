@@ -534,7 +534,7 @@ test "a reply sent at the latest moment gets through, and one sent just after do
     expect load("{plain_link}\nOUTAGE ground 350 450") == "OK"
     send_at("0", "spacecraft", "fault")
     expect ask("board", "LATEST spacecraft-1 500 4")
-      == "OK in-time known=105 earliest=105 latest=345.999999 margin=240.999999"
+      == "OK in-time known=105 earliest=105 latest=345.999999 margin=240.999999 provisional"
     for size in ["0", "65537"] {
       expect ask("board", "LATEST spacecraft-1 500 {size}") == "ERR bad"
     }
@@ -649,6 +649,50 @@ test "a rate has up to six decimal places, and is above 0 and at most 1000000000
     load_deep_space("RATE ground 0 {rate}")
     send_at("0", "ground", "x".repeat(size))
     expect described("ground-1").contains(" arrives={arrives} ")
+  })
+}
+
+// ## Verdicts that may still change
+
+test "a verdict is provisional until the frame has arrived" {
+  with_relay(() => {
+    load_deep_space("RATE ground 0 7.8125")
+    send_alarm()
+    for (time, mark) in [("600.949999", " provisional"), ("600.95", "")] {
+      advance(time)
+      expect ask("board", "LATEST spacecraft-1 1800 9")
+        == "OK in-time known=600.95 earliest=600.95 latest=1190.784 margin=589.834{mark}"
+      expect ask("board", "LATEST spacecraft-1 1000 9")
+        == "OK too-late known=600.95 earliest=600.95 latest=390.784 short=210.166{mark}"
+      expect ask("board", "LATEST spacecraft-1 100 9") == "OK unreachable"
+    }
+  })
+}
+
+test "a frame that races the alarm's arrival can't change a verdict that isn't provisional" {
+  with_relay(() => {
+    load_deep_space("RATE ground 0 8")
+    send_alarm()
+    advance("600.949999")
+    _ = hear("ground")
+    request = "LATEST spacecraft-1 1800 9"
+    (heard, verdict) = simulate(
+      only: [],
+      () => tasks.all(
+        () => ask("ground", "SEND 600.949999 {"x".repeat(1_000)}"),
+        () => ask("board", "ADVANCE 600.95\n{request}"),
+      ),
+    )
+
+    expected = if heard.contains("OK ground-1") {
+      "OK too-late known=600.95 earliest=1600.949999 latest=1191 short=409.949999"
+    } else {
+      "OK in-time known=600.95 earliest=600.95 latest=1191 margin=590.05"
+    }
+
+    expect verdict == "OK 600.95\n{expected}"
+    send_at("600.95", "ground", "x".repeat(1_000))
+    expect ask("board", request) == expected
   })
 }
 

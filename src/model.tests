@@ -189,11 +189,12 @@ fn World.latest_reply(self, asked: Sent, due: Int, size: Int) -> Text {
   known = asked.flight.arrives
   earliest = @free_at(replier, known, known)
   times = "known={written(known)} earliest={written(earliest)} latest={written(latest)}"
+  mark = if known > @clock { " provisional" } else { "" }
   if latest < earliest {
-    return "OK too-late {times} short={written(earliest - latest)}"
+    return "OK too-late {times} short={written(earliest - latest)}{mark}"
   }
 
-  "OK in-time {times} margin={written(latest - known)}"
+  "OK in-time {times} margin={written(latest - known)}{mark}"
 }
 
 test "the reports agree with the model" (seed: u64) {
@@ -224,5 +225,22 @@ test "the reports agree with the model" (seed: u64) {
 
     (due, size) = (rng.below(horizon), 1 + rng.below(3))
     expect reports.latest_reply(state, id, due, size) == world.latest_reply(frame, due, size)
+  }
+}
+
+test "once LATEST has answered without `provisional`, its answer never changes" (seed: u64) {
+  var rng = random.new(seed), state = State.new()
+  state.load(timeline_text.parse(random_world(edit rng).entries))
+  var asked = List<(FrameId, Int, Text)>()
+  for _ in 0..16 {
+    state.advance(state.clock + rng.below(3) * rng.below(8))
+    sender = Side.all[rng.below(2)]
+    number = state.send(sender, state.clock, copy random_payload(edit rng).bytes)
+    asked.push((FrameId { sender, number }, rng.below(horizon), "provisional"))
+    for edit request in asked {
+      reply = reports.latest_reply(state, request.0, request.1, 1)
+      expect request.2.ends_with("provisional") or reply == request.2
+      request.2 = reply
+    }
   }
 }

@@ -9,8 +9,10 @@ import ./state { State }
 import ./timeline { Timeline }
 
 // `known` is when the frame arrives. A reply can leave from `earliest`, which is later if the
-// transmitter is still busy then. To meet the deadline, it has to leave by `latest`.
-pub data Window { known: Int, earliest: Int, latest: Time }
+// transmitter is still busy then. To meet the deadline, it has to leave by `latest`. It's
+// provisional until the frame has arrived, since the replier can still send things that make
+// `earliest` later.
+pub data Window { known: Int, earliest: Int, latest: Time, is_provisional: Bool }
 
 pub type Verdict =
   | in_time(Window)
@@ -40,6 +42,7 @@ spec fn is_right(
     :lost => false
     :unreachable => every start: Time { not meets(timeline, replier, size, start, due) }
     :in_time(window) | :too_late(window) => window.known == frame.passage.arriving.last
+      and window.is_provisional == (window.known > state.clock)
       and (every start: Int {
         can_leave(state, replier, frame, start) == (start >= window.earliest)
       })
@@ -63,12 +66,13 @@ pub fn judge_reply(state: State, id: FrameId, size: FrameSize, due: Time) -> Ver
   frame = state.frame(id)
   replier = id.sender.other()
   busy_until = state.sent_by(replier).busy_until(frame.passage.arriving.last)
-  judge(state.timeline(), frame, replier, busy_until, size, due)
+  judge(state.timeline(), state.clock, frame, replier, busy_until, size, due)
 }
 
 // `busy_until` is when the replier finishes transmitting what it sent before `frame` arrived.
 fn judge(
   timeline: Timeline,
+  clock: Time,
   frame: Frame,
   replier: Side,
   busy_until: Int,
@@ -79,6 +83,7 @@ fn judge(
   claim (result is :lost) == (frame.passage.fate is not :delivered)
   claim if result is :in_time(window) | :too_late(window) {
     window.known == arrival
+      and window.is_provisional == (arrival > clock)
       and window.earliest == max(arrival, busy_until)
       and meets(timeline, replier, size, window.latest, due)
       and every later: Time {
@@ -108,8 +113,39 @@ fn judge(
 
   latest = deadline.latest_departure(timeline, replier, size, due) else return :unreachable
   known = frame.passage.arriving.last
-  window = Window { known, earliest: max(known, busy_until), latest }
+  window = Window { known, earliest: max(known, busy_until), latest, is_provisional: known > clock }
   if window.earliest <= latest { :in_time(window) } else { :too_late(window) }
+}
+
+// Rule 10 of NOTES.md. Every change continues the record, so none alters a verdict that's final.
+pub proof fn final_verdict_stands(
+  before: State,
+  after: State,
+  id: FrameId,
+  size: FrameSize,
+  due: Time,
+) {
+  require before.is_valid(), after.is_valid(), after.continues(before)
+  claim if judge_reply(before, id, size, due) returns verdict and is_final(verdict) {
+    judge_reply(after, id, size, due) == verdict
+  }
+
+  if before.sent_by(id.sender).frames.row(id.number) is some(frame) {
+    prove after.sent_by(id.sender).frames.row(id.number) == frame
+    prove after.loaded() == before.loaded()
+    known = frame.passage.arriving.last
+    replier = id.sender.other()
+    if known <= before.clock {
+      after.sent_by(replier).stays_as_busy(before.sent_by(replier), before.clock, known)
+    }
+  }
+}
+
+spec fn is_final(verdict: Verdict) -> Bool {
+  match verdict {
+    :in_time(window) | :too_late(window) => not window.is_provisional
+    :unreachable | :lost => true
+  }
 }
 
 // Nothing calls this. It proves that `in-time` never blames a side for a chance that it didn't

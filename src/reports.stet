@@ -32,18 +32,18 @@ pub fn knowledge(state: State, id: FrameId, after: Int?) -> Text {
 
 pub fn latest_reply(state: State, id: FrameId, due: Time, size: FrameSize) -> Text {
   match reaction.judge_reply(state, id, size, due) {
-    :in_time(window) =>
-      "OK in-time {times_of(window)} margin={seconds.format(window.latest - window.known)}"
-    :too_late(window) =>
-      "OK too-late {times_of(window)} short={seconds.format(window.earliest - window.latest)}"
+    :in_time(window) => "OK in-time {details(window, "margin", window.latest - window.known)}"
+    :too_late(window) => "OK too-late {details(window, "short", window.earliest - window.latest)}"
     :unreachable => "OK unreachable"
     :lost => "OK lost"
   }
 }
 
-fn times_of(window: Window) -> Text {
+fn details(window: Window, gap_name: Str, gap: Int) -> Text {
   (known, earliest) = (seconds.format(window.known), seconds.format(window.earliest))
-  "known={known} earliest={earliest} latest={seconds.format(window.latest)}"
+  times = "known={known} earliest={earliest} latest={seconds.format(window.latest)}"
+  mark = if window.is_provisional { " provisional" } else { "" }
+  "{times} {gap_name}={seconds.format(gap)}{mark}"
 }
 
 // `rows` has one more than a page if the list goes on.

@@ -73,6 +73,7 @@ test "a long list says that it goes on" {
 test "a reply can leave the moment that the frame arrives, and no sooner" {
   var state = state_with("")
   fault = state.send_at("0", each(Side.all))
+  state.advance(at("101"))
   expect latest_reply(state, fault, at("500"), 10)
     == "OK in-time known=101 earliest=101 latest=390 margin=289"
   expect latest_reply(state, fault, at("211"), 10)

@@ -50,6 +50,7 @@ pub State is saved_state.Stored {
     if not tx.skips_proof {
       proved require if before.is_valid() { after.is_valid() }
       proved require if before.is_valid() { after.adds_only_true_frames(before) }
+      proved require if before.is_valid() { after.continues(before) }
     }
   }
 }
@@ -81,6 +82,14 @@ spec fn State.adds_only_true_frames(self, before: State) -> Bool {
   timeline = @loaded() else return true
   @from_ground.adds_only_true_frames(before.from_ground, timeline, :ground)
     and @from_spacecraft.adds_only_true_frames(before.from_spacecraft, timeline, :spacecraft)
+}
+
+// Whether this record is `before`, with nothing added that happened before its clock.
+pub spec fn State.continues(self, before: State) -> Bool {
+  @clock >= before.clock
+    and (not before.has_frames() or @loaded() == before.loaded())
+    and @from_ground.continues(before.from_ground, before.clock)
+    and @from_spacecraft.continues(before.from_spacecraft, before.clock)
 }
 
 pub proof fn new_state_is_valid() { claim State {}.is_valid() }

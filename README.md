@@ -122,16 +122,20 @@ The numbers are those of the rules in NOTES.md.
 ### Where the proofs stop
 - They take the libraries' word for the store's tables, and for whose token is whose.
 - They're about the record and the answers that are worked out from it. Reading requests and sending the answers are only tested, and a save can still fail with `ERR down`.
-- Rules 2, 4 and 8 are proved for a record that the relay built from an empty folder. Nothing checks the frames again when a folder is opened.
-- For rules 5 and 6, the compiler checks who calls the record's present methods. A new method in src/state.stet that read the frames or set the clock directly wouldn't be noticed until it was added to those checks.
-- Rule 5 is proved for the functions in src/view.stet, which are how a station's connection reaches the frames and the timeline. It says nothing of how long a reply takes, or of a failure that both sides share, such as a full disk. A frame that does arrive can show that earlier ones were lost, as NOTES.md explains.
+- Rules 2, 4, 8, 9 and 10 are proved for a record that's sound when it's opened, as an empty one is. Nothing checks its frames again then. One that an older relay saved is taken to be sound in all but how long its frames took to leave, so rules 2 and 9 don't cover that of those frames.
+- For rules 5 and 6, a station's connection reaches the record only through the seven functions in src/gateway.stet. They're proved to give just the clock or what src/view.stet returns, for the station's own side, and to leave the clock alone. So a new method or command that reaches past them fails the build or a proof, whatever it's named. slow/planted_edits.py tries a dozen. These routes stay open:
+  - An edit inside src/gateway.stet that hands the store another closure in place of one that has the claims. It couldn't call a new method or view, but it could read a field that had been made public, or call today's views as the other side.
+  - A new rule in `State.rules`, which could refuse a `SEND` because of what's in flight.
+  - The board's own code, which sees everything, passing it on by some other way than the record.
+- Rule 5 is proved for the functions in src/view.stet. It says nothing of how long a reply takes, or of a failure that both sides share, such as a full disk. A frame that does arrive can show that earlier ones were lost, as NOTES.md explains.
 
 ## What's checked as it runs
 - That no frame comes twice in a page, and that a station's feed isn't asked about a time beyond the clock. If either were false, the connection would end with no answer.
 - Rules 1 and 7, and that the clock never goes back, are checked before each change is saved, as well as proved.
 
 ## What's only tested
-- Reading timelines and requests, passing the right side and time to the proved functions, and writing replies, including `STATUS`, each frame's state, `margin` and `short`.
+- Reading timelines and requests, passing the right side and time to the proved functions, and writing replies, including `STATUS`, each frame's state, `margin`, `short` and the word `provisional`.
+- Opening an older folder, and converting its rates.
 - Going on from one page to the next, so that a feed gives every frame once, and before the `CLOCK` line that covers it.
 - That a station's whole connection, and not just src/view.stet, gives it the same lines in two worlds that differ in what hasn't reached it.
 - That confirmed frames and times survive crashes and power failures, and that clients can act at once.

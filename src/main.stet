@@ -23,6 +23,9 @@ claim never uses State.send except [station.serve]
 claim never uses board.serve except [talk.handle_connection]
 claim never uses station.serve except [talk.handle_connection]
 
+// Nothing else reaches the record, whatever methods it has. `attend` is the store's own upkeep.
+claim never uses saved_state.Store except [board.serve, station.serve, saved_state.Database.attend]
+
 data Options is cli.Cli {
   listen: net.Address,  // where the board, the console and the simulator dial in
   data: cli.File?,      // the folder that holds this reenactment's record (data by default)

@@ -491,6 +491,15 @@ test "a station can't ask the board's questions, and the board can't send frames
   })
 }
 
+test "a station has no command that moves the clock, or counts what's in flight" {
+  with_relay(() => {
+    load_deep_space("RATE ground 0 8")
+    send_alarm()
+    expect ask("ground", each("JUMP 700", "PEEK")) == "ERR unknown"
+    expect ask("board", "STATUS") == "OK clock=0 ground=0 spacecraft=1 next=600.95"
+  })
+}
+
 test "the record survives a power failure" {
   with_relay(() => {
     expect load(plain_link) == "OK"

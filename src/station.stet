@@ -1,29 +1,48 @@
 // The connection of a console or a simulator. It sends frames, and is given those that reach it.
 import server/listener
-import server/rules
+import server/saved_state { Store }
+import ./gateway
 import ./link
 import ./refusal { Refusal }
 import ./replies
 import ./seconds { Time }
 import ./side { Side }
-import ./state { database, State }
+import ./state { State }
 import ./view
 import ./words
 
 const max_line_size = 64 + 3 * link.max_frame_size  // Every byte of a payload may be escaped.
 
 // `resume` is the rest of the greeting, which may name the last frame that the client has.
-pub fn serve(edit connection: listener.Connection, side: Side, resume: [Str]) {
-  // A station reaches the frames and the timeline only through view.stet.
+pub fn serve(edit connection: listener.Connection, side: Side, resume: [Str])
+    uses network.io, tasks, Clock, Log, Random, Store {
+  // A station reaches the record only through these, whatever methods it has.
+  claim never uses Store except [
+    gateway.clock,
+    gateway.watch_clock,
+    gateway.welcome,
+    gateway.next_batch,
+    gateway.frame_line,
+    gateway.send,
+    gateway.wait_for_saves,
+  ]
+
+  // It reaches the frames and the timeline only through view.stet.
   claim never uses State.sent_by except [view.welcome, view.next_batch, view.frame_line]
   claim never uses State.timeline except [view.send]
+
+  // It only asks, and only sends, as the side that it signed in as.
+  claim before gateway.welcome(asker, _) { asker == side }
+  claim before gateway.next_batch(asker, _, _) { asker == side }
+  claim before gateway.frame_line(asker, _) { asker == side }
+  claim before gateway.send(sender, _, _, _) { sender == side }
 
   var last_given = words.cursor(resume, side.other()) catch reason {
     return connection.send("ERR {reason.name}\n")
   }
 
-  wait_for_saves()
-  welcome = view.welcome(database.state(), side, last_given) catch reason {
+  gateway.wait_for_saves()
+  welcome = gateway.welcome(side, last_given) catch reason {
     return connection.send("ERR {reason.name}\n")
   }
 
@@ -32,25 +51,19 @@ pub fn serve(edit connection: listener.Connection, side: Side, resume: [Str]) {
   loop {
     // Every frame arrives after it's sent, so there's only news when the clock has moved. The time
     // goes last, and a client that has read it has read all that arrived by then.
-    clock = database.state().clock
+    clock = gateway.clock()
     if told != clock {
       give_frames(edit connection, side, clock, edit last_given)
       connection.send("CLOCK {seconds.format(clock)}\n")
       told = clock
     }
 
-    news = database.watch(state => state.clock != clock) catch _ { fail listener.EndReason.aborted }
+    news = gateway.watch_clock(clock) catch _ { fail listener.EndReason.aborted }
 
     connection.mark_idle()
     line = connection.read_line_or(max_line_size, news.key, () => news.is_due()) else continue
     if not replies.send(edit connection, () => respond(side, line)) { return }
   }
-}
-
-// Lets the welcome count a frame that's still being saved, since even an empty change waits for
-// those before it. It fails if nothing can be saved, and a station still gets its frames then.
-fn wait_for_saves() {
-  database.change(rules.no_caller(), (_, _) => {}) catch _ {}
 }
 
 // The record serves as every client's outbox, so a slow one holds up nobody and misses nothing.
@@ -61,14 +74,14 @@ fn give_frames(
   edit last_given: Int?,
 ) {
   loop {
-    batch = view.next_batch(database.state(), side, clock, last_given) catch _ {
+    batch = gateway.next_batch(side, clock, last_given) catch _ {
       panic("a frame that was received stays received")
     }
 
     if batch.is_empty() { return }
 
     for number in batch {
-      line = view.frame_line(database.state(), side, number) catch _ {
+      line = gateway.frame_line(side, number) catch _ {
         panic("a frame that was received stays received")
       }
 
@@ -84,7 +97,7 @@ fn respond(side: Side, line: [u8]) -> Text {
   (time, escaped) = rest.cut(' ')
   payload = words.payload(escaped else fail Refusal.unknown)
   now = words.time(time.utf8_lossy())
-  database.change(rules.no_caller(), (state, _) => view.send(edit state, side, now, payload, named))
+  gateway.send(side, now, payload, named)
 }
 
 // Takes off the id that may come first. An id has a hyphen, and a time never does.

@@ -1,5 +1,6 @@
 // All that a station is told of the record, apart from the clock. privacy.stet proves that none of
-// it depends on a frame that hasn't arrived, so add a proof there for any function that's new here.
+// it depends on a frame that hasn't arrived, so add a proof there for any function that's new here,
+// before package.stet lets a station call it.
 import ./channel { FrameId, Payload }
 import ./refusal { Refusal }
 import ./seconds { Time }

@@ -39,9 +39,9 @@ fn Client.ask(edit self, request: Str, reply_start: Str) {
 
 fn port() -> net.Port { settings.port("PORT") else panic("PORT isn't set") }
 
-fn start_relay() -> exec.Child {
+fn start_relay(folder: Str) -> exec.Child {
   program = Env.get("PROGRAM") else panic("PROGRAM isn't set")
-  command = exec.any_program(program, ["--listen", "127.0.0.1:{port()}"])
+  command = exec.any_program(program, ["--listen", "127.0.0.1:{port()}", "--data", "{folder}"])
   options = exec.Start {
     output: :pipe,
     error: :inherit,
@@ -112,13 +112,36 @@ fn read_record(largest_payload: Str) {
   board.ask("FRAMES ground ground-150000", "OK 1000 more")
 }
 
+// The rate changes every second, and the largest frame needs nearly all of those seconds.
+fn cross_most_rates() {
+  relay = start_relay("rates")
+  var timeline = "TRAVEL 0 100\nRATE spacecraft 0 8\n"
+  for time in 0..9_998 {
+    timeline.add("RATE ground {time} {["52.25", "52.75"][time % 2]}\n")
+  }
+
+  var board = Client("board")
+  board.ask("LOAD\n{timeline}END", "OK")
+  send_many("spacecraft", 1, 1, "x")
+  send_many("ground", 1, 1, "x".repeat(65_536))
+  board.ask("FRAME ground-1", "OK ground-1 sent=0 leaves=0 arrives=10086.440192 ")
+  board.ask(
+    "LATEST spacecraft-1 10086.440192 65536",
+    "OK too-late known=101 earliest=9986.440192 latest=0 ",
+  )
+  board.ask("LATEST spacecraft-1 10086.440191 65536", "OK unreachable")
+  _ = exec.stop(relay, :kill, 10s)
+}
+
 fn main() {
+  cross_most_rates()
+
   largest_payload = "%ff".repeat(65_536)
-  first_run = start_relay()
+  first_run = start_relay("full")
   fill_record(largest_payload)
   _ = exec.stop(first_run, :kill, 10s)
 
-  second_run = start_relay()
+  second_run = start_relay("full")
   read_record(largest_payload)
   if exec.stop(second_run, :term, 10s) is not :exited(0) { panic("the relay didn't stop cleanly") }
 }

@@ -250,9 +250,6 @@ pub spec fn Channel.continues(self, before: Channel, time: Time) -> Bool {
 pub proof fn Channel.stays_as_busy(self, before: Channel, clock: Time, time: Int) {
   require @is_in_order(), before.is_in_order(), @continues(before, clock), time <= clock
   claim @busy_until(time) == before.busy_until(time)
-
-  prove @is_clear_at(before.busy_until(time), time)
-  prove before.is_clear_at(@busy_until(time), time)
 }
 
 // ## Receiving

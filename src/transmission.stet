@@ -30,6 +30,8 @@ pub fn finish(antenna: Antenna, size: FrameSize, start: Time) -> Time? {
   var at = start, unsent = size * per_byte
   while at < max_time {
     invariant start <= at and 0 < unsent <= size * per_byte
+
+    // What's unsent is the frame, less all that the rates have carried so far.
     invariant unsent == size * per_byte - (carried_by(rates, at) - carried_by(rates, start))
     decreases max_time - at
 
@@ -37,7 +39,6 @@ pub fn finish(antenna: Antenna, size: FrameSize, start: Time) -> Time? {
     needed = unsent.ceil_div(rate.microbits_per_second)
     if needed <= until - at {
       proof steady(rates, at, at + needed, rate.microbits_per_second)
-      proof steady(rates, at, at + needed - 1, rate.microbits_per_second)
       proof never_falls(rates)
       return at + needed
     }
@@ -47,7 +48,6 @@ pub fn finish(antenna: Antenna, size: FrameSize, start: Time) -> Time? {
     at = until
   }
 
-  proof never_falls(rates)
   none
 }
 
@@ -70,7 +70,6 @@ pub fn last_start(antenna: Antenna, size: FrameSize, end: Time) -> Time? {
     needed = unsent.ceil_div(rate.microbits_per_second)
     if needed <= at - rate.from {
       proof steady(rates, at - needed, at, rate.microbits_per_second)
-      proof steady(rates, at - needed + 1, at, rate.microbits_per_second)
       proof never_falls(rates)
       return at - needed
     }
@@ -80,7 +79,6 @@ pub fn last_start(antenna: Antenna, size: FrameSize, end: Time) -> Time? {
     at = rate.from
   }
 
-  proof never_falls(rates)
   none
 }
 
@@ -96,14 +94,5 @@ proof fn never_falls(rates: [Rate]) {
     every later: Time {
       if earlier <= later { carried_by(rates, earlier) <= carried_by(rates, later) }
     }
-  } by {
-    if earlier <= later { grows(rates, earlier, later) }
   }
-}
-
-proof fn grows(rates: [Rate], from: Int, until: Int) {
-  require 0 <= from <= until
-  claim carried_by(rates, from) <= carried_by(rates, until)
-
-  if from < until { grows(rates, from, until - 1) }
 }

@@ -122,7 +122,7 @@ The numbers are those of the rules in NOTES.md.
 ### Where the proofs stop
 - They take the libraries' word for the store's tables, and for whose token is whose.
 - They're about the record and the answers that are worked out from it. Reading requests and sending the answers are only tested, and a save can still fail with `ERR down`.
-- Rules 2, 4, 8, 9 and 10 are proved for a record that's sound when it's opened, as an empty one is. Nothing checks its frames again then. One that an older relay saved is taken to be sound in all but how long its frames took to leave, so rules 2 and 9 don't cover that of those frames.
+- Rules 2, 4, 8, 9 and 10 are proved for a record that's sound when it's opened, as an empty one is. Nothing checks its frames again then. An older relay's record counts as sound too, but its frames keep their starting rate, so rules 2 and 9 say nothing of how long those took to leave.
 - For rules 5 and 6, a station's connection reaches the record only through the seven functions in src/gateway.stet. They're proved to give just the clock or what src/view.stet returns, for the station's own side, and to leave the clock alone. So a new method or command that reaches past them fails the build or a proof, whatever it's named. slow/planted_edits.py tries a dozen. These routes stay open:
   - An edit inside src/gateway.stet that hands the store another closure in place of one that has the claims. It couldn't call a new method or view, but it could read a field that had been made public, or call today's views as the other side.
   - A new rule in `State.rules`, which could refuse a `SEND` because of what's in flight.

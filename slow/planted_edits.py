@@ -68,7 +68,8 @@ EDITS = {
         (
             "talk.stet",
             "  greeting = words.split(line)",
-            '  if line == "PEEK" { connection.send(gateway.welcome(:ground, none) catch _ { "" }) }\n',
+            '  if line == "PEEK" {\n'
+            '    connection.send(gateway.welcome(:ground, none) catch _ { "" })\n  }\n',
         ),
     ],
     "a SEND moves the clock": [

@@ -13,7 +13,9 @@ None.
 7. The record is never rewritten: a confirmed frame keeps its times and its fate, even through a crash.
 8. A frame that names its id is in the record at most once, however often it's sent.
 9. No frame leaves faster than the timeline's rates allow, or takes a microsecond longer than they need. Frames that an older relay recorded come under rule 7 instead.
-10. Once `LATEST` has answered `OK` without `provisional`, the same request gets the same answer for the rest of the reenactment.
+10. Once `LATEST`, `WINDOWS` or `FAULT` has answered `OK` without `provisional`, the same request gets the same answer for the rest of the reenactment.
+11. A reply that leaves at any moment in a window meets the deadline, and one that leaves at any other moment from `earliest` on doesn't.
+12. No command counts as a response to an alarm that hadn't reached its sender.
 
 ## Other rules
 ### The link
@@ -37,6 +39,17 @@ None.
 - A frame that has yet to arrive is judged too. An `in-time` or `too-late` verdict is `provisional` exactly when `known` is later than the clock.
 - It says only `lost` of a lost frame.
 - It ignores quotas, and may say `in-time` of a side that could send nothing more.
+
+### FIND, WINDOWS and FAULT
+- Each answers within 10 seconds on the largest record and timeline, whatever its arguments.
+- A wrong number of words is `unknown` before any word is `bad`, and a word is `bad` before a frame is `missing`.
+- A text has to fit in its request's 1,024 bytes, and any of its bytes that aren't UTF-8 have to be escaped.
+- `FIND` goes on from any id of that side, as `FRAMES` does, even one that doesn't match or was never sent.
+- A window is cut short at `earliest`, but never at the `time` that a list goes on from.
+- `WINDOWS` and `FAULT` ignore quotas, as `LATEST` does.
+- A command counts by when it was sent, and not by when it left. One that was sent before the alarm arrived is no response, even if it was still queued then.
+- A response's fate is known as soon as it's sent, so one that's still in flight is already `met`, `late` or `lost`.
+- With no timeline there are no frames, so `FIND` lists none and `FAULT` says `unheard`.
 
 ### Clients
 - A `SEND`'s id is optional. A client that repeats a burst without ids can put a frame in the record twice.

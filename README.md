@@ -81,11 +81,12 @@ The relay's own lines may come before any reply. A payload is the rest of its li
 | `ADVANCE time` | `OK time` |
 | `STATUS` | The clock, how many frames each side has sent, and when the next will arrive |
 | `FRAMES side [id]` | A list of the frames that the side has sent |
+| `FIND side text [id]` | The same, but only those whose payload contains the text |
 | `FRAME id` | One frame, with its payload |
 | `KNEW id [id]` | A list of the frames that its sender had received when it sent this one |
 | `LATEST id deadline bytes` | Whether a reply of that size to this frame could have arrived by the deadline |
 
-A list is `OK n` and then n lines. If it begins `OK 1000 more`, ask again with its last id at the end of the request. A frame's state is `queued`, `in-flight`, `received`, `lost-leaving` or `lost-arriving`.
+A list is `OK n` and then n lines. If it begins `OK 1000 more`, ask again with its last id at the end of the request. A frame's state is `queued`, `in-flight`, `received`, `lost-leaving` or `lost-arriving`. A text is one word with a payload's escapes, as in `2%20over`, and its decoded bytes are compared exactly.
 
 | `LATEST` replies | Meaning |
 |-|-|

@@ -57,6 +57,11 @@ fn respond(line: [u8]) -> Text {
       sender = words.side(side)
       reports.frames(database.state(), sender, words.cursor(request[2..], sender))
     }
+    ["FIND", side, text] | ["FIND", side, text, _] => {
+      sender = words.side(side)
+      after = words.cursor(request[3..], sender)
+      reports.find(database.state(), sender, words.payload(text), after)
+    }
     ["FRAME", id] => reports.frame(database.state(), words.frame_id(id))
     ["KNEW", frame, ..] => {
       id = words.frame_id(frame)

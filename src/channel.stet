@@ -398,3 +398,7 @@ pub fn Channel.next_arrival(self, now: Time) -> Int? {
 pub fn Channel.payload(self, number: Int) -> Payload {
   (@contents.get(number) else panic("every frame is saved with its payload")).payload
 }
+
+pub spec fn Channel.has_text(self, number: Int, text: [u8]) -> Bool {
+  @contents.row(number) is some(saved) and saved.payload.contains(text)
+}

@@ -77,6 +77,8 @@ test "a request with a word too many or too few is unknown, and closes the conne
       ("new", "HELLO {token_of("ground")} spacecraft-1 spacecraft-2"),
       ("board", "KNEW ground-1 spacecraft-1 spacecraft-2"),
       ("board", "LATEST ground-1 9"),
+      ("board", "FIND spacecraft"),
+      ("board", "FIND moon wheel spacecraft-1 spacecraft-2"),
       ("ground", "SEND 0"),
       ("ground", "SEND ground-1"),
       ("ground", "SEND ground-1 0"),
@@ -484,6 +486,7 @@ test "a station can't ask the board's questions, and the board can't send frames
       "FRAME spacecraft-1",
       "KNEW spacecraft-1",
       "LATEST spacecraft-1 9 1",
+      "FIND spacecraft wheel",
       "LOAD",
     )
     expect ask("ground", request) == "ERR unknown"
@@ -702,6 +705,65 @@ test "a frame that races the alarm's arrival can't change a verdict that isn't p
     expect verdict == "OK 600.95\n{expected}"
     send_at("600.95", "ground", "x".repeat(1_000))
     expect ask("board", request) == expected
+  })
+}
+
+// ## Finding frames
+
+// The alarm repeats. The first two are lost as they arrive, and spacecraft-4 arrives at 660.95.
+fn with_overheating_wheel(scenario: fn()) {
+  with_relay(() => {
+    load_deep_space("""
+      RATE ground 0 80
+      OUTAGE ground 590 640
+      OUTAGE ground 900 1000
+      OUTAGE spacecraft 1700 1750
+      """)
+    for time in ["0", "30", "45", "60", "90"] {
+      send_at(time, "spacecraft", if time == "45" { "wheel 1 ok" } else { "wheel 2 overheating" })
+    }
+
+    scenario()
+  })
+}
+
+test "FIND lists the frames that contain a text, as FRAMES would" {
+  with_overheating_wheel(() => {
+    all = ask("board", "FRAMES spacecraft")
+    lines = all.lines()
+    expect lines[1] == "spacecraft-1 sent=0 leaves=0 arrives=600.95 bytes=19 state=lost-arriving"
+    expect ask("board", "FIND spacecraft 2%20over")
+      == ["OK 4", lines[1], lines[2], lines[4], lines[5]].join("\n")
+    for id in ["spacecraft-2", "spacecraft-3"] {
+      expect ask("board", "FIND spacecraft 2%20over {id}") == "OK 2\n{lines[4]}\n{lines[5]}"
+    }
+
+    for arguments in [
+      "spacecraft Wheel",
+      "ground wheel",
+      "spacecraft w spacecraft-{Int.max_value()}",
+    ] {
+      expect ask("board", "FIND {arguments}") == "OK 0"
+    }
+
+    for arguments in ["spacecraft 50%", "moon wheel", "spacecraft wheel ground-1"] {
+      expect ask("board", "FIND {arguments}") == "ERR bad"
+    }
+  })
+}
+
+test "FIND compares decoded bytes, however either side wrote them" {
+  with_relay(() => {
+    expect ask("board", "FIND ground x") == "OK 0"
+    expect load(plain_link) == "OK"
+    send_at("0", "ground", "50%25 a+b %c3%a9%c2%a0%ff%00")
+    for text in ["0%25", "%350", "a+b", "é\u{a0}", "%A9", "%FF%00"] {
+      expect ask("board", "FIND ground {text}").starts_with("OK 1\nground-1 ")
+    }
+
+    for text in ["25", "ff", "%25+a", "%00%00"] {
+      expect ask("board", "FIND ground {text}") == "OK 0"
+    }
   })
 }
 

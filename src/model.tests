@@ -175,6 +175,10 @@ pub fn World.status(self) -> Text {
   "OK clock={written(@clock)} {counts} next={next}"
 }
 
+fn World.containing(self, sender: Side, text: Str) -> List<Sent> {
+  @sent_by(sender).filter(frame => frame.payload.contains(text))
+}
+
 fn World.latest_reply(self, asked: Sent, due: Int, size: Int) -> Text {
   if asked.flight.loss is not none { return "OK lost" }
 
@@ -216,6 +220,12 @@ test "the reports agree with the model" (seed: u64) {
     expect reports.frame(state, id) == "OK {world.describe(frame)} payload={frame.payload}"
     expect reports.frames(state, frame.sender, frame.number)
       == world.listing(world.sent_by(frame.sender)[frame.number..])
+
+    text = random_payload(edit rng).last_bytes(1 + rng.below(2))
+    found = world.containing(frame.sender, text)
+    expect reports.find(state, frame.sender, text, none) == world.listing(found)
+    expect reports.find(state, frame.sender, text, frame.number)
+      == world.listing(found.filter(later => later.number > frame.number))
 
     known = world.received(frame.sender, frame.sent)
     expect reports.knowledge(state, id, none) == world.listing(known)

@@ -2,6 +2,7 @@
 import ./channel { Frame, FrameId }
 import ./link { FrameSize }
 import ./reaction { Window }
+import ./search
 import ./seconds { Time }
 import ./side { Side }
 import ./state { State }
@@ -18,6 +19,11 @@ pub fn status(state: State) -> Text {
 
 pub fn frames(state: State, sender: Side, after: Int?) -> Text {
   rows = state.sent_by(sender).frames.all().after(after).limit(page_size + 1).to_list()
+  page(sender, rows, state.clock)
+}
+
+pub fn find(state: State, sender: Side, text: [u8], after: Int?) -> Text {
+  rows = search.containing(state.sent_by(sender), text, after else 0, page_size + 1)
   page(sender, rows, state.clock)
 }
 

@@ -70,6 +70,16 @@ test "a long list says that it goes on" {
   expect ids_in(knowledge(state, reply, 1_000)) == ["OK 1", "spacecraft-1001"]
 }
 
+test "a page of what's found holds 1,000 matches, however many frames lie between them" {
+  var state = state_with("")
+  for i in 0..2_002 { _ = state.send_at("0", :spacecraft, ["ok", "hot"][i % 2]) }
+
+  expect ids_in(find(state, :spacecraft, "hot", none))
+    == ["OK 1000 more"] + List.filled_by(1_000, i => "spacecraft-{2 * i + 2}")
+  expect ids_in(find(state, :spacecraft, "hot", 2))[0] == "OK 1000"
+  expect ids_in(find(state, :spacecraft, "hot", 2_000)) == ["OK 1", "spacecraft-2002"]
+}
+
 test "a reply can leave the moment that the frame arrives, and no sooner" {
   var state = state_with("")
   fault = state.send_at("0", each(Side.all))

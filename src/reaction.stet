@@ -12,11 +12,11 @@ import ./timeline { Timeline }
 // transmitter is still busy then. To meet the deadline, it has to leave by `latest`. It's
 // provisional until the frame has arrived, since the replier can still send things that make
 // `earliest` later.
-pub data Window { known: Int, earliest: Int, latest: Time, is_provisional: Bool }
+pub data Timing { known: Int, earliest: Int, latest: Time, is_provisional: Bool }
 
 pub type Verdict =
-  | in_time(Window)
-  | too_late(Window)
+  | in_time(Timing)
+  | too_late(Timing)
   | unreachable  // No reply could meet the deadline, whenever it left.
   | lost         // The frame never arrives, so there's nothing to reply to.
 
@@ -41,16 +41,16 @@ spec fn is_right(
   match verdict {
     :lost => false
     :unreachable => every start: Time { not meets(timeline, replier, size, start, due) }
-    :in_time(window) | :too_late(window) => window.known == frame.passage.arriving.last
-      and window.is_provisional == (window.known > state.clock)
+    :in_time(timing) | :too_late(timing) => timing.known == frame.passage.arriving.last
+      and timing.is_provisional == (timing.known > state.clock)
       and (every start: Int {
-        can_leave(state, replier, frame, start) == (start >= window.earliest)
+        can_leave(state, replier, frame, start) == (start >= timing.earliest)
       })
-      and meets(timeline, replier, size, window.latest, due)
+      and meets(timeline, replier, size, timing.latest, due)
       and (every later: Time {
-        if later > window.latest { not meets(timeline, replier, size, later, due) }
+        if later > timing.latest { not meets(timeline, replier, size, later, due) }
       })
-      and (verdict is :in_time(_)) == can_leave(state, replier, frame, window.latest)
+      and (verdict is :in_time(_)) == can_leave(state, replier, frame, timing.latest)
   }
 }
 
@@ -81,19 +81,19 @@ fn judge(
 ) -> Verdict {
   spec arrival = frame.passage.arriving.last
   claim (result is :lost) == (frame.passage.fate is not :delivered)
-  claim if result is :in_time(window) | :too_late(window) {
-    window.known == arrival
-      and window.is_provisional == (arrival > clock)
-      and window.earliest == max(arrival, busy_until)
-      and meets(timeline, replier, size, window.latest, due)
+  claim if result is :in_time(timing) | :too_late(timing) {
+    timing.known == arrival
+      and timing.is_provisional == (arrival > clock)
+      and timing.earliest == max(arrival, busy_until)
+      and meets(timeline, replier, size, timing.latest, due)
       and every later: Time {
-        if later > window.latest { not meets(timeline, replier, size, later, due) }
+        if later > timing.latest { not meets(timeline, replier, size, later, due) }
       }
   }
 
   // Nobody is blamed for missing a chance that came before they could know or act.
-  claim if result is :in_time(window) {
-    frame.is_received_by(window.latest) and busy_until <= window.latest
+  claim if result is :in_time(timing) {
+    frame.is_received_by(timing.latest) and busy_until <= timing.latest
   }
 
   // Nobody is excused who had a chance.
@@ -107,14 +107,14 @@ fn judge(
     every start: Time { not meets(timeline, replier, size, start, due) }
   }
 
-  claim if result is :too_late(window) { window.latest < window.earliest }
+  claim if result is :too_late(timing) { timing.latest < timing.earliest }
 
   if frame.passage.fate is not :delivered { return :lost }
 
   latest = deadline.latest_departure(timeline, replier, size, due) else return :unreachable
   known = frame.passage.arriving.last
-  window = Window { known, earliest: max(known, busy_until), latest, is_provisional: known > clock }
-  if window.earliest <= latest { :in_time(window) } else { :too_late(window) }
+  timing = Timing { known, earliest: max(known, busy_until), latest, is_provisional: known > clock }
+  if timing.earliest <= latest { :in_time(timing) } else { :too_late(timing) }
 }
 
 // Rule 10 of NOTES.md. Every change continues the record, so none alters a verdict that's final.
@@ -143,7 +143,7 @@ pub proof fn final_verdict_stands(
 
 spec fn is_final(verdict: Verdict) -> Bool {
   match verdict {
-    :in_time(window) | :too_late(window) => not window.is_provisional
+    :in_time(timing) | :too_late(timing) => not timing.is_provisional
     :unreachable | :lost => true
   }
 }
@@ -159,16 +159,16 @@ pub fn reply_at_latest_is_in_time(
   claim if (old state).is_valid() { result }
 
   verdict = judge_reply(state, id, reply.size, due) catch _ { return proof_only(true) }
-  :in_time(window) = verdict else return proof_only(true)
-  state.advance(window.latest) catch _ { return proof_only(true) }
+  :in_time(timing) = verdict else return proof_only(true)
+  state.advance(timing.latest) catch _ { return proof_only(true) }
 
   // The reply takes the place of anything that was sent once the frame had arrived.
   replier = id.sender.other()
   spec has_sent_since = any sent: Int {
-    state.sent_by(replier).frames.row(sent) is some(frame) and frame.sent >= window.known
+    state.sent_by(replier).frames.row(sent) is some(frame) and frame.sent >= timing.known
   }
 
-  number = state.send(replier, window.latest, reply) catch refusal {
+  number = state.send(replier, timing.latest, reply) catch refusal {
     return proof_only(has_sent_since or refusal is :full)
   }
 

@@ -1,7 +1,7 @@
 // The board's questions. Unlike the stations, it sees every frame, and each one's fate in advance.
 import ./channel { Frame, FrameId }
 import ./link { FrameSize }
-import ./reaction { Window }
+import ./reaction { Timing }
 import ./search
 import ./seconds { Time }
 import ./side { Side }
@@ -38,17 +38,17 @@ pub fn knowledge(state: State, id: FrameId, after: Int?) -> Text {
 
 pub fn latest_reply(state: State, id: FrameId, due: Time, size: FrameSize) -> Text {
   match reaction.judge_reply(state, id, size, due) {
-    :in_time(window) => "OK in-time {details(window, "margin", window.latest - window.known)}"
-    :too_late(window) => "OK too-late {details(window, "short", window.earliest - window.latest)}"
+    :in_time(timing) => "OK in-time {details(timing, "margin", timing.latest - timing.known)}"
+    :too_late(timing) => "OK too-late {details(timing, "short", timing.earliest - timing.latest)}"
     :unreachable => "OK unreachable"
     :lost => "OK lost"
   }
 }
 
-fn details(window: Window, gap_name: Str, gap: Int) -> Text {
-  (known, earliest) = (seconds.format(window.known), seconds.format(window.earliest))
-  times = "known={known} earliest={earliest} latest={seconds.format(window.latest)}"
-  mark = if window.is_provisional { " provisional" } else { "" }
+fn details(timing: Timing, gap_name: Str, gap: Int) -> Text {
+  (known, earliest) = (seconds.format(timing.known), seconds.format(timing.earliest))
+  times = "known={known} earliest={earliest} latest={seconds.format(timing.latest)}"
+  mark = if timing.is_provisional { " provisional" } else { "" }
   "{times} {gap_name}={seconds.format(gap)}{mark}"
 }
 

@@ -1,6 +1,6 @@
-// Finds the last moment at which a frame can leave and still arrive by a deadline. The moments that
-// work aren't one interval, since outages cut holes in them. So the search walks back from the
-// deadline, and jumps over each obstacle that it meets.
+// Finds the moments at which a frame can leave and still arrive by a deadline. They aren't one
+// interval, since outages cut holes in them. So the search walks back from the deadline, and jumps
+// over each obstacle that it meets.
 import ./link { FrameSize }
 import ./seconds { max_time, Time }
 import ./side { Side }
@@ -32,11 +32,81 @@ pub fn latest_departure(
     if later > (result else -1) { not meets(timeline, sender, size, later, deadline) }
   }
 
+  latest_up_to(timeline, sender, size, deadline, bound: deadline)
+}
+
+// An unbroken run of moments at which a frame can start to leave, including both ends.
+pub data Window { first: Time, last: Time }
+
+pub spec fn covers(list: [Window], moment: Int) -> Bool {
+  any window in list { window.first <= moment <= window.last }
+}
+
+// Whether these are in order, with a gap after each, so that each is a whole run.
+pub spec fn are_apart(list: [Window]) -> Bool {
+  (every window in list { window.first <= window.last })
+    and every i in 1..list.size { list[i - 1].last + 1 < list[i].first }
+}
+
+// Returns all the moments from `earliest` on at which a frame can leave and meet the deadline.
+pub fn windows(
+  timeline: Timeline,
+  sender: Side,
+  size: FrameSize,
+  deadline: Time,
+  earliest: Int,
+) -> List<Window> {
+  claim terminates
+  claim are_apart(result)
+  claim every start: Time {
+    covers(result, start) == (start >= earliest and meets(timeline, sender, size, start, deadline))
+  }
+
+  var found = List<Window>(), bound: Int = deadline
+  while bound >= max(earliest, 0) {
+    decreases bound
+
+    last = latest_up_to(timeline, sender, size, deadline, bound) else break
+    if last < earliest { break }
+    first = max(earliest, opening(timeline, sender, last))
+    found.push(Window { first, last })
+    bound = first - 1
+  }
+
+  found.reversed()
+}
+
+// Returns where the window that has `start` in it begins. Leaving sooner never makes a frame late,
+// so that's just after the last outage that the frame's first bit could have met.
+fn opening(timeline: Timeline, sender: Side, start: Time) -> Int {
+  travel = timeline.travel
+  sender_is_back = timeline.antenna(sender).last_recovery(start)
+  receiver_is_back = timeline.antenna(sender.other()).last_recovery(travel.arrival(start))
+  max(sender_is_back, travel.last_departure(receiver_is_back - 1) + 1)
+}
+
+fn latest_up_to(
+  timeline: Timeline,
+  sender: Side,
+  size: FrameSize,
+  deadline: Time,
+  bound: Time,
+) -> Time? {
+  claim terminates
+  claim if result is some(latest) {
+    latest <= bound and meets(timeline, sender, size, latest, deadline)
+  }
+
+  claim every later: Time {
+    if (result else -1) < later <= bound { not meets(timeline, sender, size, later, deadline) }
+  }
+
   antenna = timeline.antenna(sender)
-  var start = deadline
+  var start = bound
   loop {
+    invariant start <= bound
     invariant every later: Time {
-      if later > start { not meets(timeline, sender, size, later, deadline) }
+      if start < later <= bound { not meets(timeline, sender, size, later, deadline) }
     }
 
     decreases start

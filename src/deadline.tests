@@ -30,3 +30,31 @@ test "a change of rate can make the last chance earlier or later" {
   expect latest("RATE ground 395 80") == at("399")
   expect latest("RATE ground 399.5 80") == at("394.5")
 }
+
+// The windows of the same frame from the ground, each written as its first and last moments.
+fn runs(entries: Str, earliest: Str = "0") -> List<Text> {
+  found = windows(link_with(entries), :ground, 10, at("500"), at(earliest))
+  found.map(window => "{seconds.format(window.first)} {seconds.format(window.last)}")
+}
+
+test "outages at either end split a window, however they overlap and in whatever order" {
+  expect runs("") == ["0 390"]
+  expect runs("OUTAGE ground 200 300\nOUTAGE spacecraft 150 160")
+    == ["0 39.999999", "60 189.999999", "300 390"]
+  expect runs("OUTAGE ground 220 230\nOUTAGE ground 200 250\nOUTAGE spacecraft 340 400")
+    == ["0 189.999999", "300 390"]
+  expect runs("OUTAGE ground 0 300\nOUTAGE ground 310.000001 450") == ["300 300"]
+  expect runs("OUTAGE ground 0 300\nOUTAGE ground 310 450").is_empty()
+}
+
+test "the first window begins no sooner than the earliest moment" {
+  outage = "OUTAGE ground 200 300"
+  expect runs(outage, "189.999999") == ["189.999999 189.999999", "300 390"]
+  expect runs(outage, each("190", "300")) == ["300 390"]
+  expect runs(outage, each("390.000001", "1000000000")).is_empty()
+}
+
+test "an outage splits a window even if no first bit arrives during it" {
+  jump = "TRAVEL 50 100\nTRAVEL 50.000001 200"
+  expect runs("{jump}\nOUTAGE spacecraft 170 180") == ["0 40", "50.000001 290"]
+}

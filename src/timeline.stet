@@ -96,3 +96,18 @@ pub fn Antenna.outage_during(self, span: Span) -> Outage? {
   overlapping = @outages.filter(outage => outage.from <= span.last and span.first < outage.until)
   overlapping.min_by(outage => outage.from)
 }
+
+// Returns the last moment up to `time` at which an outage ends, or 0 if none has ended by then.
+pub fn Antenna.last_recovery(self, time: Int) -> Time {
+  claim never panics
+  claim terminates
+  claim result == 0 or any outage in @outages { outage.until == result and result <= time }
+  claim every outage in @outages { outage.until <= result or outage.until > time }
+
+  var last: Time = 0
+  for outage in @outages {
+    if outage.until <= time { last = max(last, outage.until) }
+  }
+
+  last
+}

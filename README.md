@@ -85,6 +85,7 @@ The relay's own lines may come before any reply. A payload is the rest of its li
 | `FRAME id` | One frame, with its payload |
 | `KNEW id [id]` | A list of the frames that its sender had received when it sent this one |
 | `LATEST id deadline bytes` | Whether a reply of that size to this frame could have arrived by the deadline |
+| `WINDOWS id deadline bytes decide [time]` | A list of the windows in which that reply could have left |
 
 A list is `OK n` and then n lines. If it begins `OK 1000 more`, ask again with its last id at the end of the request. A frame's state is `queued`, `in-flight`, `received`, `lost-leaving` or `lost-arriving`. A text is one word with a payload's escapes, as in `2%20over`, and its decoded bytes are compared exactly.
 
@@ -96,6 +97,13 @@ A list is `OK n` and then n lines. If it begins `OK 1000 more`, ask again with i
 | `OK lost` | The frame never arrives. |
 
 An `in-time` or `too-late` reply ends with the word `provisional` while `known` is later than the clock. Until then the frame's receiver can send things that hold up its reply, so `in-time` can turn into `too-late`. Any other `OK` is final.
+
+### Windows
+`decide` is the time to decide, written as a time is. The replier is *ready* that long after the frame arrives. What it sent before then holds up the reply, and what it sent then or later doesn't. `earliest` is the first moment at which it's ready and all of that has left.
+
+A window is a whole unbroken run of microseconds, from `earliest` on, at which the reply could start to leave and be received by the deadline. Its line is `first=… last=…`, and includes both. Windows come in order. With `time`, only those that begin after it are listed, so pass a page's final `last` to get the next.
+
+The list's first line ends with `provisional` while ready is later than the clock, as in `OK 1000 more provisional`. A lost frame gives just `OK 0`.
 
 ### Errors
 A refused request gets `ERR` and a word, and changes nothing. src/refusal.stet explains most of the words. After `ERR stale`, read on to the new `CLOCK` line, and decide again what to send. A flawed timeline gets `ERR timeline` and the reason.

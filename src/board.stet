@@ -73,6 +73,14 @@ fn respond(line: [u8]) -> Text {
       words.time(due),
       words.frame_size(size),
     )
+    ["WINDOWS", id, due, size, decide] | ["WINDOWS", id, due, size, decide, _] => reports.windows(
+      database.state(),
+      words.frame_id(id),
+      words.time(due),
+      words.frame_size(size),
+      words.time(decide),
+      request.get(5).map(time => words.time(time)),
+    )
     else => fail Refusal.unknown
   }
 }

@@ -79,6 +79,8 @@ test "a request with a word too many or too few is unknown, and closes the conne
       ("board", "LATEST ground-1 9"),
       ("board", "FIND spacecraft"),
       ("board", "FIND moon wheel spacecraft-1 spacecraft-2"),
+      ("board", "WINDOWS ground-1 9 1"),
+      ("board", "WINDOWS ground-1 9 1 0 0 0"),
       ("ground", "SEND 0"),
       ("ground", "SEND ground-1"),
       ("ground", "SEND ground-1 0"),
@@ -487,6 +489,7 @@ test "a station can't ask the board's questions, and the board can't send frames
       "KNEW spacecraft-1",
       "LATEST spacecraft-1 9 1",
       "FIND spacecraft wheel",
+      "WINDOWS spacecraft-1 9 1 0",
       "LOAD",
     )
     expect ask("ground", request) == "ERR unknown"
@@ -764,6 +767,69 @@ test "FIND compares decoded bytes, however either side wrote them" {
     for text in ["25", "ff", "%25+a", "%00%00"] {
       expect ask("board", "FIND ground {text}") == "OK 0"
     }
+  })
+}
+
+// ## Windows
+
+test "WINDOWS lists when a reply could leave, and is provisional until the replier is ready" {
+  with_overheating_wheel(() => {
+    request = "WINDOWS spacecraft-4 1800 9 60"
+    last_two = "first=1000 last=1099.099999\nfirst=1150 last=1199.1"
+    all = "first=720.95 last=899.099999\n{last_two}"
+    expect ask("board", request) == "OK 3 provisional\n{all}"
+    expect ask("board", "WINDOWS spacecraft-1 1800 9 60") == "OK 0"
+    advance("720.949999")
+    expect ask("board", request) == "OK 3 provisional\n{all}"
+
+    advance("720.95")
+    expect ask("board", request) == "OK 3\n{all}"
+    expect ask("board", "{request} 720.949999") == "OK 3\n{all}"
+    for time in ["720.95", "800", "899.099999"] {
+      expect ask("board", "{request} {time}") == "OK 2\n{last_two}"
+    }
+
+    expect ask("board", "WINDOWS spacecraft-4 1800 9 538.15")
+      == "OK 1 provisional\nfirst=1199.1 last=1199.1"
+    for decide in ["538.150001", "1000000000"] {
+      expect ask("board", "WINDOWS spacecraft-4 1800 9 {decide}") == "OK 0 provisional"
+    }
+  })
+}
+
+test "WINDOWS refuses a malformed word, even about a frame that's lost or missing" {
+  with_overheating_wheel(() => {
+    id = each("spacecraft-1", "spacecraft-4", "spacecraft-6")
+    for rest in ["1800 0 60", "1800 65537 60", "soon 9 60", "1800 9 -1", "1800 9 60 spacecraft-1"] {
+      expect ask("board", "WINDOWS {id} {rest}") == "ERR bad"
+    }
+
+    expect ask("board", "WINDOWS spacecraft-6 1800 9 60") == "ERR missing"
+  })
+}
+
+// The ground is out for a second in every ten, 1,500 times. The spacecraft's frame arrives at 1.1.
+fn with_many_outages(scenario: fn()) {
+  with_relay(() => {
+    outages = List.filled_by(1_500, i => "OUTAGE ground {10 * i + 10} {10 * i + 11}").join("\n")
+    expect load("TRAVEL 0 1\nRATE ground 0 80\nRATE spacecraft 0 80\n{outages}") == "OK"
+    send_at("0", "spacecraft", "x")
+    scenario()
+  })
+}
+
+test "a long list of windows comes in pages" {
+  with_many_outages(() => {
+    request = "WINDOWS spacecraft-1 20000 1 0"
+    expect ask("board", request).starts_with("OK 1000 more provisional\n")
+
+    advance("20000")
+    between = List.filled_by(1_499, i => "first={10 * i + 11} last={10 * i + 19}.899999")
+    all: List<Text> = ["first=1.1 last=9.899999"] + between + ["first=15001 last=19998.9"]
+    expect all[999] == "first=9991 last=9999.899999"
+    expect ask("board", request) == "OK 1000 more\n{all[..1_000].join("\n")}"
+    expect ask("board", "{request} 9999.899999") == "OK 501\n{all[1_000..].join("\n")}"
+    expect ask("board", "{request} 5001") == "OK 1000\n{all[501..].join("\n")}"
   })
 }
 

@@ -179,9 +179,8 @@ fn World.containing(self, sender: Side, text: Str) -> List<Sent> {
   @sent_by(sender).filter(frame => frame.payload.contains(text))
 }
 
-fn World.latest_reply(self, asked: Sent, due: Int, size: Int) -> Text {
-  if asked.flight.loss is not none { return "OK lost" }
-
+// Every moment at which a reply to this frame could leave and meet the deadline.
+fn World.chances(self, asked: Sent, due: Int, size: Int) -> List<Int> {
   replier = Side.all[1 - Int(asked.sender)]
   var chances = List<Int>()
   for leaves in 0..=due {
@@ -189,9 +188,20 @@ fn World.latest_reply(self, asked: Sent, due: Int, size: Int) -> Text {
     if flight.loss is none and flight.arrives <= due { chances.push(leaves) }
   }
 
-  latest = chances.last() else return "OK unreachable"
+  chances
+}
+
+fn World.earliest(self, asked: Sent, decide: Int) -> Int {
+  ready = asked.flight.arrives + decide
+  @free_at(Side.all[1 - Int(asked.sender)], ready, ready)
+}
+
+fn World.latest_reply(self, asked: Sent, due: Int, size: Int) -> Text {
+  if asked.flight.loss is not none { return "OK lost" }
+
+  latest = @chances(asked, due, size).last() else return "OK unreachable"
   known = asked.flight.arrives
-  earliest = @free_at(replier, known, known)
+  earliest = @earliest(asked, 0)
   times = "known={written(known)} earliest={written(earliest)} latest={written(latest)}"
   mark = if known > @clock { " provisional" } else { "" }
   if latest < earliest {
@@ -199,6 +209,26 @@ fn World.latest_reply(self, asked: Sent, due: Int, size: Int) -> Text {
   }
 
   "OK in-time {times} margin={written(latest - known)}{mark}"
+}
+
+// The first and last moments of each unbroken run of chances.
+fn World.runs(self, asked: Sent, due: Int, size: Int, decide: Int) -> List<(Int, Int)> {
+  earliest = @earliest(asked, decide)
+  chances = @chances(asked, due, size).filter(moment => moment >= earliest)
+  firsts = chances.filter(moment => not chances.has(moment - 1))
+  lasts = chances.filter(moment => not chances.has(moment + 1))
+  List.filled_by(firsts.size, i => (firsts[i], lasts[i]))
+}
+
+fn World.windows(self, asked: Sent, due: Int, size: Int, decide: Int, after: Int?) -> Text {
+  if asked.flight.loss is not none { return "OK 0" }
+
+  var runs = @runs(asked, due, size, decide)
+  if after is some(time) { runs.retain(run => run.0 > time) }
+  var reply = "OK {runs.size}"
+  if asked.flight.arrives + decide > @clock { reply.add(" provisional") }
+  for (first, last) in runs { reply.add("\nfirst={written(first)} last={written(last)}") }
+  reply
 }
 
 test "the reports agree with the model" (seed: u64) {
@@ -235,6 +265,12 @@ test "the reports agree with the model" (seed: u64) {
 
     (due, size) = (rng.below(horizon), 1 + rng.below(3))
     expect reports.latest_reply(state, id, due, size) == world.latest_reply(frame, due, size)
+
+    decide = rng.below(3) * rng.below(12)
+    for after in [none, some(rng.below(horizon))] {
+      expect reports.windows(state, id, due, size, decide, after)
+        == world.windows(frame, due, size, decide, after)
+    }
   }
 }
 
@@ -250,6 +286,23 @@ test "once LATEST has answered without `provisional`, its answer never changes" 
     for edit request in asked {
       reply = reports.latest_reply(state, request.0, request.1, 1)
       expect request.2.ends_with("provisional") or reply == request.2
+      request.2 = reply
+    }
+  }
+}
+
+test "once WINDOWS has answered without `provisional`, its answer never changes" (seed: u64) {
+  var rng = random.new(seed), state = State.new()
+  state.load(timeline_text.parse(random_world(edit rng).entries))
+  var asked = List<(FrameId, Int, Text)>()
+  for _ in 0..16 {
+    state.advance(state.clock + rng.below(3) * rng.below(8))
+    sender = Side.all[rng.below(2)]
+    number = state.send(sender, state.clock, copy random_payload(edit rng).bytes)
+    asked.push((FrameId { sender, number }, rng.below(20), "provisional"))
+    for edit request in asked {
+      reply = reports.windows(state, request.0, horizon, 1, request.1, none)
+      expect request.2.contains("provisional") or reply == request.2
       request.2 = reply
     }
   }

@@ -1,6 +1,6 @@
 // Whether a frame's receiver could have replied in time.
 import ./channel { Frame, FrameId, Payload }
-import ./deadline { meets }
+import ./deadline { are_apart, covers, meets, Window }
 import ./link { FrameSize }
 import ./refusal { Refusal }
 import ./seconds { Time }
@@ -20,11 +20,10 @@ pub type Verdict =
   | unreachable  // No reply could meet the deadline, whenever it left.
   | lost         // The frame never arrives, so there's nothing to reply to.
 
-// Whether a reply to `frame` could leave at `start`. The frame has to have arrived, and what the
-// replier had sent before then has to have left.
-spec fn can_leave(state: State, replier: Side, frame: Frame, start: Int) -> Bool {
-  known = frame.passage.arriving.last
-  known <= start and state.sent_by(replier).is_clear_at(start, known)
+// Whether a reply could leave at `start`. The replier has to be ready, and what it had sent before
+// then has to have left.
+pub spec fn can_leave(state: State, replier: Side, ready: Int, start: Int) -> Bool {
+  ready <= start and state.sent_by(replier).is_clear_at(start, ready)
 }
 
 // Whether `verdict` is right about a reply to `frame`, going only by the record.
@@ -44,13 +43,13 @@ spec fn is_right(
     :in_time(timing) | :too_late(timing) => timing.known == frame.passage.arriving.last
       and timing.is_provisional == (timing.known > state.clock)
       and (every start: Int {
-        can_leave(state, replier, frame, start) == (start >= timing.earliest)
+        can_leave(state, replier, timing.known, start) == (start >= timing.earliest)
       })
       and meets(timeline, replier, size, timing.latest, due)
       and (every later: Time {
         if later > timing.latest { not meets(timeline, replier, size, later, due) }
       })
-      and (verdict is :in_time(_)) == can_leave(state, replier, frame, timing.latest)
+      and (verdict is :in_time(_)) == can_leave(state, replier, timing.known, timing.latest)
   }
 }
 
@@ -173,4 +172,57 @@ pub fn reply_at_latest_is_in_time(
   }
 
   proof_only(has_sent_since or state.sent_by(replier).received(number, due) is not none)
+}
+
+// ## Windows
+
+// When a reply could leave. The replier is `ready` once the frame has arrived and it has had time
+// to decide, and its transmitter is free too from `earliest`.
+pub data Chances { ready: Int, earliest: Int, windows: List<Window> }
+
+// Until it's ready, the replier can still send things that make `earliest` later.
+pub fn Chances.is_provisional(self, clock: Time) -> Bool { @ready > clock }
+
+// Returns when this frame's receiver could have sent a reply of `size` bytes to arrive by `due`, or
+// none if the frame is lost.
+pub fn chances(state: State, id: FrameId, size: FrameSize, due: Time, decide: Time) -> Chances? {
+  spec replier = id.sender.other()
+  claim if state.is_valid() {
+    match state.sent_by(id.sender).frames.row(id.number) {
+      some(frame) => succeeds
+        and (result is not none) == (frame.passage.fate is :delivered)
+        and if result is some(found) {
+          found.ready == frame.passage.arriving.last + decide
+            and are_right(found, state, replier, size, due)
+        }
+      none => fails Refusal.missing
+    }
+  }
+
+  frame = state.frame(id)
+  if frame.passage.fate is not :delivered { return none }
+
+  ready = frame.passage.arriving.last + decide
+  earliest = max(ready, state.sent_by(id.sender.other()).busy_until(ready))
+  windows = deadline.windows(state.timeline(), id.sender.other(), size, due, earliest)
+  Chances { ready, earliest, windows }
+}
+
+// Rule 11 of NOTES.md, going only by the record.
+pub spec fn are_right(
+  found: Chances,
+  state: State,
+  replier: Side,
+  size: FrameSize,
+  due: Time,
+) -> Bool {
+  timeline = state.loaded() else return false
+  are_apart(found.windows)
+    and (every start: Int {
+      can_leave(state, replier, found.ready, start) == (start >= found.earliest)
+    })
+    and every start: Time {
+      covers(found.windows, start)
+        == (start >= found.earliest and meets(timeline, replier, size, start, due))
+    }
 }

@@ -48,16 +48,41 @@ pub fn latest_reply(state: State, id: FrameId, due: Time, size: FrameSize) -> Te
 fn details(timing: Timing, gap_name: Str, gap: Int) -> Text {
   (known, earliest) = (seconds.format(timing.known), seconds.format(timing.earliest))
   times = "known={known} earliest={earliest} latest={seconds.format(timing.latest)}"
-  mark = if timing.is_provisional { " provisional" } else { "" }
-  "{times} {gap_name}={seconds.format(gap)}{mark}"
+  "{times} {gap_name}={seconds.format(gap)}{mark(timing.is_provisional)}"
+}
+
+// Lists the windows that begin after `after`.
+pub fn windows(
+  state: State,
+  id: FrameId,
+  due: Time,
+  size: FrameSize,
+  decide: Time,
+  after: Time?,
+) -> Text {
+  chances = reaction.chances(state, id, size, due, decide) else return "OK 0"
+  rest = chances.windows.filter(window => window.first > (after else -1))
+  var reply = "{heading(rest.size)}{mark(chances.is_provisional(state.clock))}"
+  for window in rest.first_items(page_size) {
+    reply.add("\nfirst={seconds.format(window.first)} last={seconds.format(window.last)}")
+  }
+
+  reply
+}
+
+fn mark(is_provisional: Bool) -> Str {
+  if is_provisional { " provisional" } else { "" }
+}
+
+// A list's first line. `count` is more than a page if the list goes on.
+fn heading(count: Size) -> Text {
+  if count > page_size { "OK {page_size} more" } else { "OK {count}" }
 }
 
 // `rows` has one more than a page if the list goes on.
 fn page(sender: Side, rows: [(Int, Frame)], clock: Time) -> Text {
-  shown = rows.first_items(page_size)
-  var reply = "OK {shown.size}"
-  if rows.size > page_size { reply.add(" more") }
-  for (number, each) in shown {
+  var reply = heading(rows.size)
+  for (number, each) in rows.first_items(page_size) {
     reply.add("\n{describe(FrameId { sender, number }, each, clock)}")
   }
 

@@ -1,5 +1,5 @@
 // Finds a side's frames by what their payloads contain.
-import ./channel { Channel, Frame }
+import ./channel { Channel, Frame, Payload }
 
 // Returns the first `limit` frames that contain `text` and have a number above `after`, in order.
 pub fn containing(channel: Channel, text: [u8], after: Int, limit: Size) -> List<(Int, Frame)> {
@@ -29,4 +29,66 @@ pub fn containing(channel: Channel, text: [u8], after: Int, limit: Size) -> List
 
 fn frame_at(channel: Channel, number: Int) -> Frame {
   channel.frames.get(number) else panic("frames are numbered with no gaps")
+}
+
+// ## Attempts
+
+// A message may be sent many times before it gets through. An attempt is a frame that contains
+// `text`, and was sent at `from` or later but before `until`.
+pub data Message { text: Payload, from: Int, until: Int }
+
+pub data Attempt { number: Int, frame: Frame }
+
+// `missed` counts the attempts before the first that isn't lost, or all of them if they all are.
+pub data Attempts { first: Attempt?, first_delivered: Attempt?, missed: Size }
+
+pub spec fn is_attempt(channel: Channel, message: Message, number: Int) -> Bool {
+  channel.frames.row(number) is some(frame)
+    and message.from <= frame.sent < message.until
+    and channel.has_text(number, message.text)
+}
+
+pub spec fn gets_through(channel: Channel, message: Message, number: Int) -> Bool {
+  is_attempt(channel, message, number) and channel.frames.row(number)?.passage.fate == :delivered
+}
+
+pub spec fn count_before(channel: Channel, message: Message, end: Int) -> Int {
+  range_list(1, end).count(number => is_attempt(channel, message, number))
+}
+
+// Whether these are the attempts that the record has.
+pub spec fn Attempts.are_right(self, channel: Channel, message: Message) -> Bool {
+  end = channel.count() + 1
+  (if @first is some(it) {
+    channel.frames.row(it.number) == it.frame and is_attempt(channel, message, it.number)
+  })
+    and (if @first_delivered is some(it) {
+      channel.frames.row(it.number) == it.frame and gets_through(channel, message, it.number)
+    })
+    and (every number in 1..(@first?.number else end) { not is_attempt(channel, message, number) })
+    and (every number in 1..(@first_delivered?.number else end) {
+      not gets_through(channel, message, number)
+    })
+    and @missed == count_before(channel, message, @first_delivered?.number else end)
+}
+
+pub fn attempts(channel: Channel, message: Message) -> Attempts {
+  claim result.are_right(channel, message)
+
+  var first: Attempt? = none, missed: Size = 0
+  for number in 1..channel.frames.size() + 1 {
+    frame = frame_at(channel, number)
+    if not (message.from <= frame.sent < message.until) { continue }
+    if not channel.payload(number).contains(message.text) { continue }
+
+    attempt = Attempt { number, frame }
+    if first is none { first = attempt }
+    if frame.passage.fate is :delivered {
+      return Attempts { first, first_delivered: attempt, missed }
+    }
+
+    missed += 1
+  }
+
+  Attempts { first, first_delivered: none, missed }
 }

@@ -86,6 +86,7 @@ The relay's own lines may come before any reply. A payload is the rest of its li
 | `KNEW id [id]` | A list of the frames that its sender had received when it sent this one |
 | `LATEST id deadline bytes` | Whether a reply of that size to this frame could have arrived by the deadline |
 | `WINDOWS id deadline bytes decide [time]` | A list of the windows in which that reply could have left |
+| `FAULT side alarm command deadline bytes decide` | Whether a fault could have been answered in time, and whether it was |
 
 A list is `OK n` and then n lines. If it begins `OK 1000 more`, ask again with its last id at the end of the request. A frame's state is `queued`, `in-flight`, `received`, `lost-leaving` or `lost-arriving`. A text is one word with a payload's escapes, as in `2%20over`, and its decoded bytes are compared exactly.
 
@@ -104,6 +105,27 @@ An `in-time` or `too-late` reply ends with the word `provisional` while `known` 
 A window is a whole unbroken run of microseconds, from `earliest` on, at which the reply could start to leave and be received by the deadline. Its line is `first=… last=…`, and includes both. Windows come in order. With `time`, only those that begin after it are listed, so pass a page's final `last` to get the next.
 
 The list's first line ends with `provisional` while ready is later than the clock, as in `OK 1000 more provisional`. A lost frame gives just `OK 0`.
+
+### Faults
+`alarm` and `command` are texts. An alarm is a frame from `side` that contains the first, and a command is one from the other side that contains the second. Either counts only if it was sent before the deadline.
+
+If no alarm gets through, the reply is `OK unheard missed=n`, where n counts the alarms. Otherwise the first that isn't lost is judged, even while it's in flight:
+
+    OK VERDICT alarm=id missed=n known=… DETAILS response=RESPONSE
+
+`missed` counts the alarms before it, and `known` is its arrival. `earliest` is as for `WINDOWS`, and `latest` as for `LATEST`.
+
+| VERDICT | DETAILS | Meaning |
+|-|-|-|
+| `in-time` | `earliest=… latest=… usable=…` | There's a window. `usable` is the sum of `last` minus `first` over all of them. |
+| `too-late` | `earliest=… latest=… cause=…` | There's none. |
+| `unreachable` | None | No reply could meet the deadline, whenever it left. |
+
+`cause` is the first that fits: `link` if `latest` is before the very first alarm's `arrives`, lost or not, `lost-alarms` if it's before `known`, `deciding` if it's before ready, and otherwise `queue`.
+
+The response is the first command sent at or after `known` that isn't lost, or failing that the first such that is. RESPONSE is `none` if there's neither. Otherwise it's `met` (it arrives by the deadline), `late` or `lost`, and then `command=id took=…`, the time from `known` to its sending. It may be `met` whatever the verdict, since controllers may have decided faster or sent fewer bytes.
+
+The reply ends with `provisional` while the clock is before the deadline, or before a judged alarm's ready.
 
 ### Errors
 A refused request gets `ERR` and a word, and changes nothing. src/refusal.stet explains most of the words. After `ERR stale`, read on to the new `CLOCK` line, and decide again what to send. A flawed timeline gets `ERR timeline` and the reason.

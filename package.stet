@@ -8,7 +8,7 @@ limits src/main.stet
   nobody may use saved_state.Tx.skip_proof
 
   // A station's code calls none of the record's methods itself, even one that's new.
-  only src/board, src/privacy, src/reaction, src/reports, src/view may use src/state.stet except src/state.State.rules
+  only src/board, src/fault, src/privacy, src/reaction, src/reports, src/view may use src/state.stet except src/state.State.rules
 
   // It only calls the views that src/privacy.stet has a proof for.
   only src/privacy may use src/view.stet except src/view.welcome, src/view.next_batch, src/view.frame_line, src/view.send

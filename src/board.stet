@@ -1,6 +1,7 @@
 // The review board's connection. A change is confirmed only once it's on disk.
 import server/listener
 import server/rules
+import ./fault { Fault }
 import ./refusal { Refusal }
 import ./replies
 import ./reports
@@ -81,6 +82,14 @@ fn respond(line: [u8]) -> Text {
       words.time(decide),
       request.get(5).map(time => words.time(time)),
     )
+    ["FAULT", side, alarm, command, due, size, decide] => reports.finding(database.state(), Fault {
+      side: words.side(side),
+      alarm: words.payload(alarm),
+      command: words.payload(command),
+      due: words.time(due),
+      size: words.frame_size(size),
+      decide: words.time(decide),
+    })
     else => fail Refusal.unknown
   }
 }

@@ -81,6 +81,8 @@ test "a request with a word too many or too few is unknown, and closes the conne
       ("board", "FIND moon wheel spacecraft-1 spacecraft-2"),
       ("board", "WINDOWS ground-1 9 1"),
       ("board", "WINDOWS ground-1 9 1 0 0 0"),
+      ("board", "FAULT ground a b 9 1"),
+      ("board", "FAULT ground a b 9 1 0 0"),
       ("ground", "SEND 0"),
       ("ground", "SEND ground-1"),
       ("ground", "SEND ground-1 0"),
@@ -490,6 +492,7 @@ test "a station can't ask the board's questions, and the board can't send frames
       "LATEST spacecraft-1 9 1",
       "FIND spacecraft wheel",
       "WINDOWS spacecraft-1 9 1 0",
+      "FAULT spacecraft overheat safe 9 1 0",
       "LOAD",
     )
     expect ask("ground", request) == "ERR unknown"
@@ -830,6 +833,110 @@ test "a long list of windows comes in pages" {
     expect ask("board", request) == "OK 1000 more\n{all[..1_000].join("\n")}"
     expect ask("board", "{request} 9999.899999") == "OK 501\n{all[1_000..].join("\n")}"
     expect ask("board", "{request} 5001") == "OK 1000\n{all[501..].join("\n")}"
+  })
+}
+
+// ## Faults
+
+// Asks about the overheating wheel, and a command of 9 bytes.
+fn judge_wheel(deadline: Str, decide: Str = "60") -> Text {
+  ask("board", "FAULT spacecraft overheat safe {deadline} 9 {decide}")
+}
+
+const wheel_alarm = "alarm=spacecraft-4 missed=2 known=660.95"
+
+test "FAULT reports the command that was really sent once the alarm had arrived" {
+  with_overheating_wheel(() => {
+    verdict = "OK in-time {wheel_alarm} earliest=720.95 latest=1199.1 usable=326.349998"
+    send_at("660.949999", "ground", "safe mode")
+    expect judge_wheel("1800") == "{verdict} response=none provisional"
+    send_at("950", "ground", "safe mode")
+    expect judge_wheel("1800") == "{verdict} response=lost command=ground-2 took=289.05 provisional"
+
+    send_at("1160", "ground", "safe mode")
+    response = "command=ground-3 took=499.05"
+    advance("1799.999999")
+    expect judge_wheel("1800") == "{verdict} response=met {response} provisional"
+    advance("1800")
+    expect judge_wheel("1800") == "{verdict} response=met {response}"
+    times = "earliest=720.95 latest=1159.999999 usable=287.249997"
+    expect judge_wheel("1760.899999") == "OK in-time {wheel_alarm} {times} response=late {response}"
+    expect judge_wheel("1760.9").ends_with(" response=met {response}")
+  })
+}
+
+test "FAULT says why it was too late" {
+  with_overheating_wheel(() => {
+    advance("1800")
+    for (deadline, latest, cause) in [
+      ("1321.849999", "720.949999", "deciding"),
+      ("1300", "699.1", "deciding"),
+      ("1261.85", "660.95", "deciding"),
+      ("1261.849999", "660.949999", "lost-alarms"),
+      ("1250", "649.1", "lost-alarms"),
+      ("1200", "589.099999", "link"),
+    ] {
+      expect judge_wheel(deadline)
+        == "OK too-late {wheel_alarm} earliest=720.95 latest={latest} cause={cause} response=none"
+    }
+
+    expect judge_wheel("500") == "OK unreachable {wheel_alarm} response=none"
+    expect judge_wheel("60") == "OK unheard missed=2"
+    expect ask("board", "FAULT spacecraft fire safe 1800.000001 9 60")
+      == "OK unheard missed=0 provisional"
+
+    // The deadline has passed, but the ground isn't ready until a microsecond from now.
+    expect judge_wheel("500", "1139.050001").ends_with(" response=none provisional")
+    expect judge_wheel("500", "1139.05").ends_with(" response=none")
+  })
+}
+
+test "an upload holds up the command only if it was sent before the ground was ready" {
+  with_overheating_wheel(() => {
+    send_at("700", "ground", "x".repeat(5_000))
+    advance("1800")
+    expect judge_wheel("1800", "39.05")
+      == "OK in-time {wheel_alarm} earliest=700 latest=1199.1 usable=347.299998 response=none"
+    expect judge_wheel("1800", "39.050001")
+      == "OK too-late {wheel_alarm} earliest=1200 latest=1199.1 cause=queue response=none"
+    expect ask("board", "LATEST spacecraft-4 1800 9")
+      == "OK in-time known=660.95 earliest=660.95 latest=1199.1 margin=538.15"
+  })
+}
+
+test "a command that's sent as the alarm arrives can meet the deadline, whatever the verdict" {
+  with_overheating_wheel(() => {
+    send_at("660.95", "ground", "safe mode")
+    reply = judge_wheel("1300")
+    expect reply.starts_with("OK too-late ")
+    expect reply.ends_with(" cause=deciding response=met command=ground-1 took=0 provisional")
+  })
+}
+
+test "the usable time counts every window, and not just a page of them" {
+  with_many_outages(() => {
+    advance("20000")
+    times = "known=1.1 earliest=1.1 latest=19998.9 usable=18347.7985"
+    expect ask("board", "FAULT spacecraft x x 20000 1 0")
+      == "OK in-time alarm=spacecraft-1 missed=0 {times} response=none"
+  })
+}
+
+test "FAULT refuses a malformed word even if there's no alarm, and needs no timeline" {
+  with_relay(() => {
+    for arguments in [
+      "moon overheat safe 1800 9 60",
+      "spacecraft 50% safe 1800 9 60",
+      "spacecraft overheat %zz 1800 9 60",
+      "spacecraft overheat safe soon 9 60",
+      "spacecraft overheat safe 1800 0 60",
+      "spacecraft overheat safe 1800 9 -1",
+    ] {
+      expect ask("board", "FAULT {arguments}") == "ERR bad"
+    }
+
+    expect judge_wheel("1800") == "OK unheard missed=0 provisional"
+    expect judge_wheel("0") == "OK unheard missed=0"
   })
 }
 

@@ -1,5 +1,6 @@
 // The board's questions. Unlike the stations, it sees every frame, and each one's fate in advance.
 import ./channel { Frame, FrameId }
+import ./fault { Fault, Response }
 import ./link { FrameSize }
 import ./reaction { Timing }
 import ./search
@@ -46,8 +47,7 @@ pub fn latest_reply(state: State, id: FrameId, due: Time, size: FrameSize) -> Te
 }
 
 fn details(timing: Timing, gap_name: Str, gap: Int) -> Text {
-  (known, earliest) = (seconds.format(timing.known), seconds.format(timing.earliest))
-  times = "known={known} earliest={earliest} latest={seconds.format(timing.latest)}"
+  times = "known={seconds.format(timing.known)} {bounds(timing.earliest, timing.latest)}"
   "{times} {gap_name}={seconds.format(gap)}{mark(timing.is_provisional)}"
 }
 
@@ -68,6 +68,31 @@ pub fn windows(
   }
 
   reply
+}
+
+pub fn finding(state: State, asked: Fault) -> Text {
+  found = fault.judge(state, asked)
+  ending = mark(found.is_provisional)
+  heard = found.heard else return "OK unheard missed={found.missed}{ending}"
+  alarm = "alarm={heard.alarm} missed={found.missed} known={seconds.format(heard.known)}"
+  verdict = match heard.verdict {
+    :in_time(it) =>
+      "in-time {alarm} {bounds(it.earliest, it.latest)} usable={seconds.format(it.usable)}"
+    :too_late(it) =>
+      "too-late {alarm} {bounds(it.earliest, it.latest)} cause={it.cause.name.replace("_", "-")}"
+    :unreachable => "unreachable {alarm}"
+  }
+
+  "OK {verdict} response={describe_response(heard.response)}{ending}"
+}
+
+fn describe_response(response: Response?) -> Text {
+  Response { outcome, command, took } = response else return "none"
+  "{outcome.name} command={command} took={seconds.format(took)}"
+}
+
+fn bounds(earliest: Int, latest: Time) -> Text {
+  "earliest={seconds.format(earliest)} latest={seconds.format(latest)}"
 }
 
 fn mark(is_provisional: Bool) -> Str {

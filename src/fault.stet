@@ -1,0 +1,103 @@
+// Judges a fault, from its first alarm to the command that was really sent.
+import ./channel { Channel, FrameId, Payload }
+import ./deadline
+import ./link { FrameSize }
+import ./reaction { Chances }
+import ./search { Attempt, Message }
+import ./seconds { Time }
+import ./side { Side }
+import ./state { State }
+
+// `side` sends the alarms. The other side takes `decide` to settle on a reply of `size` bytes.
+pub data Fault {
+  side: Side,
+  alarm: Payload,
+  command: Payload,
+  due: Time,
+  size: FrameSize,
+  decide: Time,
+}
+
+// `missed` counts the alarms that were lost before one got through. If none did, `heard` is none.
+pub data Finding { missed: Size, heard: Heard?, is_provisional: Bool }
+
+// The first alarm that isn't lost, which arrives at `known`.
+pub data Heard { alarm: FrameId, known: Int, verdict: Verdict, response: Response? }
+
+pub type Verdict = in_time(InTime) | too_late(TooLate) | unreachable
+
+pub data InTime { earliest: Int, latest: Time, usable: Int }
+pub data TooLate { earliest: Int, latest: Time, cause: Cause }
+
+pub type Cause =
+  | link         // Even the very first alarm would have come too late.
+  | lost_alarms  // It would have come in time, but was lost.
+  | deciding     // An alarm came in time, but left too little to decide.
+  | queue        // The replier was ready, but its transmitter was busy.
+
+// `took` is from the alarm's arrival to the command's sending.
+pub data Response { outcome: Outcome, command: FrameId, took: Int }
+
+pub type Outcome = met | late | lost
+
+pub fn judge(state: State, fault: Fault) -> Finding {
+  message = Message { text: fault.alarm, from: 0, until: fault.due }
+  alarms = search.attempts(state.sent_by(fault.side), message)
+  is_open = state.clock < fault.due
+  heard = alarms.first_delivered
+    else return Finding { missed: alarms.missed, heard: none, is_provisional: is_open }
+
+  alarm = FrameId { sender: fault.side, number: heard.number }
+  chances = reaction.chances(state, alarm, fault.size, fault.due, fault.decide)
+    else panic("an alarm that gets through isn't lost")
+  first = alarms.first else panic("an alarm that gets through is an alarm")
+
+  replier = fault.side.other()
+  known = heard.frame.passage.arriving.last
+  latest = deadline.latest_departure(state.timeline(), replier, fault.size, fault.due)
+  verdict = weigh(chances, latest, first.frame.passage.arriving.last, known)
+  response = response_to(state.sent_by(replier), fault, known)
+  Finding {
+    missed: alarms.missed,
+    heard: Heard { alarm, known, verdict, response },
+    is_provisional: is_open or chances.is_provisional(state.clock),
+  }
+}
+
+// `first_arrives` is when the very first alarm arrives, or would have if it weren't lost.
+fn weigh(chances: Chances, last_chance: Time?, first_arrives: Int, known: Int) -> Verdict {
+  latest = last_chance else return :unreachable
+  earliest = chances.earliest
+  if not chances.windows.is_empty() {
+    usable = chances.windows.sum(window => window.last - window.first)
+    return :in_time(InTime { earliest, latest, usable })
+  }
+
+  cause: Cause = if latest < first_arrives {
+    :link
+  } else if latest < known {
+    :lost_alarms
+  } else if latest < chances.ready {
+    :deciding
+  } else {
+    :queue
+  }
+
+  :too_late(TooLate { earliest, latest, cause })
+}
+
+// `sent` is the replier's frames. A command that it sent before `known` can't have been a response.
+fn response_to(sent: Channel, fault: Fault, known: Int) -> Response? {
+  commands = search.attempts(sent, Message { text: fault.command, from: known, until: fault.due })
+  Attempt { number, frame } = try (commands.first_delivered else commands.first)
+  outcome: Outcome = if frame.passage.fate is not :delivered {
+    :lost
+  } else if frame.is_received_by(fault.due) {
+    :met
+  } else {
+    :late
+  }
+
+  command = FrameId { sender: fault.side.other(), number }
+  Response { outcome, command, took: frame.sent - known }
+}

@@ -922,6 +922,33 @@ test "the usable time counts every window, and not just a page of them" {
   })
 }
 
+test "a command that races the deadline can't change a finding that isn't provisional" {
+  with_overheating_wheel(() => {
+    advance("1299.999999")
+    _ = hear("ground")
+    request = "FAULT spacecraft overheat safe 1300 9 60"
+    (heard, finding) = simulate(
+      only: [],
+      () => tasks.all(
+        () => ask("ground", "SEND 1299.999999 safe mode"),
+        () => ask("board", "ADVANCE 1300\n{request}"),
+      ),
+    )
+
+    response = if heard.contains("OK ground-1") {
+      "late command=ground-1 took=639.049999"
+    } else {
+      "none"
+    }
+
+    times = "earliest=720.95 latest=699.1 cause=deciding"
+    expected = "OK too-late {wheel_alarm} {times} response={response}"
+    expect finding == "OK 1300\n{expected}"
+    send_at("1300", "ground", "safe mode")
+    expect ask("board", request) == expected
+  })
+}
+
 test "FAULT refuses a malformed word even if there's no alarm, and needs no timeline" {
   with_relay(() => {
     for arguments in [
@@ -972,6 +999,15 @@ test "an older folder's frames keep their times, and new ones queue behind them 
       ground-2 sent=999.999999 leaves=1003.999999 arrives=1612.999999 bytes=9 state=queued
       """
     expect ask("board", "LATEST spacecraft-1 1700 1000").contains(" latest=996.4 ")
+  })
+}
+
+test "a fault in an older folder is judged behind the queue as it was recorded" {
+  with_older_folder("falling_rate", () => {
+    times = "known=600.95 earliest=1003.999999 latest=1091 usable=87.000001"
+    response = "met command=ground-1 took=399.049999"
+    expect ask("board", "FAULT spacecraft overheat x 1700 9 400")
+      == "OK in-time alarm=spacecraft-1 missed=0 {times} response={response} provisional"
   })
 }
 

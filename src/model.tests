@@ -3,6 +3,7 @@
 // board's reports with it, and main.tests compares what the running relay sends.
 import random
 import ./channel { FrameId }
+import ./fault { Fault }
 import ./reports
 import ./side { Side }
 import ./state { State }
@@ -304,6 +305,87 @@ test "once WINDOWS has answered without `provisional`, its answer never changes"
       reply = reports.windows(state, request.0, horizon, 1, request.1, none)
       expect request.2.contains("provisional") or reply == request.2
       request.2 = reply
+    }
+  }
+}
+
+// ## Faults
+
+fn World.verdict(self, asked: Fault, first: Sent, judged: Sent) -> (Text, Text) {
+  latest = @chances(judged, asked.due, asked.size).last() else return ("unreachable", "")
+  times = " earliest={written(@earliest(judged, asked.decide))} latest={written(latest)}"
+  runs = @runs(judged, asked.due, asked.size, asked.decide)
+  if runs.size > 0 {
+    return ("in-time", "{times} usable={written(runs.sum(run => run.1 - run.0))}")
+  }
+
+  var cause = "queue"
+  if latest < judged.flight.arrives + asked.decide { cause = "deciding" }
+  if latest < judged.flight.arrives { cause = "lost-alarms" }
+  if latest < first.flight.arrives { cause = "link" }
+  ("too-late", "{times} cause={cause}")
+}
+
+// A command only counts if its sender had been given the alarm.
+fn World.response(self, asked: Fault, judged: Sent) -> Text {
+  replier = Side.all[1 - Int(asked.side)]
+  commands = @containing(replier, asked.command.utf8_lossy())
+    .filter(frame => frame.sent < asked.due and @received(replier, frame.sent).has(judged))
+  command = commands.first_where(frame => frame.flight.loss is none)
+    else commands.first()
+    else return "none"
+  var outcome = if command.flight.arrives <= asked.due { "met" } else { "late" }
+  if command.flight.loss is not none { outcome = "lost" }
+  "{outcome} command={command.id()} took={written(command.sent - judged.flight.arrives)}"
+}
+
+fn World.finding(self, asked: Fault) -> Text {
+  alarms = @containing(asked.side, asked.alarm.utf8_lossy()).filter(frame => frame.sent < asked.due)
+  var mark = if @clock < asked.due { " provisional" } else { "" }
+  missed = alarms.find_where(frame => frame.flight.loss is none)
+    else return "OK unheard missed={alarms.size}{mark}"
+
+  judged = alarms[missed]
+  if @clock < judged.flight.arrives + asked.decide { mark = " provisional" }
+  (verdict, details) = @verdict(asked, alarms[0], judged)
+  alarm = "alarm={judged.id()} missed={missed} known={written(judged.flight.arrives)}"
+  "OK {verdict} {alarm}{details} response={@response(asked, judged)}{mark}"
+}
+
+// Payloads and texts have only two letters, so that most frames match.
+fn random_letters(edit rng: random.Rng, most: Int) -> Text {
+  List.filled_by(1 + rng.below(most), _ => ["a", "b"][rng.below(2)]).join("")
+}
+
+fn random_fault(edit rng: random.Rng) -> Fault {
+  Fault {
+    side: Side.all[rng.below(2)],
+    alarm: copy random_letters(edit rng, 2).bytes,
+    command: copy random_letters(edit rng, 2).bytes,
+    due: rng.below(horizon),
+    size: 1 + rng.below(3),
+    decide: rng.below(3) * rng.below(12),
+  }
+}
+
+test "FAULT agrees with the model as the record grows, and a final answer never changes" (
+  seed: u64,
+) {
+  var rng = random.new(seed), state = State.new()
+  var world = random_world(edit rng)
+  state.load(timeline_text.parse(world.entries))
+  var asked: List<(Fault, Text)> = List.filled_by(8, _ => (random_fault(edit rng), "provisional"))
+  for _ in 0..24 {
+    world.clock += rng.below(3) * rng.below(8)
+    (sender, payload) = (Side.all[rng.below(2)], random_letters(edit rng, 3))
+    state.advance(world.clock)
+    _ = state.send(sender, world.clock, copy payload.bytes)
+    world.send(sender, payload)
+    for edit request in asked {
+      reply = reports.finding(state, request.0)
+      expect reply == world.finding(request.0)
+      expect request.1.ends_with("provisional") or reply == request.1
+      request.1 = reply
     }
   }
 }

@@ -37,6 +37,13 @@ fn Client.ask(edit self, request: Str, reply_start: Str) {
   @hear(reply_start)
 }
 
+// The same, for a request that has to be answered within 10 seconds.
+fn Client.ask_promptly(edit self, request: Str, reply_start: Str) {
+  asked = Clock.monotonic()
+  @ask(request, reply_start)
+  if Clock.monotonic() - asked > 10s { panic("{request.first_bytes(80)} took too long") }
+}
+
 fn port() -> net.Port { settings.port("PORT") else panic("PORT isn't set") }
 
 fn start_relay(folder: Str) -> exec.Child {
@@ -112,6 +119,30 @@ fn read_record(largest_payload: Str) {
   board.ask("FRAMES ground ground-150000", "OK 1000 more")
 }
 
+// Each of these reads a side's whole record, or walks the whole timeline, or both. The long text
+// nearly matches at every byte.
+fn judge_record() {
+  var board = Client("board")
+  near_miss = "{"%ff".repeat(160)}x{"%ff".repeat(160)}"
+  board.ask_promptly("FIND spacecraft {near_miss}", "OK 0")
+  board.ask_promptly("FIND ground y", "OK 0")
+  board.ask_promptly("FAULT spacecraft {near_miss} x 5000 1 0", "OK unheard missed=0")
+  board.ask_promptly(
+    "FAULT ground x {near_miss} 5000 1 0",
+    "OK in-time alarm=ground-1 missed=0 known=100.000016 earliest=2048 ",
+  )
+
+  // A byte takes 16 microseconds, and fits in each gap between the 9,997 outages.
+  times = "known=101 earliest=101 latest=49899.999984 usable=29804.830035"
+  board.ask_promptly(
+    "FAULT spacecraft %ff y 50000 1 0",
+    "OK in-time alarm=spacecraft-1 missed=0 {times} response=none provisional",
+  )
+  board.ask_promptly("WINDOWS spacecraft-1 50000 1 0 39987", "OK 1")
+  board.hear("first=39990 last=49899.999984")
+  board.ask_promptly("WINDOWS spacecraft-1 50000 1 0", "OK 1000 more")
+}
+
 // The rate changes every second, and the largest frame needs nearly all of those seconds.
 fn cross_most_rates() {
   relay = start_relay("rates")
@@ -143,5 +174,6 @@ fn main() {
 
   second_run = start_relay("full")
   read_record(largest_payload)
+  judge_record()
   if exec.stop(second_run, :term, 10s) is not :exited(0) { panic("the relay didn't stop cleanly") }
 }

@@ -1,6 +1,8 @@
 // Finds the moments at which a frame can leave and still arrive by a deadline. They aren't one
 // interval, since outages cut holes in them. So the search walks back from the deadline, and jumps
 // over each obstacle that it meets.
+part proofs/windows
+
 import ./link { FrameSize }
 import ./seconds { max_time, Time }
 import ./side { Side }
@@ -64,11 +66,35 @@ pub fn windows(
 
   var found = List<Window>(), bound: Int = deadline
   while bound >= max(earliest, 0) {
+    invariant bound <= deadline
+    invariant every window in found { bound < window.first <= window.last }
+    invariant every i in 1..found.size { found[i].last + 1 < found[i - 1].first }
+
+    // All that's after `bound` has been found, and no window runs on through `bound`.
+    invariant every start: Time {
+      covers(found, start)
+        == (start > bound and start >= earliest and meets(timeline, sender, size, start, deadline))
+    }
+
+    invariant if found.size > 0 and bound >= max(earliest, 0) {
+      not meets(timeline, sender, size, bound, deadline)
+    }
+
     decreases bound
 
     last = latest_up_to(timeline, sender, size, deadline, bound) else break
     if last < earliest { break }
-    first = max(earliest, opening(timeline, sender, last))
+    opens = opening(timeline, sender, last)
+    prove every start: Time {
+      if opens <= start <= last { meets(timeline, sender, size, start, deadline) }
+    } by {
+      if opens <= start <= last {
+        sooner_meets_too(timeline, sender, size, start, last, deadline)
+      }
+    }
+
+    proof if opens > 0 { just_before_is_lost(timeline, sender, size, opens, deadline) }
+    first = max(earliest, opens)
     found.push(Window { first, last })
     bound = first - 1
   }
@@ -79,6 +105,16 @@ pub fn windows(
 // Returns where the window that has `start` in it begins. Leaving sooner never makes a frame late,
 // so that's just after the last outage that the frame's first bit could have met.
 fn opening(timeline: Timeline, sender: Side, start: Time) -> Int {
+  claim terminates
+  claim 0 <= result <= start
+  claim every moment: Time {
+    if result <= moment <= start { no_outage_ends(timeline, sender, moment, start) }
+  } by {
+    if result <= moment <= start { timeline.travel.nothing_overtakes(moment, start) }
+  }
+
+  claim if result > 0 { is_recovery(timeline, sender, result) }
+
   travel = timeline.travel
   sender_is_back = timeline.antenna(sender).last_recovery(start)
   receiver_is_back = timeline.antenna(sender.other()).last_recovery(travel.arrival(start))

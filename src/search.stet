@@ -77,6 +77,16 @@ pub fn attempts(channel: Channel, message: Message) -> Attempts {
 
   var first: Attempt? = none, missed: Size = 0
   for number in 1..channel.frames.size() + 1 {
+    invariant missed == count_before(channel, message, number)
+    invariant every earlier in 1..number { not gets_through(channel, message, earlier) }
+    invariant every earlier in 1..(first?.number else number) {
+      not is_attempt(channel, message, earlier)
+    }
+
+    invariant if first is some(it) {
+      channel.frames.row(it.number) == it.frame and is_attempt(channel, message, it.number)
+    }
+
     frame = frame_at(channel, number)
     if not (message.from <= frame.sent < message.until) { continue }
     if not channel.payload(number).contains(message.text) { continue }

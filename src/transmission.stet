@@ -82,6 +82,19 @@ pub fn last_start(antenna: Antenna, size: FrameSize, end: Time) -> Time? {
   none
 }
 
+pub proof fn sooner_carries_too(
+  rates: [Rate],
+  size: FrameSize,
+  sooner: Time,
+  later: Time,
+  end: Int,
+) {
+  require sooner <= later, carries(rates, size, later, end)
+  claim carries(rates, size, sooner, end)
+
+  never_falls(rates)
+}
+
 proof fn steady(rates: [Rate], from: Int, until: Int, rate: Int) {
   require 0 <= from <= until, every moment in from..until { rate_in(rates, moment) == rate }
   claim carried_by(rates, until) - carried_by(rates, from) == rate * (until - from)

@@ -1,9 +1,11 @@
 // Judges a fault, from its first alarm to the command that was really sent.
+part fault_rules
+
 import ./channel { Channel, FrameId, Payload }
-import ./deadline
+import ./deadline { covers, meets }
 import ./link { FrameSize }
-import ./reaction { Chances }
-import ./search { Attempt, Message }
+import ./reaction { can_leave, Chances }
+import ./search { Attempt, count_before, gets_through, is_attempt, Message }
 import ./seconds { Time }
 import ./side { Side }
 import ./state { State }
@@ -41,6 +43,24 @@ pub data Response { outcome: Outcome, command: FrameId, took: Int }
 pub type Outcome = met | late | lost
 
 pub fn judge(state: State, fault: Fault) -> Finding {
+  claim if state.is_valid() { succeeds and is_right(result, state, fault) }
+
+  // `usable` adds up the same windows that WINDOWS lists.
+  claim if succeeds and result.heard is some(heard) and heard.verdict is :in_time(it) {
+    reaction.chances(state, heard.alarm, fault.size, fault.due, fault.decide) returns some(chances)
+      and it.usable == chances.windows.sum(window => window.last - window.first)
+  }
+
+  // Nobody is credited with answering an alarm that hadn't reached them, or with a command that
+  // wasn't there by the deadline.
+  claim if succeeds and result.heard is some(heard) and heard.response is some(response) {
+    commands = state.sent_by(fault.side.other())
+    commands.frames.row(response.command.number) is some(command)
+      and state.sent_by(fault.side).received(heard.alarm.number, command.sent) is not none
+      and (response.outcome is :met)
+        == (commands.received(response.command.number, fault.due) is not none)
+  }
+
   message = Message { text: fault.alarm, from: 0, until: fault.due }
   alarms = search.attempts(state.sent_by(fault.side), message)
   is_open = state.clock < fault.due
@@ -55,6 +75,11 @@ pub fn judge(state: State, fault: Fault) -> Finding {
   replier = fault.side.other()
   known = heard.frame.passage.arriving.last
   latest = deadline.latest_departure(state.timeline(), replier, fault.size, fault.due)
+  prove if chances.windows.first() is some(window) { covers(chances.windows, window.first) }
+  prove if state.is_valid() {
+    (chances.windows.size > 0) == (latest is some(moment) and moment >= chances.earliest)
+  }
+
   verdict = weigh(chances, latest, first.frame.passage.arriving.last, known)
   response = response_to(state.sent_by(replier), fault, known)
   Finding {
@@ -88,6 +113,8 @@ fn weigh(chances: Chances, last_chance: Time?, first_arrives: Int, known: Int) -
 
 // `sent` is the replier's frames. A command that it sent before `known` can't have been a response.
 fn response_to(sent: Channel, fault: Fault, known: Int) -> Response? {
+  claim if sent.is_in_order() { is_right_response(result, sent, fault, known) }
+
   commands = search.attempts(sent, Message { text: fault.command, from: known, until: fault.due })
   Attempt { number, frame } = try (commands.first_delivered else commands.first)
   outcome: Outcome = if frame.passage.fate is not :delivered {

@@ -1,0 +1,88 @@
+// What a finding has to say, going only by the record. Only claims use these.
+part of fault
+
+spec fn Fault.alarms(self) -> Message { Message { text: @alarm, from: 0, until: @due } }
+
+spec fn Fault.commands(self, known: Int) -> Message {
+  Message { text: @command, from: known, until: @due }
+}
+
+spec fn is_right(finding: Finding, state: State, fault: Fault) -> Bool {
+  sent = state.sent_by(fault.side)
+  heard = finding.heard
+    else return (every number: Int { not gets_through(sent, fault.alarms(), number) })
+      and finding.missed == count_before(sent, fault.alarms(), sent.count() + 1)
+      and finding.is_provisional == (state.clock < fault.due)
+
+  heard.alarm.sender == fault.side
+    and is_first_through(sent, fault.alarms(), heard.alarm.number)
+    and finding.missed == count_before(sent, fault.alarms(), heard.alarm.number)
+    and sent.frames.row(heard.alarm.number)?.passage.arriving.last == heard.known
+    and finding.is_provisional == (state.clock < max(fault.due, heard.known + fault.decide))
+    and is_right_verdict(heard.verdict, state, fault, heard.known)
+    and is_right_response(heard.response, state.sent_by(fault.side.other()), fault, heard.known)
+}
+
+spec fn is_first(sent: Channel, message: Message, number: Int) -> Bool {
+  is_attempt(sent, message, number)
+    and every earlier in 1..number { not is_attempt(sent, message, earlier) }
+}
+
+spec fn is_first_through(sent: Channel, message: Message, number: Int) -> Bool {
+  gets_through(sent, message, number)
+    and every earlier in 1..number { not gets_through(sent, message, earlier) }
+}
+
+spec fn is_right_verdict(verdict: Verdict, state: State, fault: Fault, known: Int) -> Bool {
+  timeline = state.loaded() else return false
+  match verdict {
+    :in_time(it) =>
+      are_bounds(it.earliest, it.latest, state, fault, known) and it.earliest <= it.latest
+    :too_late(it) => are_bounds(it.earliest, it.latest, state, fault, known)
+      and it.latest < it.earliest
+      and is_right_cause(it, state.sent_by(fault.side), fault, known)
+    :unreachable => every start: Time {
+      not meets(timeline, fault.side.other(), fault.size, start, fault.due)
+    }
+  }
+}
+
+// Whether a reply can leave from just `earliest` on, and `latest` is the last moment that would do.
+spec fn are_bounds(earliest: Int, latest: Time, state: State, fault: Fault, known: Int) -> Bool {
+  timeline = state.loaded() else return false
+  replier = fault.side.other()
+  (every start: Int {
+    can_leave(state, replier, known + fault.decide, start) == (start >= earliest)
+  })
+    and meets(timeline, replier, fault.size, latest, fault.due)
+    and every later: Time {
+      if later > latest { not meets(timeline, replier, fault.size, later, fault.due) }
+    }
+}
+
+spec fn is_right_cause(late: TooLate, sent: Channel, fault: Fault, known: Int) -> Bool {
+  ready = known + fault.decide
+  every number: Int {
+    if is_first(sent, fault.alarms(), number) and sent.frames.row(number) is some(first) {
+      arrives = first.passage.arriving.last
+      match late.cause {
+        :link => late.latest < arrives
+        :lost_alarms => arrives <= late.latest < known
+        :deciding => max(arrives, known) <= late.latest < ready
+        :queue => max(arrives, ready) <= late.latest
+      }
+    }
+  }
+}
+
+spec fn is_right_response(response: Response?, sent: Channel, fault: Fault, known: Int) -> Bool {
+  commands = fault.commands(known)
+  it = response else return every number: Int { not is_attempt(sent, commands, number) }
+  frame = sent.frames.row(it.command.number) else return false
+  it.command.sender == fault.side.other() and it.took == frame.sent - known and match it.outcome {
+    :met | :late => is_first_through(sent, commands, it.command.number)
+      and (it.outcome is :met) == (frame.passage.arriving.last <= fault.due)
+    :lost => is_first(sent, commands, it.command.number)
+      and every number: Int { not gets_through(sent, commands, number) }
+  }
+}

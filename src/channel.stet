@@ -236,10 +236,13 @@ pub spec fn Channel.is_valid(self, timeline: Timeline, sender: Side, clock: Time
   }
 }
 
-// Whether this has all the frames that `before` has, and any others were sent at `time` or later.
+// Whether this has all the frames that `before` has, with their payloads, and any others were sent
+// at `time` or later.
 pub spec fn Channel.continues(self, before: Channel, time: Time) -> Bool {
   every number: Int {
-    @frames.row(number) == before.frames.row(number)
+    (@frames.row(number) == before.frames.row(number)
+        and (before.frames.row(number) is none
+          or @contents.row(number) == before.contents.row(number)))
       or (before.frames.row(number) is none
         and @frames.row(number) is some(frame)
         and frame.sent >= time)

@@ -226,3 +226,29 @@ pub spec fn are_right(
         == (start >= found.earliest and meets(timeline, replier, size, start, due))
     }
 }
+
+// Rule 10 of NOTES.md, for WINDOWS.
+pub proof fn final_chances_stand(
+  before: State,
+  after: State,
+  id: FrameId,
+  size: FrameSize,
+  due: Time,
+  decide: Time,
+) {
+  require before.is_valid(), after.is_valid(), after.continues(before)
+  claim if chances(before, id, size, due, decide) returns found
+      and (found is none or found?.is_provisional(before.clock) == false) {
+    chances(after, id, size, due, decide) == found and found?.is_provisional(after.clock) != true
+  }
+
+  if before.sent_by(id.sender).frames.row(id.number) is some(frame) {
+    prove after.sent_by(id.sender).frames.row(id.number) == frame
+    prove after.loaded() == before.loaded()
+    ready = frame.passage.arriving.last + decide
+    replier = id.sender.other()
+    if ready <= before.clock {
+      after.sent_by(replier).stays_as_busy(before.sent_by(replier), before.clock, ready)
+    }
+  }
+}

@@ -252,3 +252,36 @@ pub proof fn final_chances_stand(
     }
   }
 }
+
+// Nothing calls this. It proves that the windows neither blame nor excuse: if the board moves the
+// clock to a moment from `earliest` on and the reply is really sent then, it gets there by the
+// deadline just when that moment is in a window.
+pub fn windows_are_the_real_chances(
+  edit state: State,
+  id: FrameId,
+  reply: Payload,
+  due: Time,
+  decide: Time,
+  moment: Time,
+) -> ProofOnly<Bool> fails nothing {
+  claim if (old state).is_valid() { result }
+
+  answer = chances(state, id, reply.size, due, decide) catch _ { return proof_only(true) }
+  found = answer else return proof_only(true)
+  if moment < found.earliest { return proof_only(true) }
+  state.advance(moment) catch _ { return proof_only(true) }
+
+  // The reply takes the place of anything that was sent once the replier was ready.
+  replier = id.sender.other()
+  spec has_sent_since = any sent: Int {
+    state.sent_by(replier).frames.row(sent) is some(frame) and frame.sent >= found.ready
+  }
+
+  spec is_chance = covers(found.windows, moment)
+  number = state.send(replier, moment, reply) catch refusal {
+    return proof_only(has_sent_since or refusal is :full or not is_chance)
+  }
+
+  spec is_in_time = state.sent_by(replier).received(number, due) is not none
+  proof_only(has_sent_since or is_in_time == is_chance)
+}

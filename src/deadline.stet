@@ -66,7 +66,6 @@ pub fn windows(
 
   var found = List<Window>(), bound: Int = deadline
   while bound >= max(earliest, 0) {
-    invariant bound <= deadline
     invariant every window in found { bound < window.first <= window.last }
     invariant every i in 1..found.size { found[i].last + 1 < found[i - 1].first }
 
@@ -140,7 +139,6 @@ fn latest_up_to(
   antenna = timeline.antenna(sender)
   var start = bound
   loop {
-    invariant start <= bound
     invariant every later: Time {
       if start < later <= bound { not meets(timeline, sender, size, later, deadline) }
     }

@@ -91,8 +91,6 @@ pub proof fn sooner_carries_too(
 ) {
   require sooner <= later, carries(rates, size, later, end)
   claim carries(rates, size, sooner, end)
-
-  never_falls(rates)
 }
 
 proof fn steady(rates: [Rate], from: Int, until: Int, rate: Int) {

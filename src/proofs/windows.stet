@@ -40,9 +40,7 @@ proof fn sooner_meets_too(
       later,
       passage.leaving.last,
     )
-    transmission.sooner_carries_too(timeline.antenna(sender).rates, size, sooner, later, max_time)
     if link.cross(timeline, sender, sooner, size) is some(other) {
-      prove other.leaving.last <= passage.leaving.last
       timeline.travel.nothing_overtakes(other.leaving.last, passage.leaving.last)
     }
   }

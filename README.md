@@ -1,5 +1,5 @@
 # Deep Space Link Reenactment
-A relay that joins a spacecraft simulator to a control console under a past incident's signal delays and blackouts. A review board loads the timeline and advances the clock. For any frame, it can then ask what the sender had already received, and how late a reply could have left to meet a deadline.
+A relay that joins a spacecraft simulator to a control console under a past incident's signal delays and blackouts. A review board loads the timeline and advances the clock. For any frame, it can then ask what the sender had already received, and how late a reply could have left to meet a deadline. It can also have a whole fault judged, from its first alarm to the command that was really sent.
 
 ## Running it
     stet build
@@ -45,8 +45,10 @@ The three clients each connect over TCP, with any program that sends lines. The 
     board<      spacecraft-1 sent=0 leaves=0 arrives=600.95 bytes=19 state=received
     board>      LATEST spacecraft-1 1800 9
     board<      OK in-time known=600.95 earliest=600.95 latest=899.099999 margin=298.149999
+    board>      FAULT spacecraft overheat safe 1800 9 60
+    board<      OK in-time alarm=spacecraft-1 missed=0 known=600.95 earliest=660.95 latest=899.099999 usable=238.149999 response=met command=ground-2 took=99.05 provisional
 
-So the controllers ordered the slew while the alarm was still in flight. Once it arrived, they had 298 seconds to send a 9-byte command that would land by 1800, because their antenna was about to go out.
+So the controllers ordered the slew while the alarm was still in flight. Once it arrived, they had 298 seconds to send a 9-byte command that would land by 1800, because their antenna was about to go out. With a minute to decide, they could use 238 of those, and they sent it after 99.
 
 ## The protocol
 Each request is a line, and the first is `HELLO token`. Any line but a `SEND` may have up to 1,024 bytes. A time is in seconds from the start of the timeline, with up to six decimal places, and at most 1000000000. A side is `ground` or `spacecraft`. A frame's id is its sender and its number, as in `ground-2`.
@@ -88,11 +90,11 @@ The relay's own lines may come before any reply. A payload is the rest of its li
 | `WINDOWS id deadline bytes decide [time]` | A list of the windows in which that reply could have left |
 | `FAULT side alarm command deadline bytes decide` | Whether a fault could have been answered in time, and whether it was |
 
-A list is `OK n` and then n lines. If it begins `OK 1000 more`, ask again with its last id at the end of the request. A frame's state is `queued`, `in-flight`, `received`, `lost-leaving` or `lost-arriving`. A text is one word with a payload's escapes, as in `2%20over`, and its decoded bytes are compared exactly.
+A list is `OK n` and then n lines. If it begins `OK 1000 more`, ask again with its last id, or for windows its last time, at the end of the request. A frame's state is `queued`, `in-flight`, `received`, `lost-leaving` or `lost-arriving`. A text is one word with a payload's escapes, as in `2%20over`, and its decoded bytes are compared exactly.
 
 | `LATEST` replies | Meaning |
 |-|-|
-| `OK in-time known=… earliest=… latest=… margin=…` | The frame arrives at `known`, the transmitter is free at `earliest`, and the reply has to leave by `latest`. `margin` is from `known` to `latest`. An outage may still block some of the moments between. |
+| `OK in-time known=… earliest=… latest=… margin=…` | The frame arrives at `known`, the transmitter is free at `earliest`, and the reply has to leave by `latest`. `margin` is from `known` to `latest`. An outage may still block some of the moments between, which `WINDOWS` shows. |
 | `OK too-late known=… earliest=… latest=… short=…` | The reply would have had to leave `short` seconds before it could. |
 | `OK unreachable` | No reply could meet the deadline, whenever it left. |
 | `OK lost` | The frame never arrives. |
@@ -102,7 +104,7 @@ An `in-time` or `too-late` reply ends with the word `provisional` while `known` 
 ### Windows
 `decide` is the time to decide, written as a time is. The replier is *ready* that long after the frame arrives. What it sent before then holds up the reply, and what it sent then or later doesn't. `earliest` is the first moment at which it's ready and all of that has left.
 
-A window is a whole unbroken run of microseconds, from `earliest` on, at which the reply could start to leave and be received by the deadline. Its line is `first=… last=…`, and includes both. Windows come in order. With `time`, only those that begin after it are listed, so pass a page's final `last` to get the next.
+A window is a whole unbroken run of microseconds, from `earliest` on, at which the reply could start to leave and be received by the deadline. Its line is `first=… last=…`, and includes both. Windows come in order. With `time`, only those that begin after it are listed.
 
 The list's first line ends with `provisional` while ready is later than the clock, as in `OK 1000 more provisional`. A lost frame gives just `OK 0`.
 
@@ -148,12 +150,20 @@ The numbers are those of the rules in NOTES.md.
 7. Once a frame is sent, neither it nor the timeline changes.
 8. A frame that names its id is saved under that id or not at all, so it's never saved twice. It's refused as `taken` exactly when the record has that id.
 9. A frame's last bit leaves at the first microsecond by which its side's rates since its start have carried all its bits. The times in rules 2 and 4 follow from that.
-10. A verdict is provisional exactly when it's `in-time` or `too-late` and `known` is later than the clock. No change to the record alters any other verdict, or its times.
+10. `LATEST`'s verdict is provisional exactly when it's `in-time` or `too-late` and `known` is later than the clock. No change to the record alters any other verdict, or its times.
+    - Nor does one alter a reply's windows once the clock has reached ready, or any part of a fault's finding that isn't provisional. A finding is provisional exactly while the clock is before the deadline, or before a judged alarm's ready.
+11. The windows hold exactly the moments from `earliest` on at which a reply would meet the deadline. They're in order, and none touches the next. `earliest` is the first moment at which the replier is ready, and all that it sent before then has left.
+    - A reply that's really sent at a moment from `earliest` on is received by the deadline exactly when that moment is in a window. That's unless the replier's quota is used up, or it has sent something else since it was ready.
+12. A response was sent only once the judged alarm had reached its sender, and is `met` exactly when it's received by the deadline.
+
+These are proved too:
+- The frames that are looked up for `FIND` all contain the text, and are in order. A page only leaves one out if it has filled up with earlier ones.
+- The alarm that `FAULT` judges, `missed`, the verdict with its times and cause, and the response are each what "Faults" above says of the record. `usable` adds up all the windows that rule 11 is about.
 
 ### Where the proofs stop
 - They take the libraries' word for the store's tables, and for whose token is whose.
 - They're about the record and the answers that are worked out from it. Reading requests and sending the answers are only tested, and a save can still fail with `ERR down`.
-- Rules 2, 4, 8, 9 and 10 are proved for a record that's sound when it's opened, as an empty one is. Nothing checks its frames again then. An older relay's record counts as sound too, but its frames keep their starting rate, so rules 2 and 9 say nothing of how long those took to leave.
+- Rules 2, 4 and 8 to 11, and `FAULT`'s finding, are proved for a record that's sound when it's opened, as an empty one is. Nothing checks its frames again then. An older relay's record counts as sound too, but its frames keep their starting rate, so rules 2 and 9 say nothing of how long those took to leave.
 - For rules 5 and 6, a station's connection reaches the record only through the seven functions in src/gateway.stet. They're proved to give just the clock or what src/view.stet returns, for the station's own side, and to leave the clock alone. So a new method or command that reaches past them fails the build or a proof, whatever it's named. slow/planted_edits.py tries a dozen. These routes stay open:
   - An edit inside src/gateway.stet that hands the store another closure in place of one that has the claims. It couldn't call a new method or view, but it could read a field that had been made public, or call today's views as the other side.
   - A new rule in `State.rules`, which could refuse a `SEND` because of what's in flight.
@@ -162,15 +172,17 @@ The numbers are those of the rules in NOTES.md.
 
 ## What's checked as it runs
 - That no frame comes twice in a page, and that a station's feed isn't asked about a time beyond the clock. If either were false, the connection would end with no answer.
+- That each frame which `FIND` or `FAULT` reads is in the record with its payload. If one weren't, the connection would end with no answer.
 - Rules 1 and 7, and that the clock never goes back, are checked before each change is saved, as well as proved.
 
 ## What's only tested
 - Reading timelines and requests, passing the right side and time to the proved functions, and writing replies, including `STATUS`, each frame's state, `margin`, `short` and the word `provisional`.
+- Cutting a reply's windows into pages, and leaving out those up to `time`.
 - Opening an older folder, and converting its rates.
 - Going on from one page to the next, so that a feed gives every frame once, and before the `CLOCK` line that covers it.
 - That a station's whole connection, and not just src/view.stet, gives it the same lines in two worlds that differ in what hasn't reached it.
 - That confirmed frames and times survive crashes and power failures, and that clients can act at once.
 - That `sent=` counts a frame that was being saved, and that repeating a burst gets each frame there once.
-- The largest timeline, frames and quotas, through the built program.
+- The largest timeline, frames and quotas, through the built program, and that `FIND`, `WINDOWS` and `FAULT` answer within 10 seconds there.
 
 The board's reports, the stations' feeds and resumed feeds are all compared with a slow model, on random timelines of up to eight `TRAVEL` entries.

@@ -581,6 +581,11 @@ test "the example in README.md" {
       == "OK 1\nspacecraft-1 sent=0 leaves=0 arrives=600.95 bytes=19 state=received"
     expect ask("board", "LATEST spacecraft-1 1800 9")
       == "OK in-time known=600.95 earliest=600.95 latest=899.099999 margin=298.149999"
+
+    times = "known=600.95 earliest=660.95 latest=899.099999 usable=238.149999"
+    response = "met command=ground-2 took=99.05"
+    expect ask("board", "FAULT spacecraft overheat safe 1800 9 60")
+      == "OK in-time alarm=spacecraft-1 missed=0 {times} response={response} provisional"
   })
 }
 

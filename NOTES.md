@@ -1,7 +1,7 @@
 # Notes
 
 ## Open questions
-None.
+- **Should `SENT` tell a side whether its frames were received?** Its ticket asks for the very lines that `FRAMES` gives. But `received` and `lost-arriving` say whether the other side's antenna was working, when no frame has brought that news, and rule 5 forbids that. A console would learn of a blackout on the spacecraft the moment that it sent a frame. So the rule is kept, and `SENT` never gives those two states. To show them, the owner would have to give up that part of rule 5.
 
 ## Rules that must always hold
 1. No frame arrives sooner than its sending time plus the travel time.
@@ -16,6 +16,8 @@ None.
 10. Once `LATEST`, `WINDOWS` or `FAULT` has answered `OK` without `provisional`, the same request gets the same answer for the rest of the reenactment.
 11. A reply that leaves at any moment in a window meets the deadline, and one that leaves at any other moment from `earliest` on doesn't.
 12. No command counts as a response to an alarm that hadn't reached its sender.
+13. Going through `SENT`'s pages gives every frame that the side has sent, once and in order, and none of the other side's.
+14. Asking `SENT` changes nothing, and uses none of the side's quota.
 
 ## Other rules
 ### The link
@@ -50,6 +52,11 @@ None.
 - A command counts by when it was sent, and not by when it left. One that was sent before the alarm arrived is no response, even if it was still queued then.
 - A response's fate is known as soon as it's sent, so one that's still in flight is already `met`, `late` or `lost`.
 - With no timeline there are no frames, so `FIND` lists none and `FAULT` says `unheard`.
+
+### SENT
+- A frame that got past its own antenna is `queued`, then `in-flight`, and from `arrives` on `unknown`, whether or not the other side receives it. All else in the list is as `FRAMES` gives it.
+- A side is taken to know the travel time and its own antenna's rates and outages, even those still to come. So it sees `leaves`, `arrives` and `lost-leaving` as soon as it has sent the frame.
+- States go by the relay's clock, which may be ahead of the last `CLOCK` line.
 
 ### Clients
 - A `SEND`'s id is optional. A client that repeats a burst without ids can put a frame in the record twice.

@@ -2,14 +2,13 @@
 import ./channel { Frame, FrameId }
 import ./fault { Fault, Response }
 import ./link { FrameSize }
+import ./listing { Entry, heading, page_size, Stage }
 import ./reaction { Timing }
 import ./search
 import ./seconds { Time }
 import ./side { Side }
 import ./state { State }
 import ./words
-
-const page_size = 1_000
 
 pub fn status(state: State) -> Text {
   counts = Side.all.map(side => "{side.name}={state.sent_by(side).frames.size()}").join(" ")
@@ -29,7 +28,7 @@ pub fn find(state: State, sender: Side, text: [u8], after: Int?) -> Text {
 }
 
 pub fn frame(state: State, id: FrameId) -> Text {
-  description = describe(id, state.frame(id), state.clock)
+  description = describe(id, state.frame(id), state.clock).line()
   "OK {description} payload={words.escape(state.sent_by(id.sender).payload(id.number))}"
 }
 
@@ -99,35 +98,21 @@ fn mark(is_provisional: Bool) -> Str {
   if is_provisional { " provisional" } else { "" }
 }
 
-// A list's first line. `count` is more than a page if the list goes on.
-fn heading(count: Size) -> Text {
-  if count > page_size { "OK {page_size} more" } else { "OK {count}" }
-}
-
 // `rows` has one more than a page if the list goes on.
 fn page(sender: Side, rows: [(Int, Frame)], clock: Time) -> Text {
-  var reply = heading(rows.size)
-  for (number, each) in rows.first_items(page_size) {
-    reply.add("\n{describe(FrameId { sender, number }, each, clock)}")
-  }
-
-  reply
+  listing.page(rows.map(((number, each)) => describe(FrameId { sender, number }, each, clock)))
 }
 
-fn describe(id: FrameId, described: Frame, clock: Time) -> Text {
-  sent = seconds.format(described.sent)
-  leaves = seconds.format(described.passage.leaving.first)
-  arrives = seconds.format(described.passage.arriving.last)
-  stage = stage_of(described, clock)
-  "{id} sent={sent} leaves={leaves} arrives={arrives} bytes={described.size} state={stage}"
+fn describe(id: FrameId, described: Frame, clock: Time) -> Entry {
+  listing.entry(id, described, stage_of(described, clock))
 }
 
-fn stage_of(described: Frame, clock: Time) -> Str {
+fn stage_of(described: Frame, clock: Time) -> Stage {
   match described.passage.fate {
-    :lost_leaving => "lost-leaving"
-    :lost_arriving => "lost-arriving"
-    :delivered if described.is_received_by(clock) => "received"
-    :delivered if clock < described.passage.leaving.first => "queued"
-    :delivered => "in-flight"
+    :lost_leaving => :lost_leaving
+    :lost_arriving => :lost_arriving
+    :delivered if described.is_received_by(clock) => :received
+    :delivered if clock < described.passage.leaving.first => :queued
+    :delivered => :in_flight
   }
 }

@@ -155,6 +155,11 @@ pub fn Channel.send(
   count + 1
 }
 
+// Returns the first `limit` frames, or the first that have a number above `after`.
+pub fn Channel.sent_after(self, after: Int?, limit: Size) -> List<(Int, Frame)> {
+  @frames.all().after(after).limit(limit).to_list()
+}
+
 // A lost frame takes up the transmitter too, so that the queue doesn't show which ones were lost.
 fn queue_behind(
   previous: Frame?,

@@ -12,6 +12,7 @@ pub table Stage | word: Str {
   received      | "received"
   lost_leaving  | "lost-leaving"
   lost_arriving | "lost-arriving"
+  unknown       | "unknown"
 }
 
 // All that a frame's line says.

@@ -4,10 +4,12 @@
 import random
 import ./channel { FrameId }
 import ./fault { Fault }
+import ./listing
 import ./reports
 import ./side { Side }
 import ./state { State }
 import ./timeline_text
+import ./view
 
 const horizon = 120
 
@@ -169,6 +171,17 @@ pub fn World.listing(self, frames: [Sent]) -> Text {
   reply
 }
 
+// What SENT gives: the board's list, as it would be if the far antenna never failed, and with no
+// word of a frame's being received.
+pub fn World.own_listing(self, frames: [Sent]) -> Text {
+  var seen = copy frames
+  for edit frame in seen {
+    if frame.flight.loss == :arriving { frame.flight.loss = none }
+  }
+
+  @listing(seen).replace("state=received", "state=unknown")
+}
+
 pub fn World.status(self) -> Text {
   coming = @log.filter(frame => frame.flight.loss is none and frame.flight.arrives > @clock)
   next = coming.map(frame => frame.flight.arrives).min().map(time => written(time)) else "none"
@@ -271,6 +284,25 @@ test "the reports agree with the model" (seed: u64) {
     for after in [none, some(rng.below(horizon))] {
       expect reports.windows(state, id, due, size, decide, after)
         == world.windows(frame, due, size, decide, after)
+    }
+  }
+}
+
+test "a side's list of its own frames agrees with the model" (seed: u64) {
+  var rng = random.new(seed), state = State.new()
+  var world = random_world(edit rng)
+  state.load(timeline_text.parse(world.entries))
+  for _ in 0..16 {
+    world.clock += rng.below(3) * rng.below(8)
+    (sender, payload) = (Side.all[rng.below(2)], random_payload(edit rng))
+    state.advance(world.clock)
+    _ = state.send(sender, world.clock, copy payload.bytes)
+    world.send(sender, payload)
+    for side in Side.all {
+      (frames, after) = (world.sent_by(side), rng.below(10))
+      expect listing.page(view.own_frames(state, side, none)) == world.own_listing(frames)
+      expect listing.page(view.own_frames(state, side, after))
+        == world.own_listing(frames.filter(frame => frame.number > after))
     }
   }
 }

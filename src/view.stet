@@ -1,7 +1,8 @@
 // All that a station is told of the record, apart from the clock. privacy.stet proves that none of
 // it depends on a frame that hasn't arrived, so add a proof there for any function that's new here,
 // before package.stet lets a station call it.
-import ./channel { FrameId, Payload }
+import ./channel { Frame, FrameId, Payload }
+import ./listing { Entry, Stage }
 import ./refusal { Refusal }
 import ./seconds { Time }
 import ./side { Side }
@@ -36,6 +37,21 @@ pub fn frame_line(state: State, side: Side, number: Int) -> Text {
   id = FrameId { sender: side.other(), number }
   arrival = state.sent_by(id.sender).arrival_of(number, state.clock)
   "FRAME {id} {seconds.format(arrival)} {words.escape(state.sent_by(id.sender).payload(number))}"
+}
+
+// Returns a page of the side's own frames, with one more if the list goes on.
+pub fn own_frames(state: State, side: Side, after: Int?) -> List<Entry> {
+  state.sent_by(side).sent_after(after, listing.page_size + 1).map(((number, frame)) => {
+    listing.entry(FrameId { sender: side, number }, frame, stage_for_sender(frame, state.clock))
+  })
+}
+
+// Unlike the board, a sender can't be told whether its frame is received. That depends on the other
+// side's antenna, and no frame has brought news of it.
+fn stage_for_sender(frame: Frame, clock: Time) -> Stage {
+  if frame.passage.fate is :lost_leaving { return :lost_leaving }
+  if clock < frame.passage.leaving.first { return :queued }
+  if clock < frame.passage.arriving.last { :in_flight } else { :unknown }
 }
 
 // The reply is the same whatever the frame's fate, which its sender has no way to know.

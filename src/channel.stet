@@ -155,9 +155,20 @@ pub fn Channel.send(
   count + 1
 }
 
-// Returns the first `limit` frames, or the first that have a number above `after`.
-pub fn Channel.sent_after(self, after: Int?, limit: Size) -> List<(Int, Frame)> {
-  @frames.all().after(after).limit(limit).to_list()
+// Returns the first `limit` frames that have a number above `after`, in order.
+pub fn Channel.sent_after(self, after: Int, limit: Size) -> List<(Int, Frame)> {
+  require after >= 0
+  claim result.size == min(limit, max(@count() - after, 0))
+  claim every i in 0..result.size {
+    result[i].0 == after + 1 + i and @frames.row(after + 1 + i) == result[i].1
+  }
+
+  size = min(limit, max(@frames.size() - after, 0))
+  List.filled_by(size, i => (after + 1 + i, @frame_at(after + 1 + i)))
+}
+
+pub fn Channel.frame_at(self, number: Int) -> Frame {
+  @frames.get(number) else panic("frames are numbered with no gaps")
 }
 
 // A lost frame takes up the transmitter too, so that the queue doesn't show which ones were lost.

@@ -22,14 +22,10 @@ pub fn containing(channel: Channel, text: [u8], after: Int, limit: Size) -> List
   var found = List<(Int, Frame)>(), number = after
   while number < channel.frames.size() and found.size < limit {
     number += 1
-    if channel.payload(number).contains(text) { found.push((number, frame_at(channel, number))) }
+    if channel.payload(number).contains(text) { found.push((number, channel.frame_at(number))) }
   }
 
   found
-}
-
-fn frame_at(channel: Channel, number: Int) -> Frame {
-  channel.frames.get(number) else panic("frames are numbered with no gaps")
 }
 
 // ## Attempts
@@ -88,7 +84,7 @@ pub fn attempts(channel: Channel, message: Message) -> Attempts {
       channel.frames.row(it.number) == it.frame and is_attempt(channel, message, it.number)
     }
 
-    frame = frame_at(channel, number)
+    frame = channel.frame_at(number)
     if not (message.from <= frame.sent < message.until) { continue }
     if not channel.payload(number).contains(message.text) { continue }
 

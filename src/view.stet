@@ -41,9 +41,36 @@ pub fn frame_line(state: State, side: Side, number: Int) -> Text {
 
 // Returns a page of the side's own frames, with one more if the list goes on.
 pub fn own_frames(state: State, side: Side, after: Int?) -> List<Entry> {
-  state.sent_by(side).sent_after(after, listing.page_size + 1).map(((number, frame)) => {
+  // It has each of the next frames once and in order, and none of the other side's.
+  spec own = state.sent_by(side)
+  spec skipped = after else 0
+  claim result.size == min(1_001, max(own.count() - skipped, 0))
+  claim every i in 0..result.size {
+    result[i].id.sender == side
+      and result[i].id.number == skipped + 1 + i
+      and own.frames.row(skipped + 1 + i) is some(frame)
+      and tells_of(result[i], frame, state.clock)
+  }
+
+  state.sent_by(side).sent_after(after else 0, listing.page_size + 1).map(((number, frame)) => {
     listing.entry(FrameId { sender: side, number }, frame, stage_for_sender(frame, state.clock))
   })
+}
+
+// Whether an entry has the frame's own times and size, and the state that README.md gives it.
+spec fn tells_of(entry: Entry, frame: Frame, clock: Time) -> Bool {
+  has_got_out = frame.passage.fate is not :lost_leaving
+  entry.sent == frame.sent
+    and entry.leaves == frame.passage.leaving.first
+    and entry.arrives == frame.passage.arriving.last
+    and entry.size == frame.size
+    and match entry.stage {
+      :lost_leaving => not has_got_out
+      :queued => has_got_out and clock < entry.leaves
+      :in_flight => has_got_out and entry.leaves <= clock < entry.arrives
+      :unknown => has_got_out and entry.leaves <= clock and entry.arrives <= clock
+      :received | :lost_arriving => false
+    }
 }
 
 // Unlike the board, a sender can't be told whether its frame is received. That depends on the other

@@ -31,6 +31,22 @@ spec fn bring_the_same(one: Channel, other: Channel, clock: Time) -> Bool {
   }
 }
 
+// For its list of its own frames, a side also knows the travel times, its own antenna, and when its
+// frames left. The records may still differ in the other side's antenna and in all of its frames,
+// and so in which of this side's are received.
+spec fn sent_alike(one: State, other: State, side: Side) -> Bool {
+  (own, other_own) = (one.sent_by(side).frames, other.sent_by(side).frames)
+  one.clock == other.clock
+    and one.loaded()?.travel == other.loaded()?.travel
+    and one.loaded()?.antenna(side) == other.loaded()?.antenna(side)
+    and own.size() == other_own.size()
+    and every number: Int {
+      own.row(number)?.sent == other_own.row(number)?.sent
+        and own.row(number)?.size == other_own.row(number)?.size
+        and own.row(number)?.passage.leaving == other_own.row(number)?.passage.leaving
+    }
+}
+
 // A refusal could give a frame away too, so it's compared like any reply.
 type Outcome<T> = replied(T) | refused(Refusal)
 
@@ -69,6 +85,12 @@ pub fn frame_line_is_the_same(one: State, other: State, side: Side, number: Int)
     == outcome(() => view.frame_line(other, side, number))
 }
 
+pub fn own_frames_are_the_same(one: State, other: State, side: Side, after: Int?) -> Bool {
+  claim if one.is_valid() and other.is_valid() and sent_alike(one, other, side) { result }
+
+  view.own_frames(one, side, after) == view.own_frames(other, side, after)
+}
+
 // The records still look alike afterward, so no later request can tell them apart either.
 pub fn send_is_the_same(
   edit one: State,
@@ -79,6 +101,9 @@ pub fn send_is_the_same(
   named: Int?,
 ) -> Bool fails nothing {
   claim if look_alike(old one, old other, side) { result and look_alike(one, other, side) }
+  claim if look_alike(old one, old other, side) and sent_alike(old one, old other, side) {
+    sent_alike(one, other, side)
+  }
 
   outcome(() => view.send(edit one, side, now, payload, named))
     == outcome(() => view.send(edit other, side, now, payload, named))
@@ -88,6 +113,7 @@ pub fn send_is_the_same(
 pub fn send_is_unseen(edit state: State, side: Side, now: Time, payload: Payload, named: Int?)
     fails nothing {
   claim look_alike(old state, state, side)
+  claim sent_alike(old state, state, side)
 
   _ = outcome(() => view.send(edit state, side.other(), now, payload, named))
 }

@@ -72,10 +72,17 @@ The board sends `LOAD`, up to 10,000 lines in any order, and `END`, all within 3
 | `HELLO token [id]` | Signs in. The reply has the number of frames that this side has sent. Every frame that it has received follows, or just those after `id`. |
 | `SEND time payload` | Sends a frame of 1 to 65,536 bytes. `time` is from the last `CLOCK` line. The reply is `OK id`, whatever will become of the frame. |
 | `SEND id time payload` | The same, but safe to repeat. `id` has to be this side's next, which is one more than it has sent. |
+| `SENT [id]` | A list of the frames that this side has sent, from any of its clients, or of those after `id`. |
 | `FRAME id time payload` | From the relay: this frame arrived at that time. |
 | `CLOCK time` | From the relay: the clock has moved, and every frame that arrived by then has been given. |
 
-The relay's own lines may come before any reply. A payload is the rest of its line. Any byte in it may be written as `%XX`, and `%` and line endings have to be. Each side may send 200,000 frames, and 128 MiB in all.
+The relay's own lines may come before any reply, but never inside a list. A payload is the rest of its line. Any byte in it may be written as `%XX`, and `%` and line endings have to be. Each side may send 200,000 frames, and 128 MiB in all.
+
+`SENT` has the lines, order and pages of the board's `FRAMES`, so it shows how long a frame waits for the transmitter:
+
+    ground-2 sent=20 leaves=50 arrives=650.9 bytes=9 state=queued
+
+A frame is listed once its `SEND` has been answered `OK`. Its state is `lost-leaving` if the side's own antenna loses it. Otherwise it's `queued` before `leaves`, `in-flight` before `arrives`, and then `unknown`. It's never `received` or `lost-arriving`, since a sender has no way to know whether the other side's antenna was working.
 
 ### The board
 | Request | Reply |

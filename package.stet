@@ -11,4 +11,4 @@ limits src/main.stet
   only src/board, src/fault, src/privacy, src/reaction, src/reports, src/view may use src/state.stet except src/state.State.rules
 
   // It only calls the views that src/privacy.stet has a proof for.
-  only src/privacy may use src/view.stet except src/view.welcome, src/view.next_batch, src/view.frame_line, src/view.send
+  only src/privacy may use src/view.stet except src/view.welcome, src/view.next_batch, src/view.frame_line, src/view.own_frames, src/view.send

@@ -4,6 +4,7 @@
 import server/rules
 import server/saved_state { Database, Store }
 import ./channel { Payload }
+import ./listing { Entry }
 import ./refusal { Refusal }
 import ./seconds { Time }
 import ./side { Side }
@@ -62,6 +63,12 @@ pub fn frame_line(side: Side, number: Int) -> Text uses Store.state {
     }
 
   view.frame_line(database.state(), side, number)
+}
+
+pub fn own_frames(side: Side, after: Int?) -> List<Entry> uses Store.state {
+  claim last Database<State>.state returned state and result == view.own_frames(state, side, after)
+
+  view.own_frames(database.state(), side, after)
 }
 
 // ## Changing

@@ -86,6 +86,8 @@ test "a request with a word too many or too few is unknown, and closes the conne
       ("ground", "SEND 0"),
       ("ground", "SEND ground-1"),
       ("ground", "SEND ground-1 0"),
+      ("ground", "SENT ground-1 ground-2"),
+      ("ground", "SENT spacecraft-1 x"),
     )
     reply = write_bytes(connection, "{line}\n", 1s)
     expect reply.bytes() == "ERR unknown\n"
@@ -969,6 +971,104 @@ test "FAULT refuses a malformed word even if there's no alarm, and needs no time
 
     expect judge_wheel("1800") == "OK unheard missed=0 provisional"
     expect judge_wheel("0") == "OK unheard missed=0"
+  })
+}
+
+// ## A side's own frames
+
+test "a station lists its side's frames, from any of its clients and across a restart" {
+  with_relay(() => {
+    expect ask("ground", "SENT") == "OK 0"
+    load_deep_space("RATE ground 0 80\nOUTAGE ground 100 110")
+    expect ask("ground", "SENT") == "OK 0"
+
+    send_at("0", "ground", "x".repeat(500))
+    send_at("20", "ground", "safe mode")
+    upload = "ground-1 sent=0 leaves=0 arrives=650 bytes=500 state=in-flight"
+    command = "ground-2 sent=20 leaves=50 arrives=650.9 bytes=9"
+    expect ask("ground", "SENT") == "OK 2\n{upload}\n{command} state=queued"
+    advance("50")
+    expect hear("ground") == "CLOCK 50"
+    expect ask("ground", "SENT") == "OK 2\n{upload}\n{command} state=in-flight"
+
+    send_at("100", "ground", "safe mode")
+    advance("120")
+    for side in ["ground", "spacecraft"] { _ = hear(side) }
+    lost = "ground-3 sent=100 leaves=100 arrives=700.9 bytes=9 state=lost-leaving"
+    expect ask("ground", "SENT ground-2") == "OK 1\n{lost}"
+    for number in [3, 9, Int.max_value()] { expect ask("ground", "SENT ground-{number}") == "OK 0" }
+
+    expect ask("spacecraft", "SENT") == "OK 0"
+    expect ask("spacecraft", "SEND 120 wheel 2 overheating\nSENT") == """
+      OK spacecraft-1
+      OK 1
+      spacecraft-1 sent=120 leaves=120 arrives=720.95 bytes=19 state=in-flight
+      """
+    for request in ["SENT", "SENT ground-0"] {
+      expect ask("ground", request) == "OK 3\n{upload}\n{command} state=in-flight\n{lost}"
+    }
+
+    power_loss()
+    start([])
+    _ = redial("ground")
+    _ = ask("console", "HELLO {token_of("ground")}")
+    expect ask("ground", "SEND 120 start slew") == "OK ground-4"
+    expect ask("console", "SENT ground-3")
+      == "OK 1\nground-4 sent=120 leaves=120 arrives=721 bytes=10 state=in-flight"
+  })
+}
+
+test "SENT refuses an id that isn't one of the side's own, and isn't the board's request" {
+  with_relay(() => {
+    (side, other) = each(("ground", "spacecraft"), ("spacecraft", "ground"))
+    for id in ["{other}-1", "{side}-x", side, "{side}--1", "{side}-{"9".repeat(20)}"] {
+      expect ask(side, "SENT {id}") == "ERR bad"
+    }
+
+    expect ask(side, each("FRAMES {side}", "SENTRY")) == "ERR unknown"
+    expect ask("board", "SENT") == "ERR unknown"
+  })
+}
+
+test "SENT may have 1,024 bytes, like any line but a SEND" {
+  with_relay(() => {
+    expect ask("ground", "SENT ground-".pad_end(1_024, '0')) == "OK 0"
+    expect ask("ground", "SENT ground-".pad_end(1_025, '0')) == "ERR long"
+  })
+}
+
+test "a side's frames come in the same pages as the board's" {
+  with_relay(() => {
+    load_deep_space("RATE ground 0 80")
+    for number in 1..=1_001 { expect ask("ground", "SEND 0 x") == "OK ground-{number}" }
+
+    first_page = ask("ground", "SENT")
+    lines = first_page.lines()
+    expect lines.size == 1_001
+    expect lines[0] == "OK 1000 more"
+    expect lines[1] == "ground-1 sent=0 leaves=0 arrives=600.1 bytes=1 state=in-flight"
+    expect lines[1_000] == "ground-1000 sent=0 leaves=99.9 arrives=700 bytes=1 state=queued"
+    expect first_page == ask("board", "FRAMES ground")
+
+    last = "ground-1001 sent=0 leaves=100 arrives=700.1 bytes=1 state=queued"
+    expect ask("ground", "SENT ground-1000") == "OK 1\n{last}"
+    expect ask("ground", "SENT ground-1") == "OK 1000\n{lines[2..].join("\n")}\n{last}"
+  })
+}
+
+test "SENT doesn't say whether a frame was received, though the board can see it" {
+  with_relay(() => {
+    (side, other) = each(("ground", "spacecraft"), ("spacecraft", "ground"))
+    (outage, fate) = each(("", "received"), ("OUTAGE {other} 100 110", "lost-arriving"))
+    expect load("{plain_link}\n{outage}") == "OK"
+    send_at("0", side, "x")
+    frame = "{side}-1 sent=0 leaves=0 arrives=101 bytes=1"
+    expect ask(side, "SENT") == "OK 1\n{frame} state=in-flight"
+
+    advance("101")
+    expect hear(side) == "CLOCK 101"
+    expect ask(side, "SENT") == "OK 1\n{frame} state=unknown"
+    expect ask("board", "FRAMES {side}") == "OK 1\n{frame} state={fate}"
   })
 }
 

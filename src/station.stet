@@ -1,8 +1,10 @@
-// The connection of a console or a simulator. It sends frames, and is given those that reach it.
+// The connection of a console or a simulator. It sends frames, may list those that its side has
+// sent, and is given those that reach it.
 import server/listener
 import server/saved_state { Store }
 import ./gateway
 import ./link
+import ./listing
 import ./refusal { Refusal }
 import ./replies
 import ./seconds { Time }
@@ -12,6 +14,7 @@ import ./view
 import ./words
 
 const max_line_size = 64 + 3 * link.max_frame_size  // Every byte of a payload may be escaped.
+const max_question_size = 1_024
 
 // `resume` is the rest of the greeting, which may name the last frame that the client has.
 pub fn serve(edit connection: listener.Connection, side: Side, resume: [Str])
@@ -23,18 +26,25 @@ pub fn serve(edit connection: listener.Connection, side: Side, resume: [Str])
     gateway.welcome,
     gateway.next_batch,
     gateway.frame_line,
+    gateway.own_frames,
     gateway.send,
     gateway.wait_for_saves,
   ]
 
   // It reaches the frames and the timeline only through view.stet.
-  claim never uses State.sent_by except [view.welcome, view.next_batch, view.frame_line]
+  claim never uses State.sent_by except [
+    view.welcome,
+    view.next_batch,
+    view.frame_line,
+    view.own_frames,
+  ]
   claim never uses State.timeline except [view.send]
 
   // It only asks, and only sends, as the side that it signed in as.
   claim before gateway.welcome(asker, _) { asker == side }
   claim before gateway.next_batch(asker, _, _) { asker == side }
   claim before gateway.frame_line(asker, _) { asker == side }
+  claim before gateway.own_frames(asker, _) { asker == side }
   claim before gateway.send(sender, _, _, _) { sender == side }
 
   var last_given = words.cursor(resume, side.other()) catch reason {
@@ -62,7 +72,14 @@ pub fn serve(edit connection: listener.Connection, side: Side, resume: [Str])
 
     connection.mark_idle()
     line = connection.read_line_or(max_line_size, news.key, () => news.is_due()) else continue
-    if not replies.send(edit connection, () => respond(side, line)) { return }
+    stays_open = if line.words().first() == "SENT" {
+      if line.size > max_question_size { fail listener.EndReason.too_long }
+      replies.send(edit connection, () => list_sent(side, line))
+    } else {
+      replies.send(edit connection, () => respond(side, line))
+    }
+
+    if not stays_open { return }
   }
 }
 
@@ -89,6 +106,15 @@ fn give_frames(
       last_given = number
     }
   }
+}
+
+// The list is one reply, so none of the relay's own lines can come inside it.
+fn list_sent(side: Side, line: [u8]) -> Text {
+  // Asking only reads the record, so it can't change it or use any quota.
+  claim never uses Store except [Store.state]
+
+  request = words.split(line)
+  listing.page(gateway.own_frames(side, words.cursor(request[1..], side)))
 }
 
 fn respond(side: Side, line: [u8]) -> Text {

@@ -291,6 +291,7 @@ fn transcript(side: Side, seed: u64, secret: u64?) -> List<Text> {
 
       heard.push(hear(near))
       heard.push(ask(near, "SEND {time + rng.below(4) / 3} {model.random_payload(edit rng)}"))
+      heard.push(ask(near, "SENT"))
       heard.push(ask("probe", "HELLO {token_of(near)} {far}-{1 + rng.below(8)}"))
       close("probe")
     }
@@ -1072,6 +1073,69 @@ test "SENT doesn't say whether a frame was received, though the board can see it
   })
 }
 
+test "asking for the list changes nothing, and works while nothing can be saved" {
+  with_relay(() => {
+    expect load(plain_link) == "OK"
+    send_at("0", "ground", "x")
+    scenarios.set_disk_fault(:error, optional: true)  // Nothing should run into it.
+    for _ in 0..3 { expect ask("ground", "SENT").starts_with("OK 1\nground-1 ") }
+
+    scenarios.set_disk_fault(:ok)
+    expect ask("board", "STATUS") == "OK clock=0 ground=1 spacecraft=0 next=101"
+    expect ask("ground", "SEND 0 x") == "OK ground-2"
+  })
+}
+
+test "consoles that send and list at once each see their own frame, and all before it" {
+  with_relay(() => {
+    expect load(plain_link) == "OK"
+    for i in 0..3 { _ = ask("console-{i}", "HELLO {token_of("ground")}") }
+    replies =
+      simulate(only: [], () => tasks.map_index(3, i => ask("console-{i}", "SEND 0 x\nSENT")))
+
+    all = ask("board", "FRAMES ground")
+    for i, reply in replies.sorted() {
+      count = reply.lines().size - 2
+      expect count > i
+      expect reply == "OK ground-{i + 1}\nOK {count}\n{all.lines()[1..count + 1].join("\n")}"
+    }
+  })
+}
+
+test "the relay's own lines never come inside a list that races the clock" {
+  with_relay(() => {
+    expect load(plain_link) == "OK"
+    for side in ["spacecraft", "ground", "ground"] { send_at("0", side, "x") }
+    before = "{ask("ground", "SENT")}\n"
+    (heard, _) = simulate(
+      only: [],
+      () => tasks.all(() => ask("ground", "SENT\nSENT\nSENT"), () => advance("101")),
+    )
+
+    all = "{heard}\n{hear("ground")}\n"
+    after = "{ask("ground", "SENT")}\n"
+    expect before != after
+    expect all.count(before) + all.count(after) == 3
+    expect all.replace(before, "").replace(after, "").trim()
+      == "FRAME spacecraft-1 101 x\nCLOCK 101"
+  })
+}
+
+// This runs many times, with a crash, a power loss or a disk fault at each write in turn.
+test "whatever fails, a frame that was confirmed or listed stays in the list" {
+  with_relay(() => {
+    expect load(plain_link) == "OK"
+    _ = ask("console", "HELLO {token_of("ground")}")
+    (reply, seen) =
+      simulate(() => tasks.all(() => ask("ground", "SEND 0 x"), () => ask("console", "SENT")))
+
+    _ = ask("ground again", "HELLO {token_of("ground")}")
+    list = ask("ground again", "SENT")
+    expect list == "OK 1\nground-1 sent=0 leaves=0 arrives=101 bytes=1 state=in-flight"
+      or (list == "OK 0" and reply != "OK ground-1" and not seen.contains("ground-1"))
+  })
+}
+
 // ## Older folders
 
 // The relay saved these when a frame kept its starting rate, and a rate was any whole number. In
@@ -1103,6 +1167,8 @@ test "an older folder's frames keep their times, and new ones queue behind them 
       ground-1 sent=999.999999 leaves=999.999999 arrives=1603.999999 bytes=1000 state=in-flight
       ground-2 sent=999.999999 leaves=1003.999999 arrives=1612.999999 bytes=9 state=queued
       """
+    _ = redial("ground")
+    expect ask("ground", "SENT") == ask("board", "FRAMES ground")
     expect ask("board", "LATEST spacecraft-1 1700 1000").contains(" latest=996.4 ")
   })
 }
@@ -1146,6 +1212,7 @@ fn send_with(edit world: World, side: Side, payload: Str) {
   expect ask(side.name, "SEND {written(world.clock)} {payload}") == "OK {id}"
   expect hear(side.other().name) == ""
   expect ask("board", "KNEW {id}") == world.listing(world.received(side, world.clock))
+  expect ask(side.name, "SENT") == world.own_listing(world.sent_by(side))
 }
 
 // A second client tries to resume from each of the other side's frames, and from one more.
@@ -1168,7 +1235,7 @@ fn restart_with(world: World) {
   for side in Side.all { expect redial(side.name) == world.welcome(side, has: 0) }
 }
 
-test "the feeds, resumed feeds and STATUS agree with the model, across restarts" (seed: u64) {
+test "the feeds, resumed feeds, SENT and STATUS agree with the model, across restarts" (seed: u64) {
   with_relay(() => {
     var rng = random.new(seed)
     var world = model.random_world(edit rng)

@@ -63,6 +63,16 @@ EDITS = {
         command("PEEK", "board.count()"),
     ],
     "a command asks as the other side": [command("PEEK", "gateway.welcome(side.other(), none)")],
+    "a command lists the other side's frames": [
+        command("PEEK", "listing.page(gateway.own_frames(side.other(), none))")
+    ],
+    "SENT says that the other side's antenna lost a frame": [
+        (
+            "view.stet",
+            "  if clock < frame.passage.leaving.first",
+            "  if frame.passage.fate is :lost_arriving { return :lost_arriving }\n",
+        )
+    ],
     "a stranger asks as a side": [
         ("talk.stet", "import ./words\n", "import ./gateway\n"),
         (

@@ -119,6 +119,19 @@ fn read_record(largest_payload: Str) {
   board.ask("FRAMES ground ground-150000", "OK 1000 more")
 }
 
+// Goes through every page of a side that has used up its quota.
+fn list_own_frames(side: Str, count: Int) {
+  var client = Client(side)
+  client.hear("CLOCK 0")
+  for after in 0..count by 1_000 {
+    left = count - after
+    client.ask("SENT {side}-{after}", if left > 1_000 { "OK 1000 more" } else { "OK {left}" })
+    for number in after + 1..=min(after + 1_000, count) { client.hear("{side}-{number} sent=0 ") }
+  }
+
+  client.ask("SENT {side}-{count}", "OK 0")
+}
+
 // Each of these reads a side's whole record, or walks the whole timeline, or both. The long text
 // nearly matches at every byte.
 fn judge_record() {
@@ -173,6 +186,8 @@ fn main() {
   _ = exec.stop(first_run, :kill, 10s)
 
   second_run = start_relay("full")
+  list_own_frames("ground", 200_000)
+  list_own_frames("spacecraft", 2_048)
   read_record(largest_payload)
   judge_record()
   if exec.stop(second_run, :term, 10s) is not :exited(0) { panic("the relay didn't stop cleanly") }

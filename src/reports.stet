@@ -18,7 +18,8 @@ pub fn status(state: State) -> Text {
 }
 
 pub fn frames(state: State, sender: Side, after: Int?) -> Text {
-  page(sender, state.sent_by(sender).sent_after(after else 0, page_size + 1), state.clock)
+  rows = state.sent_by(sender).frames.all().after(after).limit(page_size + 1).to_list()
+  page(sender, rows, state.clock)
 }
 
 pub fn find(state: State, sender: Side, text: [u8], after: Int?) -> Text {

@@ -153,6 +153,7 @@ The numbers are those of the rules in NOTES.md.
 4. A reply that leaves at `latest` meets the deadline, and no later one does. `earliest` is the first moment at which the frame has arrived, and all that the replier sent before then has left. The verdict is `in-time` exactly when that's no later than `latest`, and `unreachable` only if no moment would do.
    - If the verdict is `in-time` and the reply is really sent at `latest`, it's received by the deadline. That's unless the replier's quota is used up, or it has sent something else since the frame arrived.
 5. A station's welcome, the frames that it's given and the replies to its `SEND`, refusals included, depend on just these: the clock, whether a timeline is loaded, its own rates, queue and quota, and the id, arrival time and payload of each frame that has reached it.
+   - The frames that are looked up for its `SENT`, with their times and states, depend on just these: the clock, the travel times, its own antenna's rates and outages, and each of its own frames' size and times of sending and leaving. Nothing about the other side's antenna or frames changes them.
 6. Only a client that signed in with the board's token moves the clock or loads a timeline, and only a station sends a frame. The clock never goes back.
 7. Once a frame is sent, neither it nor the timeline changes.
 8. A frame that names its id is saved under that id or not at all, so it's never saved twice. It's refused as `taken` exactly when the record has that id.
@@ -162,6 +163,8 @@ The numbers are those of the rules in NOTES.md.
 11. The windows hold exactly the moments from `earliest` on at which a reply would meet the deadline. They're in order, and none touches the next. `earliest` is the first moment at which the replier is ready, and all that it sent before then has left.
     - A reply that's really sent at a moment from `earliest` on is received by the deadline exactly when that moment is in a window. That's unless the replier's quota is used up, or it has sent something else since it was ready.
 12. A response was sent only once the judged alarm had reached its sender, and is `met` exactly when it's received by the deadline.
+13. The frames that are looked up for `SENT` are exactly that side's next ones after the id, once and in order, until there's one more than a page or none is left. Each has its recorded times and size, and the state that "The console and the simulator" above gives it.
+14. The code that answers `SENT` can only read the record, so it changes nothing there and uses no quota.
 
 These are proved too:
 - The frames that are looked up for `FIND` all contain the text, and are in order. A page only leaves one out if it has filled up with earlier ones.
@@ -170,8 +173,8 @@ These are proved too:
 ### Where the proofs stop
 - They take the libraries' word for the store's tables, and for whose token is whose.
 - They're about the record and the answers that are worked out from it. Reading requests and sending the answers are only tested, and a save can still fail with `ERR down`.
-- Rules 2, 4 and 8 to 11, and `FAULT`'s finding, are proved for a record that's sound when it's opened, as an empty one is. Nothing checks its frames again then. An older relay's record counts as sound too, but its frames keep their starting rate, so rules 2 and 9 say nothing of how long those took to leave.
-- For rules 5 and 6, a station's connection reaches the record only through the seven functions in src/gateway.stet. They're proved to give just the clock or what src/view.stet returns, for the station's own side, and to leave the clock alone. So a new method or command that reaches past them fails the build or a proof, whatever it's named. slow/planted_edits.py tries a dozen. These routes stay open:
+- Rules 2, 4 and 8 to 11, rule 5 for `SENT`, and `FAULT`'s finding are proved for a record that's sound when it's opened, as an empty one is. Nothing checks its frames again then. An older relay's record counts as sound too, but its frames keep their starting rate, so rules 2 and 9 say nothing of how long those took to leave.
+- For rules 5 and 6, a station's connection reaches the record only through the eight functions in src/gateway.stet. They're proved to give just the clock or what src/view.stet returns, for the station's own side, and to leave the clock alone. So a new method or command that reaches past them fails the build or a proof, whatever it's named. slow/planted_edits.py tries 14 such edits. These routes stay open:
   - An edit inside src/gateway.stet that hands the store another closure in place of one that has the claims. It couldn't call a new method or view, but it could read a field that had been made public, or call today's views as the other side.
   - A new rule in `State.rules`, which could refuse a `SEND` because of what's in flight.
   - The board's own code, which sees everything, passing it on by some other way than the record.
@@ -179,12 +182,13 @@ These are proved too:
 
 ## What's checked as it runs
 - That no frame comes twice in a page, and that a station's feed isn't asked about a time beyond the clock. If either were false, the connection would end with no answer.
-- That each frame which `FIND` or `FAULT` reads is in the record with its payload. If one weren't, the connection would end with no answer.
+- That each frame which `FIND`, `FAULT` or `SENT` reads is in the record, and for the first two its payload too. If one weren't, the connection would end with no answer.
 - Rules 1 and 7, and that the clock never goes back, are checked before each change is saved, as well as proved.
 
 ## What's only tested
-- Reading timelines and requests, passing the right side and time to the proved functions, and writing replies, including `STATUS`, each frame's state, `margin`, `short` and the word `provisional`.
+- Reading timelines and requests, passing the right side and time to the proved functions, and writing replies, including `STATUS`, each frame's state as the board sees it, `margin`, `short` and the word `provisional`.
 - Cutting a reply's windows into pages, and leaving out those up to `time`.
+- Cutting `SENT`'s frames down to a page, that its pages match those of `FRAMES`, that a frame is listed as soon as it's confirmed, and that no other line comes inside a list.
 - Opening an older folder, and converting its rates.
 - Going on from one page to the next, so that a feed gives every frame once, and before the `CLOCK` line that covers it.
 - That a station's whole connection, and not just src/view.stet, gives it the same lines in two worlds that differ in what hasn't reached it.
@@ -192,4 +196,4 @@ These are proved too:
 - That `sent=` counts a frame that was being saved, and that repeating a burst gets each frame there once.
 - The largest timeline, frames and quotas, through the built program, and that `FIND`, `WINDOWS` and `FAULT` answer within 10 seconds there.
 
-The board's reports, the stations' feeds and resumed feeds are all compared with a slow model, on random timelines of up to eight `TRAVEL` entries.
+The board's reports, the stations' lists, their feeds and resumed feeds are all compared with a slow model, on random timelines of up to eight `TRAVEL` entries.

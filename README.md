@@ -137,7 +137,7 @@ The response is the first command sent at or after `known` that isn't lost, or f
 The reply ends with `provisional` while the clock is before the deadline, or before a judged alarm's ready.
 
 ### Errors
-A refused request gets `ERR` and a word, and changes nothing. src/refusal.stet explains most of the words. After `ERR stale`, read on to the new `CLOCK` line, and decide again what to send. A flawed timeline gets `ERR timeline` and the reason.
+A refused request gets `ERR` and a word, and changes nothing. src/refusal.stet explains most of the words. `ERR stale` means that a `SEND`'s time isn't the clock's. If the clock has moved, the new `CLOCK` line may come before that reply or after it. Once you have it, decide again what to send. A flawed timeline gets `ERR timeline` and the reason.
 
 The relay closes the connection after a refused `HELLO`, and after `ERR unknown`, `ERR long` (too much input), `ERR busy` or `ERR down` (it couldn't save).
 
@@ -149,31 +149,32 @@ The numbers are those of the rules in NOTES.md.
 1. No frame is recorded as arriving sooner than its sending time plus the travel time at that moment.
 2. Every saved frame has the times that the timeline gives it, for its own side, its own payload's size and its turn at the transmitter. It's lost exactly when an outage touches it at the sender's antenna as it leaves, or at the receiver's as it arrives.
    - The record takes any well-formed frame, with its payload, unless it names an id that isn't next, there's no timeline, its time isn't the clock's, its side's quota is used up, or the clock would run out before it had left. A refused one changes nothing.
-3. The frames that are looked up as known to a sender, or as due to a station, are never lost or still in flight at the time in question. They're in order of arrival, and a page only leaves one out if it has filled up with earlier ones.
+3. The frames that are found for `KNEW` are just those that had reached the sender when it sent. Those found for a station are just those that have reached it. None is lost or still in flight, and they're in order of arrival.
 4. A reply that leaves at `latest` meets the deadline, and no later one does. `earliest` is the first moment at which the frame has arrived, and all that the replier sent before then has left. The verdict is `in-time` exactly when that's no later than `latest`, and `unreachable` only if no moment would do.
    - If the verdict is `in-time` and the reply is really sent at `latest`, it's received by the deadline. That's unless the replier's quota is used up, or it has sent something else since the frame arrived.
 5. A station's welcome, the frames that it's given and the replies to its `SEND`, refusals included, depend on just these: the clock, whether a timeline is loaded, its own rates, queue and quota, and the id, arrival time and payload of each frame that has reached it.
-   - The frames that are looked up for its `SENT`, with their times and states, depend on just these: the clock, the travel times, its own antenna's rates and outages, and each of its own frames' size and times of sending and leaving. Nothing about the other side's antenna or frames changes them.
+   - Nothing about the other side's antenna or frames changes the frames that are found for its `SENT`, or their times and states. They depend only on the clock, the travel times, its own antenna and its own frames. That includes travel times, rates and outages that are still to come, so `SENT` can show a side that its own antenna is going to be out.
 6. Only a client that signed in with the board's token moves the clock or loads a timeline, and only a station sends a frame. The clock never goes back.
 7. Once a frame is sent, neither it nor the timeline changes.
 8. A frame that names its id is saved under that id or not at all, so it's never saved twice. It's refused as `taken` exactly when the record has that id.
 9. A frame's last bit leaves at the first microsecond by which its side's rates since its start have carried all its bits. The times in rules 2 and 4 follow from that.
-10. `LATEST`'s verdict is provisional exactly when it's `in-time` or `too-late` and `known` is later than the clock. No change to the record alters any other verdict, or its times.
-    - Nor does one alter a reply's windows once the clock has reached ready, or any part of a fault's finding that isn't provisional. A finding is provisional exactly while the clock is before the deadline, or before a judged alarm's ready.
+10. An `OK` from `LATEST`, `WINDOWS` or `FAULT` that isn't provisional never changes, whatever is sent later and however far the clock moves. Each is provisional exactly when "The protocol" above says so.
 11. The windows hold exactly the moments from `earliest` on at which a reply would meet the deadline. They're in order, and none touches the next. `earliest` is the first moment at which the replier is ready, and all that it sent before then has left.
     - A reply that's really sent at a moment from `earliest` on is received by the deadline exactly when that moment is in a window. That's unless the replier's quota is used up, or it has sent something else since it was ready.
 12. A response was sent only once the judged alarm had reached its sender, and is `met` exactly when it's received by the deadline.
-13. The frames that are looked up for `SENT` are exactly that side's next ones after the id, once and in order, until there's one more than a page or none is left. Each has its recorded times and size, and the state that "The console and the simulator" above gives it.
+13. The frames that are found for a page of `SENT` are exactly that side's next ones after the id, once and in order. Each has its recorded times and size, and the state that "The console and the simulator" above gives it.
 14. The code that answers `SENT` can only read the record, so it changes nothing there and uses no quota.
 
 These are proved too:
-- The frames that are looked up for `FIND` all contain the text, and are in order. A page only leaves one out if it has filled up with earlier ones.
+- The frames that are found for `FIND` are just those that contain the text, in order.
 - The alarm that `FAULT` judges, `missed`, the verdict with its times and cause, and the response are each what "Faults" above says of the record. `usable` adds up all the windows that rule 11 is about.
 
 ### Where the proofs stop
 - They take the libraries' word for the store's tables, and for whose token is whose.
 - They're about the record and the answers that are worked out from it. Reading requests and sending the answers are only tested, and a save can still fail with `ERR down`.
-- Rules 2, 4 and 8 to 11, rule 5 for `SENT`, and `FAULT`'s finding are proved for a record that's sound when it's opened, as an empty one is. Nothing checks its frames again then. An older relay's record counts as sound too, but its frames keep their starting rate, so rules 2 and 9 say nothing of how long those took to leave.
+- Frames are found a page at a time, and the proofs are about one page: it leaves a frame out only if it has filled up with earlier ones. That going through the pages gives a whole list is only tested.
+- Rules 2, 4 and 8 to 11, rule 5 for `SENT`, and `FAULT`'s finding assume that the record already kept the rules when it was opened, as an empty one does. Nothing checks its frames again then. An older relay's record will do too, but its frames keep their starting rate, so rules 2 and 9 say nothing of how long those took to leave.
+- The folder's files aren't covered. If one is cut short after a crash, the relay may start with fewer frames and an earlier clock.
 - For rules 5 and 6, a station's connection reaches the record only through the eight functions in src/gateway.stet. They're proved to give just the clock or what src/view.stet returns, for the station's own side, and to leave the clock alone. So a new method or command that reaches past them fails the build or a proof, whatever it's named. slow/planted_edits.py tries 14 such edits. These routes stay open:
   - An edit inside src/gateway.stet that hands the store another closure in place of one that has the claims. It couldn't call a new method or view, but it could read a field that had been made public, or call today's views as the other side.
   - A new rule in `State.rules`, which could refuse a `SEND` because of what's in flight.
@@ -181,16 +182,17 @@ These are proved too:
 - Rule 5 is proved for the functions in src/view.stet. It says nothing of how long a reply takes, or of a failure that both sides share, such as a full disk. A frame that does arrive can show that earlier ones were lost, as NOTES.md explains.
 
 ## What's checked as it runs
-- That no frame comes twice in a page, and that a station's feed isn't asked about a time beyond the clock. If either were false, the connection would end with no answer.
+- That no frame comes twice in a page, and that a station is never given frames for a time beyond the clock. If either were false, the connection would end with no answer.
 - That each frame which `FIND`, `FAULT` or `SENT` reads is in the record, and for the first two its payload too. If one weren't, the connection would end with no answer.
 - Rules 1 and 7, and that the clock never goes back, are checked before each change is saved, as well as proved.
 
 ## What's only tested
 - Reading timelines and requests, passing the right side and time to the proved functions, and writing replies, including `STATUS`, each frame's state as the board sees it, `margin`, `short` and the word `provisional`.
-- Cutting a reply's windows into pages, and leaving out those up to `time`.
-- Cutting `SENT`'s frames down to a page, that its pages match those of `FRAMES`, that a frame is listed as soon as it's confirmed, and that no other line comes inside a list.
+- Cutting any list into pages, the word `more`, and going on from an id or a time.
+- The board's `FRAMES` and `FRAME`.
+- That `SENT`'s pages match those of `FRAMES`, that a frame is listed as soon as it's confirmed, and that no other line comes inside a list.
 - Opening an older folder, and converting its rates.
-- Going on from one page to the next, so that a feed gives every frame once, and before the `CLOCK` line that covers it.
+- That a station is given every frame once, and before the `CLOCK` line that covers it.
 - That a station's whole connection, and not just src/view.stet, gives it the same lines in two worlds that differ in what hasn't reached it.
 - That confirmed frames and times survive crashes and power failures, and that clients can act at once.
 - That `sent=` counts a frame that was being saved, and that repeating a burst gets each frame there once.

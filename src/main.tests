@@ -851,6 +851,10 @@ fn judge_wheel(deadline: Str, decide: Str = "60") -> Text {
   ask("board", "FAULT spacecraft overheat safe {deadline} 9 {decide}")
 }
 
+fn judge_wheel_after(id: Str, deadline: Str) -> Text {
+  ask("board", "FAULT spacecraft overheat safe {deadline} 9 60 {id}")
+}
+
 const wheel_alarm = "alarm=spacecraft-4 missed=2 known=660.95"
 
 test "FAULT reports the command that was really sent once the alarm had arrived" {
@@ -972,6 +976,33 @@ test "FAULT refuses a malformed word even if there's no alarm, and needs no time
 
     expect judge_wheel("1800") == "OK unheard missed=0 provisional"
     expect judge_wheel("0") == "OK unheard missed=0"
+  })
+}
+
+test "FAULT judges a fault's second time, from the alarms after an id" {
+  with_relay(() => {
+    load_deep_space("RATE ground 0 80")
+    send_alarm()
+    send_at("700", "ground", "safe mode")
+    send_at("9000", "spacecraft", "wheel 2 overheating")
+    advance("11000")
+
+    first = "alarm=spacecraft-1 missed=0 known=600.95 earliest=660.95 latest=9399.1"
+    answered = "OK in-time {first} usable=8738.15 response=met command=ground-1 took=99.05"
+    expect judge_wheel("10000") == answered
+    expect judge_wheel_after("spacecraft-0", "10000") == answered
+
+    second = "alarm=spacecraft-2 missed=0 known=9600.95 earliest=9660.95"
+    expect judge_wheel_after("spacecraft-1", "10000")
+      == "OK too-late {second} latest=9399.1 cause=link response=none"
+    expect judge_wheel_after("spacecraft-1", "11000")
+      == "OK in-time {second} latest=10399.1 usable=738.15 response=none"
+    for number in [2, 9, Int.max_value()] {
+      expect judge_wheel_after("spacecraft-{number}", "11000") == "OK unheard missed=0"
+    }
+
+    for id in ["ground-1", "spacecraft-x"] { expect judge_wheel_after(id, "11000") == "ERR bad" }
+    expect judge_wheel_after("spacecraft-1 spacecraft-2", "11000") == "ERR unknown"
   })
 }
 

@@ -84,6 +84,7 @@ fn respond(line: [u8]) -> Text {
     )
     ["FAULT", side, alarm, command, due, size, decide] => reports.finding(database.state(), Fault {
       side: words.side(side),
+      after: 0,
       alarm: words.payload(alarm),
       command: words.payload(command),
       due: words.time(due),

@@ -10,9 +10,11 @@ import ./seconds { Time }
 import ./side { Side }
 import ./state { State }
 
-// `side` sends the alarms. The other side takes `decide` to settle on a reply of `size` bytes.
+// `side` sends the alarms, and only its frames with a number above `after` count. The other side
+// takes `decide` to settle on a reply of `size` bytes.
 pub data Fault {
   side: Side,
+  after: Int,
   alarm: Payload,
   command: Payload,
   due: Time,
@@ -50,6 +52,9 @@ pub fn judge(state: State, fault: Fault) -> Finding {
     reaction.chances(state, heard.alarm, fault.size, fault.due, fault.decide) returns some(chances)
       and it.usable == chances.windows.sum(window => window.last - window.first)
   }
+
+  // An earlier fault's alarm is never judged in place of this one's.
+  claim if succeeds and result.heard is some(heard) { heard.alarm.number > fault.after }
 
   // Nobody is credited with answering an alarm that hadn't reached them, or with a command that
   // wasn't there by the deadline.

@@ -1,7 +1,9 @@
 // What a finding has to say, going only by the record. Only claims use these.
 part of fault
 
-spec fn Fault.alarms(self) -> Message { Message { text: @alarm, from: 0, until: @due } }
+spec fn Fault.alarms(self) -> Message {
+  Message { text: @alarm, after: @after, from: 0, until: @due }
+}
 
 spec fn Fault.commands(self, known: Int) -> Message {
   Message { text: @command, from: known, until: @due }

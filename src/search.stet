@@ -31,8 +31,8 @@ pub fn containing(channel: Channel, text: [u8], after: Int, limit: Size) -> List
 // ## Attempts
 
 // A message may be sent many times before it gets through. An attempt is a frame that contains
-// `text`, and was sent at `from` or later but before `until`.
-pub data Message { text: Payload, from: Int, until: Int }
+// `text`, has a number above `after`, and was sent at `from` or later but before `until`.
+pub data Message { text: Payload, after: Int = 0, from: Int, until: Int }
 
 pub data Attempt { number: Int, frame: Frame }
 
@@ -41,6 +41,7 @@ pub data Attempts { first: Attempt?, first_delivered: Attempt?, missed: Size }
 
 pub spec fn is_attempt(channel: Channel, message: Message, number: Int) -> Bool {
   channel.frames.row(number) is some(frame)
+    and number > message.after
     and message.from <= frame.sent < message.until
     and channel.has_text(number, message.text)
 }

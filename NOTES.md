@@ -46,7 +46,8 @@
 - Each answers within 10 seconds on the largest record and timeline, whatever its arguments.
 - A wrong number of words is `unknown` before any word is `bad`, and a word is `bad` before a frame is `missing`.
 - A text has to fit in its request's 1,024 bytes, and any of its bytes that aren't UTF-8 have to be escaped.
-- `FIND` goes on from any id of that side, as `FRAMES` does, even one that doesn't match or was never sent.
+- `FIND` and `FAULT` go on from any id of that side, as `FRAMES` does, even one that doesn't match or was never sent.
+- `FAULT`'s id only picks the alarms. Earlier frames still hold them up, and any command sent once the judged alarm has arrived is a response, even if it was meant for an earlier fault.
 - A window is cut short at `earliest`, but never at the `time` that a list goes on from.
 - `WINDOWS` and `FAULT` ignore quotas, as `LATEST` does.
 - A command counts by when it was sent, and not by when it left. One that was sent before the alarm arrived is no response, even if it was still queued then.

@@ -95,7 +95,7 @@ A frame is listed once its `SEND` has been answered `OK`. Its state is `lost-lea
 | `KNEW id [id]` | A list of the frames that its sender had received when it sent this one |
 | `LATEST id deadline bytes` | Whether a reply of that size to this frame could have arrived by the deadline |
 | `WINDOWS id deadline bytes decide [time]` | A list of the windows in which that reply could have left |
-| `FAULT side alarm command deadline bytes decide` | Whether a fault could have been answered in time, and whether it was |
+| `FAULT side alarm command deadline bytes decide [id]` | Whether a fault could have been answered in time, and whether it was |
 
 A list is `OK n` and then n lines. If it begins `OK 1000 more`, ask again with its last id, or for windows its last time, at the end of the request. A frame's state is `queued`, `in-flight`, `received`, `lost-leaving` or `lost-arriving`. A text is one word with a payload's escapes, as in `2%20over`, and its decoded bytes are compared exactly.
 
@@ -117,6 +117,8 @@ The list's first line ends with `provisional` while ready is later than the cloc
 
 ### Faults
 `alarm` and `command` are texts. An alarm is a frame from `side` that contains the first, and a command is one from the other side that contains the second. Either counts only if it was sent before the deadline.
+
+Only the board can tell a new fault from a repeated alarm, so without `id` every alarm is taken to be about one fault. To judge a later one, find its first alarm with `FIND`, and give the id before that. Then only the frames after `id` count as alarms, for every part of the reply. Any id of that side will do.
 
 If no alarm gets through, the reply is `OK unheard missed=n`, where n counts the alarms. Otherwise the first that isn't lost is judged, even while it's in flight:
 

@@ -82,15 +82,18 @@ fn respond(line: [u8]) -> Text {
       words.time(decide),
       request.get(5).map(time => words.time(time)),
     )
-    ["FAULT", side, alarm, command, due, size, decide] => reports.finding(database.state(), Fault {
-      side: words.side(side),
-      after: 0,
-      alarm: words.payload(alarm),
-      command: words.payload(command),
-      due: words.time(due),
-      size: words.frame_size(size),
-      decide: words.time(decide),
-    })
+    ["FAULT", side, alarm, command, due, size, decide, ..] if request.size <= 8 => {
+      sender = words.side(side)
+      reports.finding(database.state(), Fault {
+        side: sender,
+        after: words.cursor(request[7..], sender) else 0,
+        alarm: words.payload(alarm),
+        command: words.payload(command),
+        due: words.time(due),
+        size: words.frame_size(size),
+        decide: words.time(decide),
+      })
+    }
     else => fail Refusal.unknown
   }
 }

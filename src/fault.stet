@@ -66,7 +66,7 @@ pub fn judge(state: State, fault: Fault) -> Finding {
         == (commands.received(response.command.number, fault.due) is not none)
   }
 
-  message = Message { text: fault.alarm, from: 0, until: fault.due }
+  message = Message { text: fault.alarm, after: fault.after, from: 0, until: fault.due }
   alarms = search.attempts(state.sent_by(fault.side), message)
   is_open = state.clock < fault.due
   heard = alarms.first_delivered

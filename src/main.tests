@@ -82,7 +82,7 @@ test "a request with a word too many or too few is unknown, and closes the conne
       ("board", "WINDOWS ground-1 9 1"),
       ("board", "WINDOWS ground-1 9 1 0 0 0"),
       ("board", "FAULT ground a b 9 1"),
-      ("board", "FAULT ground a b 9 1 0 0"),
+      ("board", "FAULT moon a b 9 1 0 ground-1 ground-2"),
       ("ground", "SEND 0"),
       ("ground", "SEND ground-1"),
       ("ground", "SEND ground-1 0"),
@@ -970,6 +970,7 @@ test "FAULT refuses a malformed word even if there's no alarm, and needs no time
       "spacecraft overheat safe soon 9 60",
       "spacecraft overheat safe 1800 0 60",
       "spacecraft overheat safe 1800 9 -1",
+      "spacecraft overheat safe 1800 9 60 0",
     ] {
       expect ask("board", "FAULT {arguments}") == "ERR bad"
     }

@@ -85,6 +85,8 @@ pub fn attempts(channel: Channel, message: Message) -> Attempts {
       channel.frames.row(it.number) == it.frame and is_attempt(channel, message, it.number)
     }
 
+    if number <= message.after { continue }
+
     frame = channel.frame_at(number)
     if not (message.from <= frame.sent < message.until) { continue }
     if not channel.payload(number).contains(message.text) { continue }

@@ -1007,6 +1007,47 @@ test "FAULT judges a fault's second time, from the alarms after an id" {
   })
 }
 
+// The alarm waits for 1,000 seconds. Without the download, it would have arrived at 600.95.
+fn send_alarm_behind_download() {
+  send_at("0", "spacecraft", "x".repeat(20_000))
+  send_alarm()
+}
+
+test "FAULT blames the alarm's own queue where the link would have been fast enough" {
+  with_relay(() => {
+    load_deep_space("RATE ground 0 80")
+    send_alarm_behind_download()
+    advance("2300")
+    verdict = "OK too-late alarm=spacecraft-2 missed=0 known=1600.95 earliest=1660.95"
+    for (deadline, latest, cause) in [
+      ("1201.849999", "600.949999", "link"),
+      ("1201.85", "600.95", "alarm-queue"),
+      ("1800", "1199.1", "alarm-queue"),
+      ("2201.849999", "1600.949999", "alarm-queue"),
+      ("2201.85", "1600.95", "deciding"),
+    ] {
+      expect judge_wheel(deadline) == "{verdict} latest={latest} cause={cause} response=none"
+    }
+  })
+}
+
+test "the very first alarm's wait counts, even if that alarm is lost or an outage would lose it" {
+  with_relay(() => {
+    outage = each("", "OUTAGE spacecraft 0 1", "OUTAGE ground 600 601")
+    load_deep_space("RATE ground 0 80\nOUTAGE spacecraft 1000 1001\n{outage}")
+    send_alarm_behind_download()
+    send_at("1100", "spacecraft", "wheel 2 overheating")
+    advance("2300")
+    (verdict, times) = ("OK too-late alarm=spacecraft-3", "known=1700.95 earliest=1760.95")
+    expect judge_wheel("1800")
+      == "{verdict} missed=1 {times} latest=1199.1 cause=alarm-queue response=none"
+    expect judge_wheel_after("spacecraft-2", "1800")
+      == "{verdict} missed=0 {times} latest=1199.1 cause=link response=none"
+    expect judge_wheel("2250")
+      == "{verdict} missed=1 {times} latest=1649.1 cause=lost-alarms response=none"
+  })
+}
+
 // ## A side's own frames
 
 test "a station lists its side's frames, from any of its clients and across a restart" {
@@ -1171,9 +1212,10 @@ test "whatever fails, a frame that was confirmed or listed stays in the list" {
 // ## Older folders
 
 // The relay saved these when a frame kept its starting rate, and a rate was any whole number. In
-// each, the spacecraft has sent the alarm, and the ground 1,000 bytes at 999.999999. The ground's
+// two, the spacecraft has sent the alarm, and the ground 1,000 bytes at 999.999999. The ground's
 // rates are `falling_rate` in one, and 9223372036854775807 and then 1000000000001 in the other.
-// They're without the store's reserved space and its secret, which it makes again.
+// In rising_rate, the spacecraft has sent the alarm twice at 0, and its rate goes from 8 to 160 at
+// one second. They're without the store's reserved space and its secret, which it makes again.
 const older_folders: [(Str, [u8])] = embed "older_folders/"
 
 fn with_older_folder(name: Str, scenario: fn()) {
@@ -1211,6 +1253,20 @@ test "a fault in an older folder is judged behind the queue as it was recorded" 
     response = "met command=ground-1 took=399.049999"
     expect ask("board", "FAULT spacecraft overheat x 1700 9 400")
       == "OK in-time alarm=spacecraft-1 missed=0 {times} response={response} provisional"
+  })
+}
+
+// By today's rules, either alarm would have arrived at 601.9 had it left at once.
+test "an alarm in an older folder is held up by its queue only if it waited, at today's rates" {
+  with_older_folder("rising_rate", () => {
+    first = "OK too-late alarm=spacecraft-1 missed=0 known=619 earliest=679"
+    expect judge_wheel("1202.8") == "{first} latest=601.9 cause=link response=none provisional"
+
+    second = "OK too-late alarm=spacecraft-2 missed=0 known=619.95 earliest=679.95"
+    expect judge_wheel_after("spacecraft-1", "1202.799999")
+      == "{second} latest=601.899999 cause=link response=none provisional"
+    expect judge_wheel_after("spacecraft-1", "1202.8")
+      == "{second} latest=601.9 cause=alarm-queue response=none provisional"
   })
 }
 

@@ -1,7 +1,7 @@
 // Judges a fault, from its first alarm to the command that was really sent.
 part fault_rules
 
-import ./channel { Channel, FrameId, Payload }
+import ./channel { Channel, Frame, FrameId, Payload }
 import ./deadline { covers, meets }
 import ./link { FrameSize }
 import ./reaction { can_leave, Chances }
@@ -9,6 +9,8 @@ import ./search { Attempt, count_before, gets_through, is_attempt, Message }
 import ./seconds { Time }
 import ./side { Side }
 import ./state { State }
+import ./timeline { Timeline }
+import ./transmission { carries }
 
 // `side` sends the alarms, and only its frames with a number above `after` count. The other side
 // takes `decide` to settle on a reply of `size` bytes.
@@ -34,7 +36,8 @@ pub data InTime { earliest: Int, latest: Time, usable: Int }
 pub data TooLate { earliest: Int, latest: Time, cause: Cause }
 
 pub type Cause =
-  | link         // Even the very first alarm would have come too late.
+  | link         // Even the very first alarm would have come too late, had it left at once.
+  | alarm_queue  // It would have come in time, but waited for its own transmitter.
   | lost_alarms  // It would have come in time, but was lost.
   | deciding     // An alarm came in time, but left too little to decide.
   | queue        // The replier was ready, but its transmitter was busy.

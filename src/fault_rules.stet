@@ -42,7 +42,7 @@ spec fn is_right_verdict(verdict: Verdict, state: State, fault: Fault, known: In
       are_bounds(it.earliest, it.latest, state, fault, known) and it.earliest <= it.latest
     :too_late(it) => are_bounds(it.earliest, it.latest, state, fault, known)
       and it.latest < it.earliest
-      and is_right_cause(it, state.sent_by(fault.side), fault, known)
+      and is_right_cause(it, timeline, state.sent_by(fault.side), fault, known)
     :unreachable => every start: Time {
       not meets(timeline, fault.side.other(), fault.size, start, fault.due)
     }
@@ -62,18 +62,29 @@ spec fn are_bounds(earliest: Int, latest: Time, state: State, fault: Fault, know
     }
 }
 
-spec fn is_right_cause(late: TooLate, sent: Channel, fault: Fault, known: Int) -> Bool {
+spec fn is_right_cause(late: TooLate, timeline: Timeline, sent: Channel, fault: Fault, known: Int) -> Bool {
   ready = known + fault.decide
   every number: Int {
     if is_first(sent, fault.alarms(), number) and sent.frames.row(number) is some(first) {
       arrives = first.passage.arriving.last
+      was_held_up = first.sent < first.passage.leaving.first
+        and could_arrive_by(timeline, fault.side, first, late.latest)
       match late.cause {
-        :link => late.latest < arrives
+        :link => late.latest < arrives and not was_held_up
+        :alarm_queue => late.latest < arrives and was_held_up
         :lost_alarms => arrives <= late.latest < known
         :deciding => max(arrives, known) <= late.latest < ready
         :queue => max(arrives, ready) <= late.latest
       }
     }
+  }
+}
+
+// Whether the rates and travel times alone could have brought the frame from its sending by `time`.
+spec fn could_arrive_by(timeline: Timeline, sender: Side, frame: Frame, time: Time) -> Bool {
+  any end: Time {
+    carries(timeline.antenna(sender).rates, frame.size, frame.sent, end)
+      and timeline.travel.arrival(end) <= time
   }
 }
 

@@ -354,7 +354,12 @@ fn World.verdict(self, asked: Fault, first: Sent, judged: Sent) -> (Text, Text) 
   var cause = "queue"
   if latest < judged.flight.arrives + asked.decide { cause = "deciding" }
   if latest < judged.flight.arrives { cause = "lost-alarms" }
-  if latest < first.flight.arrives { cause = "link" }
+  if latest < first.flight.arrives {
+    unhindered = @fly(first.sender, first.sent, first.payload.size)
+    has_waited = first.flight.leaves > first.sent
+    cause = if has_waited and unhindered.arrives <= latest { "alarm-queue" } else { "link" }
+  }
+
   ("too-late", "{times} cause={cause}")
 }
 
@@ -421,5 +426,25 @@ test "FAULT agrees with the model as the record grows, and a final answer never 
       expect request.1.ends_with("provisional") or reply == request.1
       request.1 = reply
     }
+  }
+}
+
+// The test above seldom has a first alarm that waits for the transmitter. Here most frames do.
+test "FAULT agrees with the model about a backlog, whatever the deadline" (seed: u64) {
+  var rng = random.new(seed), state = State.new()
+  var world = random_world(edit rng)
+  state.load(timeline_text.parse(world.entries))
+  fault = Fault { ..random_fault(edit rng), after: rng.below(4) }
+  for _ in 0..8 {
+    world.clock += rng.below(2) * rng.below(6)
+    payload = random_letters(edit rng, 3)
+    state.advance(world.clock)
+    _ = state.send(fault.side, world.clock, copy payload.bytes)
+    world.send(fault.side, payload)
+  }
+
+  for due in 0..horizon {
+    asked = Fault { ..fault, due }
+    expect reports.finding(state, asked) == world.finding(asked)
   }
 }

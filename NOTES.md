@@ -13,7 +13,7 @@
 7. The record is never rewritten: a confirmed frame keeps its times and its fate, even through a crash.
 8. A frame that names its id is in the record at most once, however often it's sent.
 9. No frame leaves faster than the timeline's rates allow, or takes a microsecond longer than they need. Frames that an older relay recorded come under rule 7 instead.
-10. Once `LATEST`, `WINDOWS` or `FAULT` has answered `OK` without `provisional`, the same request gets the same answer for the rest of the reenactment.
+10. Once `LATEST`, `WINDOWS` or `FAULT` has answered `OK` without `provisional`, the same request gets the same answer for the rest of the reenactment. The one exception is an older relay's `cause=link`, which may now be `alarm-queue`.
 11. A reply that leaves at any moment in a window meets the deadline, and one that leaves at any other moment from `earliest` on doesn't.
 12. No command counts as a response to an alarm that hadn't reached its sender.
 13. Going through `SENT`'s pages gives every frame that the side has sent, once and in order, and none of the other side's.
@@ -50,6 +50,7 @@
 - `FAULT`'s id only picks the alarms. Earlier frames still hold them up, and any command sent once the judged alarm has arrived is a response, even if it was meant for an earlier fault.
 - A window is cut short at `earliest`, but never at the `time` that a list goes on from.
 - `WINDOWS` and `FAULT` ignore quotas, as `LATEST` does.
+- `alarm-queue` doesn't say that a reply would have been in time without the wait. The alarm might still have been lost, or left too little time to decide.
 - A command counts by when it was sent, and not by when it left. One that was sent before the alarm arrived is no response, even if it was still queued then.
 - A response's fate is known as soon as it's sent, so one that's still in flight is already `met`, `late` or `lost`.
 - With no timeline there are no frames, so `FIND` lists none and `FAULT` says `unheard`.
@@ -67,4 +68,5 @@
 
 ### Older folders
 - A folder that was saved when a frame kept its starting rate still opens, and its frames keep their recorded times and fates. New frames and `LATEST` follow today's rules, behind the queue as it was recorded.
+- `FAULT` takes an alarm's wait from the record, and its arrival without that wait from today's rules. One that didn't wait is never `alarm-queue`, even if today's rules would bring it sooner.
 - A saved rate above the limit counts as the limit, which gives the same times.

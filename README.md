@@ -132,7 +132,15 @@ If no alarm gets through, the reply is `OK unheard missed=n`, where n counts the
 | `too-late` | `earliest=… latest=… cause=…` | There's none. |
 | `unreachable` | None | No reply could meet the deadline, whenever it left. |
 
-`cause` is the first that fits: `link` if `latest` is before the very first alarm's `arrives`, lost or not, `lost-alarms` if it's before `known`, `deciding` if it's before ready, and otherwise `queue`.
+`cause` is the first that fits:
+
+| Cause | When |
+|-|-|
+| `alarm-queue` | `latest` is before the very first alarm's `arrives`, lost or not. But that alarm waited for its transmitter, and would have arrived by `latest` had it started to leave when it was sent. That goes by the rates and travel times, and ignores outages. |
+| `link` | `latest` is before the very first alarm's `arrives`, lost or not. |
+| `lost-alarms` | `latest` is before `known`. |
+| `deciding` | `latest` is before ready. |
+| `queue` | The replier was ready, but its own transmitter was busy. |
 
 The response is the first command sent at or after `known` that isn't lost, or failing that the first such that is. RESPONSE is `none` if there's neither. Otherwise it's `met` (it arrives by the deadline), `late` or `lost`, and then `command=id took=…`, the time from `known` to its sending. It may be `met` whatever the verdict, since controllers may have decided faster or sent fewer bytes.
 

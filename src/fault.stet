@@ -88,7 +88,8 @@ pub fn judge(state: State, fault: Fault) -> Finding {
     (chances.windows.size > 0) == (latest is some(moment) and moment >= chances.earliest)
   }
 
-  verdict = weigh(chances, latest, first.frame.passage.arriving.last, known)
+  without_wait = arrival_without_wait(state.timeline(), fault.side, first.frame)
+  verdict = weigh(chances, latest, first.frame.passage.arriving.last, without_wait, known)
   response = response_to(state.sent_by(replier), fault, known)
   Finding {
     missed: alarms.missed,
@@ -97,8 +98,36 @@ pub fn judge(state: State, fault: Fault) -> Finding {
   }
 }
 
+// Returns when a frame that waited for its transmitter would have arrived, lost or not, had it left
+// at once. One that didn't wait gives none, since an older relay may have given it another time.
+fn arrival_without_wait(timeline: Timeline, sender: Side, frame: Frame) -> Int? {
+  claim every time: Time {
+    (result is some(arrival) and arrival <= time)
+      == (frame.sent < frame.passage.leaving.first
+        and could_arrive_by(timeline, sender, frame, time))
+  }
+
+  if frame.passage.leaving.first <= frame.sent { return none }
+
+  passage = try link.cross(timeline, sender, frame.sent, frame.size)
+  prove every end: Time {
+    if end >= passage.leaving.last { timeline.travel.arrival(end) >= passage.arriving.last }
+  } by {
+    if end >= passage.leaving.last { timeline.travel.nothing_overtakes(passage.leaving.last, end) }
+  }
+
+  passage.arriving.last
+}
+
 // `first_arrives` is when the very first alarm arrives, or would have if it weren't lost.
-fn weigh(chances: Chances, last_chance: Time?, first_arrives: Int, known: Int) -> Verdict {
+// `without_wait` is about the same alarm.
+fn weigh(
+  chances: Chances,
+  last_chance: Time?,
+  first_arrives: Int,
+  without_wait: Int?,
+  known: Int,
+) -> Verdict {
   latest = last_chance else return :unreachable
   earliest = chances.earliest
   if not chances.windows.is_empty() {
@@ -107,7 +136,7 @@ fn weigh(chances: Chances, last_chance: Time?, first_arrives: Int, known: Int) -
   }
 
   cause: Cause = if latest < first_arrives {
-    :link
+    if without_wait is some(arrival) and arrival <= latest { :alarm_queue } else { :link }
   } else if latest < known {
     :lost_alarms
   } else if latest < chances.ready {

@@ -62,7 +62,13 @@ spec fn are_bounds(earliest: Int, latest: Time, state: State, fault: Fault, know
     }
 }
 
-spec fn is_right_cause(late: TooLate, timeline: Timeline, sent: Channel, fault: Fault, known: Int) -> Bool {
+spec fn is_right_cause(
+  late: TooLate,
+  timeline: Timeline,
+  sent: Channel,
+  fault: Fault,
+  known: Int,
+) -> Bool {
   ready = known + fault.decide
   every number: Int {
     if is_first(sent, fault.alarms(), number) and sent.frames.row(number) is some(first) {

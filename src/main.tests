@@ -1146,6 +1146,44 @@ test "SENT doesn't say whether a frame was received, though the board can see it
   })
 }
 
+// Moves the clock, and returns what the console's SENT then says of the frames after `id`.
+fn sent_at(time: Str, id: Str) -> Text {
+  advance(time)
+  _ = hear("ground")
+  ask("ground", "SENT {id}")
+}
+
+test "SENT shows a frame as lost only once the side's outage has touched it" {
+  with_relay(() => {
+    load_deep_space("RATE ground 0 80\nOUTAGE ground 50 60")
+    for size in [490, 14] { send_at("0", "ground", "x".repeat(size)) }
+    second = "ground-2 sent=0 leaves=49 arrives=650.4 bytes=14"
+    expect ask("board", "FRAMES ground ground-1") == "OK 1\n{second} state=lost-leaving"
+    for (time, state) in [
+      ("0", "queued"),
+      ("49", "in-flight"),
+      ("49.999999", "in-flight"),
+      ("50", "lost-leaving"),
+    ] {
+      expect sent_at(time, "ground-1") == "OK 1\n{second} state={state}"
+    }
+
+    // The outage has begun, but it might still end before this one leaves.
+    send_at("50", "ground", "safe mode")
+    third = "ground-3 sent=50 leaves=50.4 arrives=651.3 bytes=9"
+    for (time, state) in [("50", "queued"), ("50.399999", "queued"), ("50.4", "lost-leaving")] {
+      expect sent_at(time, "ground-2") == "OK 1\n{third} state={state}"
+    }
+
+    expect sent_at("700", "") == """
+      OK 3
+      ground-1 sent=0 leaves=0 arrives=649 bytes=490 state=unknown
+      {second} state=lost-leaving
+      {third} state=lost-leaving
+      """
+  })
+}
+
 test "asking for the list changes nothing, and works while nothing can be saved" {
   with_relay(() => {
     expect load(plain_link) == "OK"

@@ -312,6 +312,39 @@ test "a station hears the same in two worlds that differ in what hasn't reached 
   expect transcript(side, seed, secret) == heard
 }
 
+// Returns all that both sides hear in 20 seconds, while they send more than can leave by then. Each
+// has an outage, which may not have begun or ended by then.
+fn transcript_with(later_outages: Str, seed: u64) -> List<Text> {
+  var heard = List<Text>(), rng = random.new(seed)
+  with_relay(() => {
+    outages = Side.all.map(side => "OUTAGE {side.name} {16 + rng.below(9)} 25").join("\n")
+    expect load("TRAVEL 0 3\nRATE ground 0 8\nRATE spacecraft 0 8\n{outages}\n{later_outages}")
+      == "OK"
+    for time in 0..=20 by 5 {
+      advance("{time}")
+      for side in ["ground", "spacecraft"] {
+        sends =
+          List.filled_by(1 + rng.below(5), _ => "SEND {time} {model.random_payload(edit rng)}")
+        heard.push(ask(side, "{sends.join("\n")}\nSENT"))
+      }
+    }
+
+    for side in ["ground", "spacecraft"] { heard.push(redial(side)) }
+  })
+
+  heard
+}
+
+test "both stations hear the same, whatever outages are still to come" (seed: u64, secret: u64) {
+  var hidden = random.new(secret)
+  later_outages = Side.all.map(side => {
+    from = 20 + hidden.below(2) * hidden.below(15)
+    "OUTAGE {side.name} {from}.000001 {from + 1 + hidden.below(15)}"
+  })
+
+  expect transcript_with(later_outages.join("\n"), seed) == transcript_with("", seed)
+}
+
 test "a station that stops reading holds up nobody, and misses nothing" {
   with_relay(() => {
     expect load("{plain_link}\nRATE spacecraft 1 8000000") == "OK"

@@ -171,12 +171,16 @@ pub fn World.listing(self, frames: [Sent]) -> Text {
   reply
 }
 
-// What SENT gives: the board's list, as it would be if the far antenna never failed, and with no
-// word of a frame's being received.
+// What SENT gives: the board's list, as it would be if the far antenna never failed and the near
+// one never did after the clock, and with no word of a frame's being received.
 pub fn World.own_listing(self, frames: [Sent]) -> Text {
   var seen = copy frames
   for edit frame in seen {
-    if frame.flight.loss == :arriving { frame.flight.loss = none }
+    near = @antennas[Int(frame.sender)]
+    frame.flight.loss = none
+    for moment in frame.flight.leaves..=frame.flight.left {
+      if moment <= @clock and near.is_out[moment] { frame.flight.loss = :leaving }
+    }
   }
 
   @listing(seen).replace("state=received", "state=unknown")

@@ -31,14 +31,17 @@ spec fn bring_the_same(one: Channel, other: Channel, clock: Time) -> Bool {
   }
 }
 
-// For its list of its own frames, a side also knows the travel times, its own antenna, and when its
-// frames left. The records may still differ in the other side's antenna and in all of its frames,
-// and so in which of this side's are received.
+// For its list of its own frames, a side also knows the travel times, when its own antenna has been
+// out so far, and when its frames leave. The records may still differ in its outages to come, in
+// the other side's antenna and in all of that side's frames, and so in what becomes of this side's.
 spec fn sent_alike(one: State, other: State, side: Side) -> Bool {
   (own, other_own) = (one.sent_by(side).frames, other.sent_by(side).frames)
   one.clock == other.clock
     and one.loaded()?.travel == other.loaded()?.travel
-    and one.loaded()?.antenna(side) == other.loaded()?.antenna(side)
+    and every moment in 0..=one.clock {
+      one.loaded()?.antenna(side).is_out_at(moment)
+        == other.loaded()?.antenna(side).is_out_at(moment)
+    }
     and own.size() == other_own.size()
     and every number: Int {
       own.row(number)?.sent == other_own.row(number)?.sent

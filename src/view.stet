@@ -49,7 +49,8 @@ pub fn own_frames(state: State, side: Side, after: Int?) -> List<Entry> {
     result[i].id.sender == side
       and result[i].id.number == skipped + 1 + i
       and own.frames.row(skipped + 1 + i) is some(frame)
-      and tells_of(result[i], frame, state.clock)
+      and tells_of(result[i], frame)
+      and if state.is_valid() { is_right_stage(result[i].stage, state, side, frame) }
   }
 
   state.sent_by(side).sent_after(after else 0, listing.page_size + 1).map(((number, frame)) => {
@@ -57,20 +58,29 @@ pub fn own_frames(state: State, side: Side, after: Int?) -> List<Entry> {
   })
 }
 
-// Whether an entry has the frame's own times and size, and the state that README.md gives it.
-spec fn tells_of(entry: Entry, frame: Frame, clock: Time) -> Bool {
-  has_got_out = frame.passage.fate is not :lost_leaving
+// Whether an entry has the frame's own times and size.
+spec fn tells_of(entry: Entry, frame: Frame) -> Bool {
   entry.sent == frame.sent
     and entry.leaves == frame.passage.leaving.first
     and entry.arrives == frame.passage.arriving.last
     and entry.size == frame.size
-    and match entry.stage {
-      :lost_leaving => not has_got_out
-      :queued => has_got_out and clock < entry.leaves
-      :in_flight => has_got_out and entry.leaves <= clock < entry.arrives
-      :unknown => has_got_out and entry.leaves <= clock and entry.arrives <= clock
-      :received | :lost_arriving => false
-    }
+}
+
+// Whether this is the state that README.md gives a side's own frame.
+spec fn is_right_stage(stage: Stage, state: State, side: Side, frame: Frame) -> Bool {
+  timeline = state.loaded() else return false
+  (clock, leaving, arrives) = (state.clock, frame.passage.leaving, frame.passage.arriving.last)
+  is_touched = any moment in leaving.first..=min(leaving.last, clock) {
+    timeline.antenna(side).is_out_at(moment)
+  }
+
+  match stage {
+    :lost_leaving => is_touched
+    :queued => not is_touched and clock < leaving.first
+    :in_flight => not is_touched and leaving.first <= clock < arrives
+    :unknown => not is_touched and leaving.first <= clock and arrives <= clock
+    :received | :lost_arriving => false
+  }
 }
 
 // Unlike the board, a sender can't be told whether its frame is received. That depends on the other

@@ -1,8 +1,5 @@
 # Notes
 
-## Open questions
-- **Should `SENT` tell a side whether its frames were received?** Its ticket asks for the very lines that `FRAMES` gives. But `received` and `lost-arriving` say whether the other side's antenna was working, when no frame has brought that news, and rule 5 forbids that. A console would learn of a blackout on the spacecraft the moment that it sent a frame. So the rule is kept, and `SENT` never gives those two states. To show them, the owner would have to give up that part of rule 5.
-
 ## Rules that must always hold
 1. No frame arrives sooner than its sending time plus the travel time.
 2. An antenna outage loses incoming frames by when they arrive, and outgoing ones by when they leave. Nothing else loses a frame.
@@ -18,6 +15,7 @@
 12. No command counts as a response to an alarm that hadn't reached its sender.
 13. Going through `SENT`'s pages gives every frame that the side has sent, once and in order, and none of the other side's.
 14. Asking `SENT` changes nothing, and uses none of the side's quota.
+15. Nothing that a side is told depends on whether an antenna will be out later than the clock.
 
 ## Other rules
 ### The link
@@ -56,8 +54,9 @@
 - With no timeline there are no frames, so `FIND` lists none and `FAULT` says `unheard`.
 
 ### SENT
-- A frame that got past its own antenna is `queued`, then `in-flight`, and from `arrives` on `unknown`, whether or not the other side receives it. All else in the list is as `FRAMES` gives it.
-- A side is taken to know the travel time and its own antenna's rates and outages, even those still to come. So it sees `leaves`, `arrives` and `lost-leaving` as soon as it has sent the frame.
+- All but the states in the list is as `FRAMES` gives it.
+- A side is taken to know the travel times and its own rates, even those still to come. So it sees `leaves` and `arrives` as soon as it has sent the frame.
+- A frame that's waiting during an outage is still `queued`, since the outage might end before it leaves.
 - States go by the relay's clock, which may be ahead of the last `CLOCK` line.
 
 ### Clients

@@ -82,7 +82,7 @@ The relay's own lines may come before any reply, but never inside a list. A payl
 
     ground-2 sent=20 leaves=50 arrives=650.9 bytes=9 state=queued
 
-A frame is listed once its `SEND` has been answered `OK`. Its state is `lost-leaving` if the side's own antenna loses it. Otherwise it's `queued` before `leaves`, `in-flight` before `arrives`, and then `unknown`. It's never `received` or `lost-arriving`, since a sender has no way to know whether the other side's antenna was working.
+A frame is listed once its `SEND` has been answered `OK`. Its state is `lost-leaving` once the clock has reached the first moment at which the side's own outage touches it as it leaves. Otherwise it's `queued` before `leaves`, `in-flight` before `arrives`, and then `unknown`. It's never `received` or `lost-arriving`, since a sender has no way to know whether the other side's antenna was working.
 
 ### The board
 | Request | Reply |
@@ -163,7 +163,7 @@ The numbers are those of the rules in NOTES.md.
 4. A reply that leaves at `latest` meets the deadline, and no later one does. `earliest` is the first moment at which the frame has arrived, and all that the replier sent before then has left. The verdict is `in-time` exactly when that's no later than `latest`, and `unreachable` only if no moment would do.
    - If the verdict is `in-time` and the reply is really sent at `latest`, it's received by the deadline. That's unless the replier's quota is used up, or it has sent something else since the frame arrived.
 5. A station's welcome, the frames that it's given and the replies to its `SEND`, refusals included, depend on just these: the clock, whether a timeline is loaded, its own rates, queue and quota, and the id, arrival time and payload of each frame that has reached it.
-   - Nothing about the other side's antenna or frames changes the frames that are found for its `SENT`, or their times and states. They depend only on the clock, the travel times, its own antenna and its own frames. That includes travel times, rates and outages that are still to come, so `SENT` can show a side that its own antenna is going to be out.
+   - Nothing about the other side's antenna or frames changes the frames that are found for its `SENT`, or their times and states. They depend only on the clock, the travel times, its own frames and when its own antenna has been out so far. A frame's times do show travel times and rates that are still to come.
 6. Only a client that signed in with the board's token moves the clock or loads a timeline, and only a station sends a frame. The clock never goes back.
 7. Once a frame is sent, neither it nor the timeline changes.
 8. A frame that names its id is saved under that id or not at all, so it's never saved twice. It's refused as `taken` exactly when the record has that id.
@@ -183,9 +183,9 @@ These are proved too:
 - They take the libraries' word for the store's tables, and for whose token is whose.
 - They're about the record and the answers that are worked out from it. Reading requests and sending the answers are only tested, and a save can still fail with `ERR down`.
 - Frames are found a page at a time, and the proofs are about one page: it leaves a frame out only if it has filled up with earlier ones. That going through the pages gives a whole list is only tested.
-- Rules 2, 4 and 8 to 11, rule 5 for `SENT`, and `FAULT`'s finding assume that the record already kept the rules when it was opened, as an empty one does. Nothing checks its frames again then. An older relay's record will do too, but its frames keep their starting rate, so rules 2 and 9 say nothing of how long those took to leave.
+- Rules 2, 4 and 8 to 11, rule 5 for `SENT`, the states in rule 13, and `FAULT`'s finding assume that the record already kept the rules when it was opened, as an empty one does. Nothing checks its frames again then. An older relay's record will do too, but its frames keep their starting rate, so rules 2 and 9 say nothing of how long those took to leave.
 - The folder's files aren't covered. If one is cut short after a crash, the relay may start with fewer frames and an earlier clock.
-- For rules 5 and 6, a station's connection reaches the record only through the eight functions in src/gateway.stet. They're proved to give just the clock or what src/view.stet returns, for the station's own side, and to leave the clock alone. So a new method or command that reaches past them fails the build or a proof, whatever it's named. slow/planted_edits.py tries 14 such edits. These routes stay open:
+- For rules 5 and 6, a station's connection reaches the record only through the eight functions in src/gateway.stet. They're proved to give just the clock or what src/view.stet returns, for the station's own side, and to leave the clock alone. So a new method or command that reaches past them fails the build or a proof, whatever it's named. slow/planted_edits.py tries 15 such edits. These routes stay open:
   - An edit inside src/gateway.stet that hands the store another closure in place of one that has the claims. It couldn't call a new method or view, but it could read a field that had been made public, or call today's views as the other side.
   - A new rule in `State.rules`, which could refuse a `SEND` because of what's in flight.
   - The board's own code, which sees everything, passing it on by some other way than the record.

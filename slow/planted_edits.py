@@ -69,8 +69,15 @@ EDITS = {
     "SENT says that the other side's antenna lost a frame": [
         (
             "view.stet",
-            "  if clock < frame.passage.leaving.first",
+            "  if state.clock < frame.passage.leaving.first",
             "  if frame.passage.fate is :lost_arriving { return :lost_arriving }\n",
+        )
+    ],
+    "SENT says that an outage to come will lose a frame": [
+        (
+            "view.stet",
+            "  if state.clock < frame.passage.leaving.first",
+            "  if frame.passage.fate is :lost_leaving { return :lost_leaving }\n",
         )
     ],
     "a stranger asks as a side": [

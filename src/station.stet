@@ -38,7 +38,7 @@ pub fn serve(edit connection: listener.Connection, side: Side, resume: [Str])
     view.frame_line,
     view.own_frames,
   ]
-  claim never uses State.timeline except [view.send]
+  claim never uses State.timeline except [view.own_frames, view.send]
 
   // It only asks, and only sends, as the side that it signed in as.
   claim before gateway.welcome(asker, _) { asker == side }

@@ -79,6 +79,13 @@ pub spec fn Antenna.is_out_during(self, span: Span) -> Bool {
   any outage in @outages { outage.from <= span.last and span.first < outage.until }
 }
 
+pub proof fn Antenna.is_out_at_some_moment(self, span: Span) {
+  require span.first <= span.last
+  claim @is_out_during(span) == any moment in span.first..=span.last { @is_out_at(moment) }
+
+  if @outage_during(span) is some(outage) { prove @is_out_at(max(outage.from, span.first)) }
+}
+
 // Returns an outage that covers some moment of the span. It's the one that began first, which lets
 // a search for a clear span skip the rest.
 pub fn Antenna.outage_during(self, span: Span) -> Outage? {

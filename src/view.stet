@@ -7,6 +7,7 @@ import ./refusal { Refusal }
 import ./seconds { Time }
 import ./side { Side }
 import ./state { State }
+import ./timeline { Antenna, Span }
 import ./words
 
 pub const frames_per_batch = 1_000
@@ -54,7 +55,7 @@ pub fn own_frames(state: State, side: Side, after: Int?) -> List<Entry> {
   }
 
   state.sent_by(side).sent_after(after else 0, listing.page_size + 1).map(((number, frame)) => {
-    listing.entry(FrameId { sender: side, number }, frame, stage_for_sender(frame, state.clock))
+    listing.entry(FrameId { sender: side, number }, frame, stage_for_sender(state, side, frame))
   })
 }
 
@@ -70,10 +71,7 @@ spec fn tells_of(entry: Entry, frame: Frame) -> Bool {
 spec fn is_right_stage(stage: Stage, state: State, side: Side, frame: Frame) -> Bool {
   timeline = state.loaded() else return false
   (clock, leaving, arrives) = (state.clock, frame.passage.leaving, frame.passage.arriving.last)
-  is_touched = any moment in leaving.first..=min(leaving.last, clock) {
-    timeline.antenna(side).is_out_at(moment)
-  }
-
+  is_touched = is_touched_by(frame, timeline.antenna(side), clock)
   match stage {
     :lost_leaving => is_touched
     :queued => not is_touched and clock < leaving.first
@@ -83,12 +81,38 @@ spec fn is_right_stage(stage: Stage, state: State, side: Side, frame: Frame) -> 
   }
 }
 
+// Whether the antenna was out at some moment up to `clock` at which the frame was leaving.
+spec fn is_touched_by(frame: Frame, antenna: Antenna, clock: Time) -> Bool {
+  leaving = frame.passage.leaving
+  any moment in leaving.first..=min(leaving.last, clock) { antenna.is_out_at(moment) }
+}
+
 // Unlike the board, a sender can't be told whether its frame is received. That depends on the other
 // side's antenna, and no frame has brought news of it.
-fn stage_for_sender(frame: Frame, clock: Time) -> Stage {
-  if frame.passage.fate is :lost_leaving { return :lost_leaving }
-  if clock < frame.passage.leaving.first { return :queued }
-  if clock < frame.passage.arriving.last { :in_flight } else { :unknown }
+fn stage_for_sender(state: State, side: Side, frame: Frame) -> Stage {
+  if state.clock < frame.passage.leaving.first { return :queued }
+  if has_met_outage(state, side, frame) { return :lost_leaving }
+  if state.clock < frame.passage.arriving.last { :in_flight } else { :unknown }
+}
+
+// Whether the side's own outage has touched a frame by now. The saved fate covers outages to come,
+// so it only settles that once the frame has left. That leaves one frame to search the outages for.
+fn has_met_outage(state: State, side: Side, frame: Frame) -> Bool {
+  require frame.passage.leaving.first <= state.clock
+  claim if state.loaded() is some(timeline) and frame.passage.follows(timeline, side) {
+    result == is_touched_by(frame, timeline.antenna(side), state.clock)
+  } by {
+    if state.loaded() is some(timeline) and frame.passage.follows(timeline, side) {
+      so_far = Span { ..frame.passage.leaving, last: min(frame.passage.leaving.last, state.clock) }
+      timeline.antenna(side).is_out_at_some_moment(so_far)
+    }
+  }
+
+  leaving = frame.passage.leaving
+  if leaving.last <= state.clock { return frame.passage.fate is :lost_leaving }
+
+  timeline = state.timeline() catch _ { panic("a frame is only sent once there's a timeline") }
+  timeline.antenna(side).outage_during(Span { first: leaving.first, last: state.clock }) is not none
 }
 
 // The reply is the same whatever the frame's fate, which its sender has no way to know.

@@ -23,11 +23,20 @@ test "a sender sees the same stages, whether or not the other side's antenna los
   }
 }
 
-test "a sender sees at once that its own antenna loses a frame, whatever the other's does" {
+test "a sender sees a frame as lost from when its own outage touches it, whatever the other's does" {
   side = each(Side.all)
   far_outage = each("", "OUTAGE {side.other().name} 101.5 103")
-  var state = two_frames_from(side, "OUTAGE {side.name} 1.5 3\n{far_outage}")
-  for time in ["0", "1", "102"] {
+  (outages, before, stage, touched) = each(
+    ("1.5 3", "1.499999", Stage.in_flight, "1.5"),
+    ("1.7 3,1.2 1.3", "1.199999", Stage.in_flight, "1.2"),
+    ("0.5 1.000001", "0.999999", Stage.queued, "1"),
+    ("0 1,2 3", "1.999999", Stage.in_flight, "2"),
+  )
+  own_outages = outages.split(',').map(times => "OUTAGE {side.name} {times}").join("\n")
+  var state = two_frames_from(side, "{own_outages}\n{far_outage}")
+  state.advance(at(before))
+  expect own_frames(state, side, 1).map(entry => entry.stage) == [stage]
+  for time in [touched, "2", "102"] {
     state.advance(at(time))
     expect own_frames(state, side, 1).map(entry => entry.stage) == [Stage.lost_leaving]
   }

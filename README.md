@@ -174,6 +174,7 @@ The numbers are those of the rules in NOTES.md.
 12. A response was sent only once the judged alarm had reached its sender, and is `met` exactly when it's received by the deadline.
 13. The frames that are found for a page of `SENT` are exactly that side's next ones after the id, once and in order. Each has its recorded times and size, and the state that "The console and the simulator" above gives it.
 14. The code that answers `SENT` can only read the record, so it changes nothing there and uses no quota.
+15. Take two records with the same clock, rates and travel times, the same frames leaving at the same times, and the same outages up to the clock. A station's welcome, the frames that it's given, those found for its `SENT` and the replies to its `SEND` are the same in both, whatever outages are to come.
 
 These are proved too:
 - The frames that are found for `FIND` are just those that contain the text, in order.
@@ -183,13 +184,13 @@ These are proved too:
 - They take the libraries' word for the store's tables, and for whose token is whose.
 - They're about the record and the answers that are worked out from it. Reading requests and sending the answers are only tested, and a save can still fail with `ERR down`.
 - Frames are found a page at a time, and the proofs are about one page: it leaves a frame out only if it has filled up with earlier ones. That going through the pages gives a whole list is only tested.
-- Rules 2, 4 and 8 to 11, rule 5 for `SENT`, the states in rule 13, and `FAULT`'s finding assume that the record already kept the rules when it was opened, as an empty one does. Nothing checks its frames again then. An older relay's record will do too, but its frames keep their starting rate, so rules 2 and 9 say nothing of how long those took to leave.
+- Rules 2, 4, 8 to 11 and 15, rule 5 for `SENT`, the states in rule 13, and `FAULT`'s finding assume that the record already kept the rules when it was opened, as an empty one does. Nothing checks its frames again then. An older relay's record will do too, but its frames keep their starting rate, so rules 2 and 9 say nothing of how long those took to leave.
 - The folder's files aren't covered. If one is cut short after a crash, the relay may start with fewer frames and an earlier clock.
 - For rules 5 and 6, a station's connection reaches the record only through the eight functions in src/gateway.stet. They're proved to give just the clock or what src/view.stet returns, for the station's own side, and to leave the clock alone. So a new method or command that reaches past them fails the build or a proof, whatever it's named. slow/planted_edits.py tries 15 such edits. These routes stay open:
   - An edit inside src/gateway.stet that hands the store another closure in place of one that has the claims. It couldn't call a new method or view, but it could read a field that had been made public, or call today's views as the other side.
   - A new rule in `State.rules`, which could refuse a `SEND` because of what's in flight.
   - The board's own code, which sees everything, passing it on by some other way than the record.
-- Rule 5 is proved for the functions in src/view.stet. It says nothing of how long a reply takes, or of a failure that both sides share, such as a full disk. A frame that does arrive can show that earlier ones were lost, as NOTES.md explains.
+- Rules 5 and 15 are proved for the functions in src/view.stet. They say nothing of how long a reply takes, or of a failure that both sides share, such as a full disk. A frame that does arrive can show that earlier ones were lost, as NOTES.md explains.
 
 ## What's checked as it runs
 - That no frame comes twice in a page, and that a station is never given frames for a time beyond the clock. If either were false, the connection would end with no answer.
@@ -203,7 +204,7 @@ These are proved too:
 - That `SENT`'s pages match those of `FRAMES`, that a frame is listed as soon as it's confirmed, and that no other line comes inside a list.
 - Opening an older folder, and converting its rates.
 - That a station is given every frame once, and before the `CLOCK` line that covers it.
-- That a station's whole connection, and not just src/view.stet, gives it the same lines in two worlds that differ in what hasn't reached it.
+- That a station's whole connection, and not just src/view.stet, gives it the same lines in two worlds that differ in what hasn't reached it, or in the outages to come.
 - That confirmed frames and times survive crashes and power failures, and that clients can act at once.
 - That `sent=` counts a frame that was being saved, and that repeating a burst gets each frame there once.
 - The largest timeline, frames and quotas, through the built program, and that `FIND`, `WINDOWS` and `FAULT` answer within 10 seconds there.

@@ -50,6 +50,52 @@ spec fn sent_alike(one: State, other: State, side: Side) -> Bool {
     }
 }
 
+// Rule 15 of NOTES.md. Two records with the same past look alike from either side, however their
+// outages differ after the clock. So the proofs below show that it's told the same in both.
+pub proof fn outages_to_come_are_unseen(one: State, other: State, side: Side) {
+  require one.is_valid(), other.is_valid()
+  require has_same_past(one, other, side), has_same_past(one, other, side.other())
+  claim look_alike(one, other, side) and sent_alike(one, other, side)
+
+  prove every number: Int {
+    one.sent_by(side.other()).received(number, one.clock)
+      == other.sent_by(side.other()).received(number, one.clock)
+  } by {
+    arrives_in_both(one, other, side.other(), number)
+    arrives_in_both(other, one, side.other(), number)
+  }
+}
+
+// A frame that has arrived was only at either antenna in the past.
+proof fn arrives_in_both(one: State, other: State, sender: Side, number: Int) {
+  require one.is_valid(), other.is_valid()
+  require has_same_past(one, other, sender), has_same_past(one, other, sender.other())
+  claim if one.sent_by(sender).received(number, one.clock) is some(frame) {
+    other.sent_by(sender).received(number, one.clock) == frame
+  }
+
+  if one.sent_by(sender).received(number, one.clock) is some(frame)
+      and one.loaded() is some(timeline)
+      and other.loaded() is some(other_timeline) {
+    (leaving, arriving) = (frame.passage.leaving, frame.passage.arriving)
+    timeline.travel.nothing_overtakes(leaving.first, leaving.last)
+    timeline.antenna(sender).is_out_at_some_moment(leaving)
+    other_timeline.antenna(sender).is_out_at_some_moment(leaving)
+    timeline.antenna(sender.other()).is_out_at_some_moment(arriving)
+    other_timeline.antenna(sender.other()).is_out_at_some_moment(arriving)
+  }
+}
+
+// Whether a side has the same rates, has been out at the same moments and has sent the same frames.
+// It says nothing of those frames' fates.
+spec fn has_same_past(one: State, other: State, side: Side) -> Bool {
+  (own, other_own) = (one.sent_by(side), other.sent_by(side))
+  sent_alike(one, other, side)
+    and one.loaded()?.antenna(side).rates == other.loaded()?.antenna(side).rates
+    and own.has_same_load(other_own, one.clock)
+    and every number: Int { own.contents.row(number) == other_own.contents.row(number) }
+}
+
 // A refusal could give a frame away too, so it's compared like any reply.
 type Outcome<T> = replied(T) | refused(Refusal)
 

@@ -460,6 +460,28 @@ test "a frame that names an id gets that one, or is told why not" {
   })
 }
 
+test "a console that names another's id is told of the clash, and not that its frame was taken" {
+  with_relay(() => {
+    load_deep_space("RATE ground 0 80")
+    _ = ask("console", "HELLO {token_of("ground")}")
+    expect ask("ground", "SEND ground-1 0 start slew") == "OK ground-1"
+    expect ask("console", "SEND ground-1 0 safe mode") == "ERR clash"
+    expect ask("console", "SEND ground-2 0 safe mode") == "OK ground-2"
+    advance("10")
+
+    power_loss()
+    start([])
+    for role in ["board", "ground"] { _ = redial(role) }
+    expect ask("ground", "SEND ground-1 0 start%20slew") == "ERR taken"
+    for rest in ["10 start slew", "0 start stop"] {
+      expect ask("ground", "SEND ground-1 {rest}") == "ERR clash"
+    }
+
+    expect ask("ground", "SEND ground-4 10 x") == "ERR order"
+    expect ask("board", "STATUS") == "OK clock=10 ground=2 spacecraft=0 next=601"
+  })
+}
+
 // This runs many times, with the two in either order, and with a fault at each write in turn.
 test "whatever fails, a frame that's sent twice at once is kept once if either is told so" {
   with_relay(() => {

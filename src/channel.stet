@@ -116,6 +116,11 @@ pub spec fn Channel.has_taken(self, before: Channel, now: Time, payload: Payload
     and @bytes_sent == before.bytes_sent + payload.size
 }
 
+// Whether the frame with this number has this sending time and payload.
+pub spec fn Channel.has_frame(self, number: Int, sent: Time, payload: Payload) -> Bool {
+  @frames.row(number)?.sent == sent and @contents.row(number)?.payload == payload
+}
+
 // Fails unless the next frame would get this number.
 pub fn Channel.check_next(self, number: Int) {
   if 1 <= number <= @frames.size() { fail Refusal.taken }

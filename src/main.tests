@@ -396,10 +396,13 @@ fn send_lines(payloads: [Text]) -> List<Text> {
   List.filled_by(payloads.size, i => "SEND ground-{i + 1} 0 {payloads[i]}")
 }
 
+fn sent_count(welcome: Str) -> Int {
+  welcome.lines()[0].strip_prefix("OK ground sent=")?.to_int() else panic("the welcome has a count")
+}
+
 // Does what README.md says to do after no reply.
 fn send_again(payloads: [Text]) {
-  welcome = ask("ground again", "HELLO {token_of("ground")}").lines()[0]
-  sent = welcome.strip_prefix("OK ground sent=")?.to_int() else panic("the welcome has a count")
+  sent = sent_count(ask("ground again", "HELLO {token_of("ground")}"))
   for line in send_lines(payloads)[sent..] { _ = ask("ground again", line) }
 }
 
@@ -495,6 +498,63 @@ test "whatever fails, a frame that's sent twice at once is kept once if either i
     is_promised = replies.any(reply => reply == "OK ground-1" or reply == "ERR taken")
     expect welcome == "OK ground sent=1\nCLOCK 0"
       or (welcome == "OK ground sent=0\nCLOCK 0" and not is_promised)
+  })
+}
+
+// This runs many times, with the two in either order, and with a fault at each write in turn.
+test "whatever fails, a console that's told OK or taken has its own frame in the record" {
+  with_relay(() => {
+    expect load(plain_link) == "OK"
+    _ = ask("console", "HELLO {token_of("ground")}")
+    names = ["ground", "console"]
+    replies = simulate(() => tasks.map(names, name => ask(name, "SEND ground-1 0 from {name}")))
+
+    recorded = ask("board again", "HELLO {token_of("board")}\nFRAME ground-1")
+    for i, reply in replies {
+      if reply == "OK ground-1" or reply == "ERR taken" {
+        expect recorded.ends_with(" payload=from {names[i]}")
+      }
+    }
+  })
+}
+
+// Each console does what README.md says to do on a shared side. It has one SEND open at a time, and
+// repeats it until it hears the reply. Some replies are lost, and the clock moves now and then.
+test "consoles that share a side and repeat what they send get each frame there once" (seed: u64) {
+  with_relay(() => {
+    var rng = random.new(seed), clock = 0
+    expect load(plain_link) == "OK"
+    var confirmed = [0, 0, 0], open_lines: List<Text?> = [none, none, none]
+    while confirmed.sum() < 9 {
+      i = rng.below(3)
+      if confirmed[i] == 3 { continue }
+      if rng.below(6) == 0 {
+        clock += 1
+        advance("{clock}")
+      }
+
+      sent = sent_count(redial("ground"))
+      line = open_lines[i] else "SEND ground-{sent + 1} {clock} console{i} order{confirmed[i]}"
+      open_lines[i] = line
+      if rng.below(2) == 0 { continue }  // It's held up on its way.
+
+      reply = ask("ground", line)
+      if rng.below(3) == 0 { continue }  // The reply is lost.
+
+      open_lines[i] = none
+      if reply.starts_with("OK ") or reply == "ERR taken" {
+        confirmed[i] += 1
+      } else {
+        expect reply == "ERR clash" or reply == "ERR stale"
+      }
+    }
+
+    advance("999")
+    heard = hear("spacecraft")
+    expect heard.count("FRAME") == 9
+    for i in 0..3 {
+      for order in 0..3 { expect heard.count("console{i} order{order}") == 1 }
+    }
   })
 }
 

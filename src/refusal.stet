@@ -5,7 +5,8 @@ pub type Refusal =
   | past      // The clock would go back.
   | unloaded  // No timeline has been loaded.
   | started   // The timeline can't be replaced, because a frame has been sent.
-  | taken     // The record already has a frame with the id that the sender named.
+  | taken     // The record already has this very frame: its id, its time and its payload.
+  | clash     // The record has a frame with that id, but with another time or payload.
   | order     // The sender named an id that's neither taken nor next.
   | stale     // The sender named a time that isn't the clock's.
   | full      // The sender has used its quota.

@@ -125,7 +125,12 @@ pub fn send(edit state: State, side: Side, now: Time, payload: Payload, named: I
       and succeeds
         == (before.frames.row(number) is none
           and state.sent_by(side).frames.row(number) is not none)
-      and (fails Refusal.taken) == (before.frames.row(number) is not none)
+      and (fails Refusal.taken or fails Refusal.clash) == (before.frames.row(number) is not none)
+  }
+
+  // A sender stops trying once it's told `OK` or `taken`, so the record then has its very frame.
+  claim if named is some(number) and (succeeds or fails Refusal.taken) {
+    state.sent_by(side).has_frame(number, now, payload)
   }
 
   "OK {FrameId { sender: side, number: state.send(side, now, payload, named) }}"

@@ -16,6 +16,7 @@
 13. Going through `SENT`'s pages gives every frame that the side has sent, once and in order, and none of the other side's.
 14. Asking `SENT` changes nothing, and uses none of the side's quota.
 15. Nothing that a side is told depends on whether an antenna will be out later than the clock.
+16. After `ERR taken`, the record has that very frame: its id, its time and its payload.
 
 ## Other rules
 ### The link
@@ -61,7 +62,8 @@
 
 ### Clients
 - A `SEND`'s id is optional. A client that repeats a burst without ids can put a frame in the record twice.
-- Several clients may sign in with the same role. Those of one side share its transmitter and its quota, and each is given every frame. They share its ids too, so `ERR taken` may be about another client's frame.
+- Several clients may sign in with the same role. Those of one side share its transmitter and its quota, and each is given every frame. They share its ids too.
+- `ERR taken` and `ERR clash` come before `ERR stale` and `ERR full`, so a repeat learns what the record has even after the clock has moved.
 - A side's quota can't be raised without a new build.
 - Advancing to the time that the clock already shows succeeds, and does nothing.
 

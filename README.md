@@ -151,7 +151,21 @@ A refused request gets `ERR` and a word, and changes nothing. src/refusal.stet e
 
 The relay closes the connection after a refused `HELLO`, and after `ERR unknown`, `ERR long` (too much input), `ERR busy` or `ERR down` (it couldn't save).
 
-After `ERR down` or no reply, a frame may have been taken. `sent=` counts it even if it was still being saved, but not if the relay has yet to get to it, as in a burst. So name the id in any `SEND` that you might have to repeat. Then dial in again, and repeat those lines unchanged, from the first that `sent=` doesn't count. `ERR taken` means that the record already has a frame with that id, and `ERR order` that the id isn't the next. A `SEND` with no id is a new frame every time.
+After `ERR down` or no reply, a frame may have been taken. `sent=` counts it even if it was still being saved, but not if the relay has yet to get to it, as in a burst. So name the id in any `SEND` that you might have to repeat. A side's only client can then dial in again, and repeat those lines unchanged, from the first that `sent=` doesn't count. A `SEND` with no id is a new frame every time.
+
+| Reply to a `SEND` with an id | Meaning |
+|-|-|
+| `ERR taken` | The record already has this very frame: its id, its time and its decoded payload. |
+| `ERR clash` | The record has that id, but with another time or payload. This frame wasn't sent. |
+| `ERR order` | The id is neither in the record nor the next. |
+
+Two `SEND`s that are alike in id, time and payload count as one, even from two consoles. The relay can't tell the second from a repeat.
+
+A console that shares its side can't go by `sent=`, which counts the others' frames too. To repeat safely:
+- Put something of its own in each payload, such as its name, unless one frame will do for two consoles that send the same thing.
+- Wait for the reply to each `SEND` before sending the next. In a burst, one could clash and a later one go ahead of it.
+- After `ERR down` or no reply, repeat that line unchanged, whatever `sent=` says and even if the clock has moved.
+- `OK` or `ERR taken` means that the frame is sent. After `ERR clash` or `ERR stale` it isn't, so send it with the next id and the clock's time. `SENT` shows which ids are in use.
 
 ## What's proved
 The numbers are those of the rules in NOTES.md.
@@ -162,11 +176,11 @@ The numbers are those of the rules in NOTES.md.
 3. The frames that are found for `KNEW` are just those that had reached the sender when it sent. Those found for a station are just those that have reached it. None is lost or still in flight, and they're in order of arrival.
 4. A reply that leaves at `latest` meets the deadline, and no later one does. `earliest` is the first moment at which the frame has arrived, and all that the replier sent before then has left. The verdict is `in-time` exactly when that's no later than `latest`, and `unreachable` only if no moment would do.
    - If the verdict is `in-time` and the reply is really sent at `latest`, it's received by the deadline. That's unless the replier's quota is used up, or it has sent something else since the frame arrived.
-5. A station's welcome, the frames that it's given and the replies to its `SEND`, refusals included, depend on just these: the clock, whether a timeline is loaded, its own rates, queue and quota, and the id, arrival time and payload of each frame that has reached it.
+5. A station's welcome, the frames that it's given and the replies to its `SEND`, refusals included, depend on just these: the clock, whether a timeline is loaded, its own rates, queue and quota, the id, sending time and payload of each frame that its side has sent, and the id, arrival time and payload of each frame that has reached it.
    - Nothing about the other side's antenna or frames changes the frames that are found for its `SENT`, or their times and states. They depend only on the clock, the travel times, its own frames and when its own antenna has been out so far. A frame's times do show travel times and rates that are still to come.
 6. Only a client that signed in with the board's token moves the clock or loads a timeline, and only a station sends a frame. The clock never goes back.
 7. Once a frame is sent, neither it nor the timeline changes.
-8. A frame that names its id is saved under that id or not at all, so it's never saved twice. It's refused as `taken` exactly when the record has that id.
+8. A frame that names its id is saved under that id or not at all, so it's never saved twice. It's refused as `taken` exactly when the record has that id with the same time and payload, and as `clash` when it has the id with another of either.
 9. A frame's last bit leaves at the first microsecond by which its side's rates since its start have carried all its bits. The times in rules 2 and 4 follow from that.
 10. An `OK` from `LATEST`, `WINDOWS` or `FAULT` that isn't provisional never changes, whatever is sent later and however far the clock moves. Each is provisional exactly when "The protocol" above says so.
 11. The windows hold exactly the moments from `earliest` on at which a reply would meet the deadline. They're in order, and none touches the next. `earliest` is the first moment at which the replier is ready, and all that it sent before then has left.
@@ -175,6 +189,7 @@ The numbers are those of the rules in NOTES.md.
 13. The frames that are found for a page of `SENT` are exactly that side's next ones after the id, once and in order. Each has its recorded times and size, and the state that "The console and the simulator" above gives it.
 14. The code that answers `SENT` can only read the record, so it changes nothing there and uses no quota.
 15. Take two records with the same clock, rates and travel times, the same frames leaving at the same times, and the same outages up to the clock. A station's welcome, the frames that it's given, those found for its `SENT` and the replies to its `SEND` are the same in both, whatever outages are to come.
+16. When a `SEND` that names its id is accepted or refused as `taken`, the record has a frame with that id, time and payload.
 
 These are proved too:
 - The frames that are found for `FIND` are just those that contain the text, in order.
@@ -194,7 +209,7 @@ These are proved too:
 
 ## What's checked as it runs
 - That no frame comes twice in a page, and that a station is never given frames for a time beyond the clock. If either were false, the connection would end with no answer.
-- That each frame which `FIND`, `FAULT` or `SENT` reads is in the record, and for the first two its payload too. If one weren't, the connection would end with no answer.
+- That each frame which `FIND`, `FAULT`, `SENT` or a repeated `SEND` reads is in the record, and so is any payload or timeline that's read with it. If one weren't, the connection would end with no answer.
 - Rules 1 and 7, and that the clock never goes back, are checked before each change is saved, as well as proved.
 
 ## What's only tested
@@ -206,7 +221,7 @@ These are proved too:
 - That a station is given every frame once, and before the `CLOCK` line that covers it.
 - That a station's whole connection, and not just src/view.stet, gives it the same lines in two worlds that differ in what hasn't reached it, or in the outages to come.
 - That confirmed frames and times survive crashes and power failures, and that clients can act at once.
-- That `sent=` counts a frame that was being saved, and that repeating a burst gets each frame there once.
+- That `sent=` counts a frame that was being saved, and that repeating a burst gets each frame there once, as does the way to repeat on a shared side.
 - The largest timeline, frames and quotas, through the built program, and that `FIND`, `WINDOWS` and `FAULT` answer within 10 seconds there.
 
 The board's reports, the stations' lists, their feeds and resumed feeds are all compared with a slow model, on random timelines of up to eight `TRAVEL` entries.

@@ -121,9 +121,14 @@ pub spec fn Channel.has_frame(self, number: Int, sent: Time, payload: Payload) -
   @frames.row(number)?.sent == sent and @contents.row(number)?.payload == payload
 }
 
-// Fails unless the next frame would get this number.
-pub fn Channel.check_next(self, number: Int) {
-  if 1 <= number <= @frames.size() { fail Refusal.taken }
+// Fails unless the next frame would get this number. A side's clients share its numbers, so the
+// frame that already has one may not be the one that's being sent.
+pub fn Channel.check_next(self, number: Int, now: Time, payload: Payload) {
+  if 1 <= number <= @frames.size() {
+    is_repeat = @frame_at(number).sent == now and @payload(number) == payload
+    fail if is_repeat { Refusal.taken } else { Refusal.clash }
+  }
+
   if number != @frames.size() + 1 { fail Refusal.order }
 }
 

@@ -447,7 +447,11 @@ test "a frame that names an id gets that one, or is told why not" {
     expect load(plain_link) == "OK"
     expect ask(side, "SEND {side}-1 0 a") == "OK {side}-1"
     expect ask(side, "SEND 0 b-9 0") == "OK {side}-2"
-    expect ask(side, "SEND {side}-2 0 c") == "ERR taken"
+    expect ask(side, "SEND {side}-2 0 b-9 0") == "ERR taken"
+    for payload in ["c", "a", "b-9", "b-9 0 ", "B-9 0"] {
+      expect ask(side, "SEND {side}-2 0 {payload}") == "ERR clash"
+    }
+
     for number in [0, 4, Int.max_value()] {
       expect ask(side, "SEND {side}-{number} 0 c") == "ERR order"
     }

@@ -11,13 +11,22 @@ import ./state { State }
 import ./view
 
 // Two records look alike if they agree on the clock, on the side's own transmitter, and on what it
-// has received. They may differ in all else: the travel times, the outages, the other side's rates,
-// its frames that are lost or in flight, and what became of this side's own.
+// has sent and received. They may differ in all else: the travel times, the outages, the other
+// side's rates, its frames that are lost or in flight, and what became of this side's own.
 spec fn look_alike(one: State, other: State, side: Side) -> Bool {
   one.clock == other.clock
     and one.loaded()?.antenna(side).rates == other.loaded()?.antenna(side).rates
     and one.sent_by(side).has_same_load(other.sent_by(side), one.clock)
+    and were_given_the_same(one.sent_by(side), other.sent_by(side))
     and bring_the_same(one.sent_by(side.other()), other.sent_by(side.other()), one.clock)
+}
+
+// Whether each frame has the same number, sending time and payload in both.
+spec fn were_given_the_same(one: Channel, other: Channel) -> Bool {
+  every number: Int {
+    one.frames.row(number)?.sent == other.frames.row(number)?.sent
+      and one.contents.row(number) == other.contents.row(number)
+  }
 }
 
 // Whether each frame that has arrived has the same number, time of arrival and payload in both.
@@ -93,7 +102,7 @@ spec fn has_same_past(one: State, other: State, side: Side) -> Bool {
   sent_alike(one, other, side)
     and one.loaded()?.antenna(side).rates == other.loaded()?.antenna(side).rates
     and own.has_same_load(other_own, one.clock)
-    and every number: Int { own.contents.row(number) == other_own.contents.row(number) }
+    and were_given_the_same(own, other_own)
 }
 
 // A refusal could give a frame away too, so it's compared like any reply.

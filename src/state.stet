@@ -187,8 +187,13 @@ pub fn State.send(edit self, sender: Side, now: Time, payload: Payload, named: I
   spec before = (old self).sent_by(sender)
   spec quota = Quota { frames: 200_000, bytes: 128 * 1_024 * 1_024 }
   claim match (old self).loaded() {
-    _ if named is some(number) and 1 <= number <= before.count() =>
-      if before.has_frame(number, now, payload) { fails Refusal.taken } else { fails Refusal.clash }
+    _ if named is some(number) and 1 <= number <= before.count() => if before.has_frame(
+      number, now, payload,
+    ) {
+      fails Refusal.taken
+    } else {
+      fails Refusal.clash
+    }
     _ if named is some(number) and number != before.count() + 1 => fails Refusal.order
     none => fails Refusal.unloaded
     some(_) if now != @clock => fails Refusal.stale
@@ -208,8 +213,8 @@ pub fn State.send(edit self, sender: Side, now: Time, payload: Payload, named: I
 
   if named is some(number) {
     match sender {
-      :ground => @from_ground.check_next(number)
-      :spacecraft => @from_spacecraft.check_next(number)
+      :ground => @from_ground.check_next(number, now, payload)
+      :spacecraft => @from_spacecraft.check_next(number, now, payload)
     }
   }
 

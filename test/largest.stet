@@ -156,6 +156,18 @@ fn judge_record() {
   board.ask_promptly("WINDOWS spacecraft-1 50000 1 0", "OK 1000 more")
 }
 
+// Answering all of these would take minutes, so this hangs up after the first few replies.
+// slow/many_requests.py waits for every one.
+fn ask_many_at_once(request: Str, reply: Str) {
+  var board = Client("board")
+  board.ask_promptly("{request}\n".repeat(999) + request, reply)
+  for _ in 0..5 {
+    answered = Clock.monotonic()
+    board.hear(reply)
+    if Clock.monotonic() - answered > 10s { panic("a reply to {request} was held back") }
+  }
+}
+
 // The rate changes every second, and the largest frame needs nearly all of those seconds.
 fn cross_most_rates() {
   relay = start_relay("rates")
@@ -190,5 +202,7 @@ fn main() {
   list_own_frames("spacecraft", 2_048)
   read_record(largest_payload)
   judge_record()
+  ask_many_at_once("FIND ground y", "OK 0")
+  ask_many_at_once("FAULT ground y x 5000 1 0", "OK unheard missed=0")
   if exec.stop(second_run, :term, 10s) is not :exited(0) { panic("the relay didn't stop cleanly") }
 }

@@ -1366,6 +1366,65 @@ test "whatever fails, a frame that was confirmed or listed stays in the list" {
   })
 }
 
+// ## Many requests at once
+
+// Writes the requests at once, and sees that they get these replies, each within 10 seconds of the
+// one before. Work takes no time in a scene, so a slow disk stands in for it.
+fn expect_prompt_replies(connection: Str, exchanges: [(Text, Text)], save_time: Duration) {
+  scenarios.set_disk_fault(:slow(save_time))
+  var heard = ask(connection, exchanges.map(pair => pair.0).join("\n"))
+  expect heard != ""
+  while heard.lines().size < exchanges.size {
+    more = write_bytes(connection, "", 10s).bytes().utf8_lossy().trim_end()
+    expect more != ""
+    heard.add("\n{more}")
+  }
+
+  expect heard == exchanges.map(pair => pair.1).join("\n")
+}
+
+test "the board's replies come promptly and in order, whatever is waiting behind them" (seed: u64) {
+  with_relay(() => {
+    var rng = random.new(seed), clock = 0
+    exchanges = List.filled_by(12 + rng.below(30), i => {
+      match rng.below(6) {
+        _ if i % 3 == 2 => {
+          clock += 1
+          ("ADVANCE {clock}", "OK {clock}")
+        }
+        0 => ("LOAD\n{plain_link}\nEND", "OK")
+        1 => ("STATUS", "OK clock={clock} ground=0 spacecraft=0 next=none")
+        2 => ("FIND ground x", "OK 0")
+        3 => ("FAULT ground x y 0 1 0", "OK unheard missed=0")
+        4 => ("FRAME ground-1", "ERR missing")
+        else => ("ADVANCE soon", "ERR bad")
+      }
+    })
+
+    expect_prompt_replies("board", exchanges, Duration.from_ms(1 + rng.below(4_000)))
+  })
+}
+
+test "a station's replies come promptly and in order, whatever is waiting behind them" (seed: u64) {
+  with_relay(() => {
+    var rng = random.new(seed), sent = 0
+    side = Side.all[rng.below(2)].name
+    exchanges = List.filled_by(12 + rng.below(30), i => {
+      match rng.below(3) {
+        0 if i > 0 => ("SENT {side}-{sent}", "OK 0")
+        1 if i > 0 => ("SEND {side}-1 0 x", "ERR taken")
+        else => {
+          sent += 1
+          ("SEND 0 x", "OK {side}-{sent}")
+        }
+      }
+    })
+
+    expect load(plain_link) == "OK"
+    expect_prompt_replies(side, exchanges, Duration.from_ms(1 + rng.below(4_000)))
+  })
+}
+
 // ## Older folders
 
 // The relay saved these when a frame kept its starting rate, and a rate was any whole number. In

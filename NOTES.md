@@ -42,7 +42,6 @@
 - It ignores quotas, and may say `in-time` of a side that could send nothing more.
 
 ### FIND, WINDOWS and FAULT
-- Each answers within 10 seconds on the largest record and timeline, whatever its arguments.
 - A wrong number of words is `unknown` before any word is `bad`, and a word is `bad` before a frame is `missing`.
 - A text has to fit in its request's 1,024 bytes, and any of its bytes that aren't UTF-8 have to be escaped.
 - `FIND` and `FAULT` go on from any id of that side, as `FRAMES` does, even one that doesn't match or was never sent.
@@ -61,6 +60,8 @@
 - States go by the relay's clock, which may be ahead of the last `CLOCK` line.
 
 ### Clients
+- Each reply to the board comes within 10 seconds of its request, or of the reply before it if that's later. That's on the largest record and timeline, whatever the arguments and however many requests are waiting. The board's connections take turns, so the reply before may be on another of them.
+- In a burst, a reply to the board or a station may be held back for a tenth of a second, and then for one more request. If that one saves a change, it takes as long as the disk does.
 - A `SEND`'s id is optional. A client that repeats a burst without ids can put a frame in the record twice.
 - Several clients may sign in with the same role. Those of one side share its transmitter and its quota, and each is given every frame. They share its ids too.
 - `ERR taken` and `ERR clash` come before `ERR stale` and `ERR full`, so a repeat learns what the record has even after the clock has moved.

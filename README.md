@@ -55,6 +55,8 @@ Each request is a line, and the first is `HELLO token`. Any line but a `SEND` ma
 
 The relay hangs up without a word on a client that takes 30 seconds to finish a request, or 60 to begin its `HELLO`. It also does if a client stops reading for 60 seconds while its lines are backed up, so keep reading during a long burst of `SEND`s.
 
+A client may write many requests at once, and their replies keep that order. The board gets each within 10 seconds of its request, or of the reply before it if that's later, so long as the disk keeps up.
+
 ### The timeline
 The board sends `LOAD`, up to 10,000 lines in any order, and `END`, all within 30 seconds. In the lines between, a `#` starts a comment. It can load another until the first frame is sent.
 
@@ -223,5 +225,6 @@ These are proved too:
 - That confirmed frames and times survive crashes and power failures, and that clients can act at once.
 - That `sent=` counts a frame that was being saved, and that repeating a burst gets each frame there once, as does the way to repeat on a shared side.
 - The largest timeline, frames and quotas, through the built program, and that `FIND`, `WINDOWS` and `FAULT` answer within 10 seconds there.
+- That a reply isn't held back by a burst of requests behind it. slow/many_requests.py times every reply of two long bursts on a full record.
 
 The board's reports, the stations' lists, their feeds and resumed feeds are all compared with a slow model, on random timelines of up to eight `TRAVEL` entries.

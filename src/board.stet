@@ -15,14 +15,15 @@ const max_timeline_lines = 10_000
 
 pub fn serve(edit connection: listener.Connection) {
   connection.send("OK board\n")
+  var flushed = Clock.monotonic()
   loop {
     connection.mark_idle()
     line = connection.read_line(max_line_size)
     stays_open = if line.trim() == "LOAD" {
       lines = read_timeline_lines(edit connection)
-      replies.send(edit connection, () => load(lines))
+      replies.send(edit connection, edit flushed, () => load(lines))
     } else {
-      replies.send(edit connection, () => respond(line))
+      replies.send(edit connection, edit flushed, () => respond(line))
     }
 
     if not stays_open { return }

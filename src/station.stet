@@ -57,7 +57,7 @@ pub fn serve(edit connection: listener.Connection, side: Side, resume: [Str])
   }
 
   connection.send("{welcome}\n")
-  var told: Time? = none
+  var told: Time? = none, flushed = Clock.monotonic()
   loop {
     // Every frame arrives after it's sent, so there's only news when the clock has moved. The time
     // goes last, and a client that has read it has read all that arrived by then.
@@ -74,9 +74,9 @@ pub fn serve(edit connection: listener.Connection, side: Side, resume: [Str])
     line = connection.read_line_or(max_line_size, news.key, () => news.is_due()) else continue
     stays_open = if line.words().first() == "SENT" {
       if line.size > max_question_size { fail listener.EndReason.too_long }
-      replies.send(edit connection, () => list_sent(side, line))
+      replies.send(edit connection, edit flushed, () => list_sent(side, line))
     } else {
-      replies.send(edit connection, () => respond(side, line))
+      replies.send(edit connection, edit flushed, () => respond(side, line))
     }
 
     if not stays_open { return }

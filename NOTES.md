@@ -54,7 +54,6 @@
 - With no timeline there are no frames, so `FIND` lists none and `FAULT` says `unheard`.
 
 ### SENT
-- All but the states in the list is as `FRAMES` gives it.
 - A side is taken to know the travel times and its own rates, even those still to come. So it sees `leaves` and `arrives` as soon as it has sent the frame.
 - A frame that's waiting during an outage is still `queued`, since the outage might end before it leaves.
 - States go by the relay's clock, which may be ahead of the last `CLOCK` line.

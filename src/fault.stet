@@ -83,6 +83,8 @@ pub fn judge(state: State, fault: Fault) -> Finding {
   replier = fault.side.other()
   known = heard.frame.passage.arriving.last
   latest = deadline.latest_departure(state.timeline(), replier, fault.size, fault.due)
+
+  // There's a window just when the last chance isn't before `earliest`.
   prove if chances.windows.first() is some(window) { covers(chances.windows, window.first) }
   prove if state.is_valid() {
     (chances.windows.size > 0) == (latest is some(moment) and moment >= chances.earliest)

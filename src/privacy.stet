@@ -66,6 +66,7 @@ pub proof fn outages_to_come_are_unseen(one: State, other: State, side: Side) {
   require has_same_past(one, other, side), has_same_past(one, other, side.other())
   claim look_alike(one, other, side) and sent_alike(one, other, side)
 
+  // What has arrived in either record has arrived in the other.
   prove every number: Int {
     one.sent_by(side.other()).received(number, one.clock)
       == other.sent_by(side.other()).received(number, one.clock)

@@ -187,12 +187,8 @@ pub fn State.send(edit self, sender: Side, now: Time, payload: Payload, named: I
   spec before = (old self).sent_by(sender)
   spec quota = Quota { frames: 200_000, bytes: 128 * 1_024 * 1_024 }
   claim match (old self).loaded() {
-    _ if named is some(number) and 1 <= number <= before.count() => if before.has_frame(
-      number, now, payload,
-    ) {
-      fails Refusal.taken
-    } else {
-      fails Refusal.clash
+    _ if named is some(number) and 1 <= number <= before.count() => {
+      if before.has_frame(number, now, payload) { fails Refusal.taken } else { fails Refusal.clash }
     }
     _ if named is some(number) and number != before.count() + 1 => fails Refusal.order
     none => fails Refusal.unloaded

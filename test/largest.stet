@@ -44,6 +44,12 @@ fn Client.ask_promptly(edit self, request: Str, reply_start: Str) {
   if Clock.monotonic() - asked > 10s { panic("{request.first_bytes(80)} took too long") }
 }
 
+fn Client.hear_promptly(edit self, start: Str) {
+  began = Clock.monotonic()
+  @hear(start)
+  if Clock.monotonic() - began > 10s { panic("{start} was held back") }
+}
+
 fn port() -> net.Port { settings.port("PORT") else panic("PORT isn't set") }
 
 fn start_relay(folder: Str) -> exec.Child {
@@ -156,17 +162,19 @@ fn judge_record() {
   board.ask_promptly("WINDOWS spacecraft-1 50000 1 0", "OK 1000 more")
 }
 
-// Answering all of these would take minutes, so this hangs up after the first few replies.
-// slow/many_requests.py waits for every one.
-fn ask_many_at_once(request: Str, reply: Str) {
-  var board = Client("board")
-  board.ask_promptly("{request}\n".repeat(999) + request, reply)
+// Two of the board's connections each write a burst. Answering it all would take minutes, so they
+// hang up once both have had a few replies. slow/many_requests.py waits for every one.
+fn ask_many_at_once() {
+  var finder = Client("board"), judge = Client("board")
+  finder.ask_promptly(burst_of("FIND ground y"), "OK 0")
+  judge.ask_promptly(burst_of("FAULT ground y x 5000 1 0"), "OK unheard missed=0")
   for _ in 0..5 {
-    answered = Clock.monotonic()
-    board.hear(reply)
-    if Clock.monotonic() - answered > 10s { panic("a reply to {request} was held back") }
+    finder.hear_promptly("OK 0")
+    judge.hear_promptly("OK unheard missed=0")
   }
 }
+
+fn burst_of(request: Str) -> Text { "{request}\n".repeat(999) + request }
 
 // The rate changes every second, and the largest frame needs nearly all of those seconds.
 fn cross_most_rates() {
@@ -202,7 +210,6 @@ fn main() {
   list_own_frames("spacecraft", 2_048)
   read_record(largest_payload)
   judge_record()
-  ask_many_at_once("FIND ground y", "OK 0")
-  ask_many_at_once("FAULT ground y x 5000 1 0", "OK unheard missed=0")
+  ask_many_at_once()
   if exec.stop(second_run, :term, 10s) is not :exited(0) { panic("the relay didn't stop cleanly") }
 }

@@ -59,7 +59,7 @@
 - States go by the relay's clock, which may be ahead of the last `CLOCK` line.
 
 ### Clients
-- Each reply to the board comes within 10 seconds of its request, or of the reply before it if that's later. That's on the largest record and timeline, whatever the arguments and however many requests are waiting. The board's connections take turns, so the reply before may be on another of them.
+- Each reply to the board comes within 10 seconds of its request, or of the reply before it if that's later. That's on the largest record and timeline, whatever the arguments and however many requests are waiting. Connections take turns, a slow request at a time. So if dozens of the board's are busy at once, the reply before may be one on another of them.
 - In a burst, a reply to the board or a station may be held back for a tenth of a second, and then for one more request. If that one saves a change, it takes as long as the disk does.
 - A `SEND`'s id is optional. A client that repeats a burst without ids can put a frame in the record twice.
 - Several clients may sign in with the same role. Those of one side share its transmitter and its quota, and each is given every frame. They share its ids too.

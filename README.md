@@ -225,6 +225,6 @@ These are proved too:
 - That confirmed frames and times survive crashes and power failures, and that clients can act at once.
 - That `sent=` counts a frame that was being saved, and that repeating a burst gets each frame there once, as does the way to repeat on a shared side.
 - The largest timeline, frames and quotas, through the built program, and that `FIND`, `WINDOWS` and `FAULT` answer within 10 seconds there.
-- That a reply isn't held back by a burst of requests behind it. slow/many_requests.py times every reply of two long bursts on a full record.
+- That a reply isn't held back by a burst of requests behind it, or on another connection. slow/many_requests.py times every reply of two long bursts on a full record.
 
 The board's reports, the stations' lists, their feeds and resumed feeds are all compared with a slow model, on random timelines of up to eight `TRAVEL` entries.

@@ -15,6 +15,7 @@ pub const options: listener.Options = listener.Options {
   shutdown_timeout: 4s,
   request_read_timeout: 30s,
   files_per_connection: 0,
+  queues_new_callers: false,  // Or one connection's slow requests would wait for all of another's.
 }
 
 type Role = board | station(Side)

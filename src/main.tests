@@ -1369,9 +1369,10 @@ test "whatever fails, a frame that was confirmed or listed stays in the list" {
 // ## Many requests at once
 
 // Writes the requests at once, and sees that they get these replies, each within 10 seconds of the
-// one before. Work takes no time in a scene, so a slow disk stands in for it.
-fn expect_prompt_replies(connection: Str, exchanges: [(Text, Text)], save_time: Duration) {
-  scenarios.set_disk_fault(:slow(save_time))
+// one before. Work takes no time in a scene, so a slow disk stands in for it. A sync may take up to
+// a second, since one save can wait for seven of them while the store rewrites its log.
+fn expect_prompt_replies(connection: Str, exchanges: [(Text, Text)], sync_time: Duration) {
+  scenarios.set_disk_fault(:slow(sync_time))
   var heard = ask(connection, exchanges.map(pair => pair.0).join("\n"))
   expect heard != ""
   while heard.lines().size < exchanges.size {
@@ -1386,7 +1387,7 @@ fn expect_prompt_replies(connection: Str, exchanges: [(Text, Text)], save_time: 
 test "the board's replies come promptly and in order, whatever is waiting behind them" (seed: u64) {
   with_relay(() => {
     var rng = random.new(seed), clock = 0
-    exchanges = List.filled_by(12 + rng.below(30), i => {
+    exchanges = List.filled_by(48 + rng.below(72), i => {
       match rng.below(6) {
         _ if i % 3 == 2 => {
           clock += 1
@@ -1401,7 +1402,7 @@ test "the board's replies come promptly and in order, whatever is waiting behind
       }
     })
 
-    expect_prompt_replies("board", exchanges, Duration.from_ms(1 + rng.below(4_000)))
+    expect_prompt_replies("board", exchanges, Duration.from_ms(1 + rng.below(1_000)))
   })
 }
 
@@ -1409,7 +1410,7 @@ test "a station's replies come promptly and in order, whatever is waiting behind
   with_relay(() => {
     var rng = random.new(seed), sent = 0
     side = Side.all[rng.below(2)].name
-    exchanges = List.filled_by(12 + rng.below(30), i => {
+    exchanges = List.filled_by(48 + rng.below(72), i => {
       match rng.below(3) {
         0 if i > 0 => ("SENT {side}-{sent}", "OK 0")
         1 if i > 0 => ("SEND {side}-1 0 x", "ERR taken")
@@ -1421,7 +1422,7 @@ test "a station's replies come promptly and in order, whatever is waiting behind
     })
 
     expect load(plain_link) == "OK"
-    expect_prompt_replies(side, exchanges, Duration.from_ms(1 + rng.below(4_000)))
+    expect_prompt_replies(side, exchanges, Duration.from_ms(1 + rng.below(1_000)))
   })
 }
 

@@ -176,38 +176,38 @@ The numbers are those of the rules in NOTES.md.
 2. Every saved frame has the times that the timeline gives it, for its own side, its own payload's size and its turn at the transmitter. It's lost exactly when an outage touches it at the sender's antenna as it leaves, or at the receiver's as it arrives.
    - The record takes any well-formed frame, with its payload, unless it names an id that isn't next, there's no timeline, its time isn't the clock's, its side's quota is used up, or the clock would run out before it had left. A refused one changes nothing.
 3. The frames that are found for `KNEW` are just those that had reached the sender when it sent. Those found for a station are just those that have reached it. None is lost or still in flight, and they're in order of arrival.
+   - A response was sent only once the judged alarm had reached its sender, and is `met` exactly when it's received by the deadline.
 4. A reply that leaves at `latest` meets the deadline, and no later one does. `earliest` is the first moment at which the frame has arrived, and all that the replier sent before then has left. The verdict is `in-time` exactly when that's no later than `latest`, and `unreachable` only if no moment would do.
    - If the verdict is `in-time` and the reply is really sent at `latest`, it's received by the deadline. That's unless the replier's quota is used up, or it has sent something else since the frame arrived.
+   - The windows hold exactly the moments from `earliest` on at which a reply would meet the deadline. They're in order, and none touches the next. `earliest` is the first moment at which the replier is ready, and all that it sent before then has left.
+   - A reply that's really sent at a moment from `earliest` on is received by the deadline exactly when that moment is in a window. That's unless the replier's quota is used up, or it has sent something else since it was ready.
 5. A station's welcome, the frames that it's given and the replies to its `SEND`, refusals included, depend on just these: the clock, whether a timeline is loaded, its own rates, queue and quota, the id, sending time and payload of each frame that its side has sent, and the id, arrival time and payload of each frame that has reached it.
    - Nothing about the other side's antenna or frames changes the frames that are found for its `SENT`, or their times and states. They depend only on the clock, the travel times, its own frames and when its own antenna has been out so far. A frame's times do show travel times and rates that are still to come.
+   - Take two records with the same clock, rates and travel times, the same frames leaving at the same times, and the same outages up to the clock. A station's welcome, the frames that it's given, those found for its `SENT` and the replies to its `SEND` are the same in both, whatever outages are to come.
 6. Only a client that signed in with the board's token moves the clock or loads a timeline, and only a station sends a frame. The clock never goes back.
 7. Once a frame is sent, neither it nor the timeline changes.
 8. A frame that names its id is saved under that id or not at all, so it's never saved twice. It's refused as `taken` exactly when the record has that id with the same time and payload, and as `clash` when it has the id with another of either.
+   - When a `SEND` that names its id is accepted or refused as `taken`, the record has a frame with that id, time and payload.
 9. A frame's last bit leaves at the first microsecond by which its side's rates since its start have carried all its bits. The times in rules 2 and 4 follow from that.
 10. An `OK` from `LATEST`, `WINDOWS` or `FAULT` that isn't provisional never changes, whatever is sent later and however far the clock moves. Each is provisional exactly when "The protocol" above says so.
-11. The windows hold exactly the moments from `earliest` on at which a reply would meet the deadline. They're in order, and none touches the next. `earliest` is the first moment at which the replier is ready, and all that it sent before then has left.
-    - A reply that's really sent at a moment from `earliest` on is received by the deadline exactly when that moment is in a window. That's unless the replier's quota is used up, or it has sent something else since it was ready.
-12. A response was sent only once the judged alarm had reached its sender, and is `met` exactly when it's received by the deadline.
-13. The frames that are found for a page of `SENT` are exactly that side's next ones after the id, once and in order. Each has its recorded times and size, and the state that "The console and the simulator" above gives it.
-14. The code that answers `SENT` can only read the record, so it changes nothing there and uses no quota.
-15. Take two records with the same clock, rates and travel times, the same frames leaving at the same times, and the same outages up to the clock. A station's welcome, the frames that it's given, those found for its `SENT` and the replies to its `SEND` are the same in both, whatever outages are to come.
-16. When a `SEND` that names its id is accepted or refused as `taken`, the record has a frame with that id, time and payload.
+11. The frames that are found for a page of `SENT` are exactly that side's next ones after the id, once and in order. Each has its recorded times and size, and the state that "The console and the simulator" above gives it.
+    - The code that answers `SENT` can only read the record, so it changes nothing there and uses no quota.
 
 These are proved too:
 - The frames that are found for `FIND` are just those that contain the text, in order.
-- The alarm that `FAULT` judges, `missed`, the verdict with its times and cause, and the response are each what "Faults" above says of the record. `usable` adds up all the windows that rule 11 is about.
+- The alarm that `FAULT` judges, `missed`, the verdict with its times and cause, and the response are each what "Faults" above says of the record. `usable` adds up all the windows that rule 4 is about.
 
 ### Where the proofs stop
 - They take the libraries' word for the store's tables, and for whose token is whose.
 - They're about the record and the answers that are worked out from it. Reading requests and sending the answers are only tested, and a save can still fail with `ERR down`.
 - Frames are found a page at a time, and the proofs are about one page: it leaves a frame out only if it has filled up with earlier ones. That going through the pages gives a whole list is only tested.
-- Rules 2, 4, 8 to 11 and 15, rule 5 for `SENT`, the states in rule 13, and `FAULT`'s finding assume that the record already kept the rules when it was opened, as an empty one does. Nothing checks its frames again then. An older relay's record will do too, but its frames keep their starting rate, so rules 2 and 9 say nothing of how long those took to leave.
+- Rules 2, 4 and 8 to 10, rule 5 for `SENT` and for outages to come, the states in rule 11, and `FAULT`'s finding assume that the record already kept the rules when it was opened, as an empty one does. Nothing checks its frames again then. An older relay's record will do too, but its frames keep their starting rate, so rules 2 and 9 say nothing of how long those took to leave.
 - The folder's files aren't covered. If one is cut short after a crash, the relay may start with fewer frames and an earlier clock.
 - For rules 5 and 6, a station's connection reaches the record only through the eight functions in src/gateway.stet. They're proved to give just the clock or what src/view.stet returns, for the station's own side, and to leave the clock alone. So a new method or command that reaches past them fails the build or a proof, whatever it's named. slow/planted_edits.py tries 15 such edits. These routes stay open:
   - An edit inside src/gateway.stet that hands the store another closure in place of one that has the claims. It couldn't call a new method or view, but it could read a field that had been made public, or call today's views as the other side.
   - A new rule in `State.rules`, which could refuse a `SEND` because of what's in flight.
   - The board's own code, which sees everything, passing it on by some other way than the record.
-- Rules 5 and 15 are proved for the functions in src/view.stet. They say nothing of how long a reply takes, or of a failure that both sides share, such as a full disk. A frame that does arrive can show that earlier ones were lost, as NOTES.md explains.
+- Rule 5 is proved for the functions in src/view.stet. It says nothing of how long a reply takes, or of a failure that both sides share, such as a full disk. A frame that does arrive can show that earlier ones were lost, as NOTES.md explains.
 
 ## What's checked as it runs
 - That no frame comes twice in a page, and that a station is never given frames for a time beyond the clock. If either were false, the connection would end with no answer.

@@ -59,7 +59,7 @@ spec fn sent_alike(one: State, other: State, side: Side) -> Bool {
     }
 }
 
-// Rule 15 of NOTES.md. Two records with the same past look alike from either side, however their
+// Rule 5 of NOTES.md. Two records with the same past look alike from either side, however their
 // outages differ after the clock. So the proofs below show that it's told the same in both.
 pub proof fn outages_to_come_are_unseen(one: State, other: State, side: Side) {
   require one.is_valid(), other.is_valid()

@@ -208,7 +208,7 @@ pub fn chances(state: State, id: FrameId, size: FrameSize, due: Time, decide: Ti
   Chances { ready, earliest, windows }
 }
 
-// Rule 11 of NOTES.md, going only by the record.
+// Rule 4 of NOTES.md, going only by the record.
 pub spec fn are_right(
   found: Chances,
   state: State,

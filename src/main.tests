@@ -23,11 +23,15 @@ fn with_relay_on(files: [(Str, [u8])], scenario: fn()) {
     settings: ["--listen", "127.0.0.1:8090", "TOKENS={tokens}"],
     files: files,
     () => {
-      for role in roles { _ = dial(role) }
+      for role in roles { _ = dial(role, role) }
       scenario()
     },
   )
 }
+
+// ## Clients
+
+fn hello(role: Str) -> Text { "HELLO {token_of(role)}" }
 
 // Sends a line on the named connection, which stays open, and returns all that comes back.
 fn ask(connection: Str, line: Str) -> Text {
@@ -39,12 +43,82 @@ fn hear(connection: Str) -> Text {
   write_bytes(connection, "", 1s).bytes().utf8_lossy().trim_end()
 }
 
-// Signs in on the role's connection, and returns the relay's welcome.
-fn dial(role: Str) -> Text { ask(role, "HELLO {token_of(role)}") }
+// Signs in on the named connection, and returns the relay's welcome.
+fn dial(connection: Str, role: Str) -> Text { ask(connection, hello(role)) }
 
+// The same, for a station that says it has the frames up to `id`.
+fn resume(connection: Str, side: Str, id: Str) -> Text { ask(connection, "{hello(side)} {id}") }
+
+// Drops the role's own connection, and signs in on it again.
 fn redial(role: Str) -> Text {
   close(role)
-  dial(role)
+  dial(role, role)
+}
+
+// ## Steps
+
+fn load(timeline: Str) -> Text { ask("board", "LOAD\n{timeline}\nEND") }
+
+fn advance(time: Str) { expect ask("board", "ADVANCE {time}") == "OK {time}" }
+
+// Moves the clock, and sends a frame once the side has heard the new time.
+fn send_at(time: Str, side: Str, payload: Str) {
+  advance(time)
+  _ = hear(side)
+  expect ask(side, "SEND {time} {payload}").starts_with("OK {side}-")
+}
+
+// Cuts the power, and starts the relay again. Only the board dials back in.
+fn restart() {
+  power_loss()
+  start([])
+  expect redial("board") == "OK board"
+}
+
+// The board's line about a frame, without its payload.
+fn described(id: Str) -> Text { ask("board", "FRAME {id}").cut_text(" payload=").0 }
+
+// ## Incidents
+
+// Loads a timeline in which a signal takes 600 seconds. The entries have to give the ground's rate.
+fn load_deep_space(entries: Str) {
+  expect load("TRAVEL 0 600\nRATE spacecraft 0 160\n{entries}") == "OK"
+}
+
+// In deep space, it arrives at 600.95.
+fn send_alarm() { send_at("0", "spacecraft", "wheel 2 overheating") }
+
+// The alarm repeats. The first two are lost as they arrive, and spacecraft-4 arrives at 660.95.
+fn with_overheating_wheel(scenario: fn()) {
+  with_relay(() => {
+    load_deep_space("""
+      RATE ground 0 80
+      OUTAGE ground 590 640
+      OUTAGE ground 900 1000
+      OUTAGE spacecraft 1700 1750
+      """)
+    for time in ["0", "30", "45", "60", "90"] {
+      send_at(time, "spacecraft", if time == "45" { "wheel 1 ok" } else { "wheel 2 overheating" })
+    }
+
+    scenario()
+  })
+}
+
+// The ground is out for a second in every ten, 1,500 times. The spacecraft's frame arrives at 1.1.
+fn with_many_outages(scenario: fn()) {
+  with_relay(() => {
+    outages = List.filled_by(1_500, i => "OUTAGE ground {10 * i + 10} {10 * i + 11}").join("\n")
+    expect load("TRAVEL 0 1\nRATE ground 0 80\nRATE spacecraft 0 80\n{outages}") == "OK"
+    send_at("0", "spacecraft", "x")
+    scenario()
+  })
+}
+
+// Asks FAULT about the overheating wheel, and a command of 9 bytes.
+fn judge_wheel(deadline: Str, decide: Str = "60", after: Str? = none) -> Text {
+  request = "FAULT spacecraft overheat safe {deadline} 9 {decide}"
+  ask("board", if after is some(id) { "{request} {id}" } else { request })
 }
 
 // ## Signing in
@@ -73,8 +147,8 @@ test "a request with a word too many or too few is unknown, and closes the conne
   with_relay(() => {
     (connection, line) = each(
       ("new", "HELLO"),
-      ("new", "HELLO {token_of("board")} ground-1"),
-      ("new", "HELLO {token_of("ground")} spacecraft-1 spacecraft-2"),
+      ("new", "{hello("board")} ground-1"),
+      ("new", "{hello("ground")} spacecraft-1 spacecraft-2"),
       ("board", "KNEW ground-1 spacecraft-1 spacecraft-2"),
       ("board", "LATEST ground-1 9"),
       ("board", "FIND spacecraft"),
@@ -133,16 +207,12 @@ test "the clock never goes back, even after a power failure" {
     expect ask("board", "ADVANCE 12.5") == "OK 12.5"
     expect ask("board", "ADVANCE soon") == "ERR bad"
 
-    power_loss()
-    start([])
-    _ = redial("board")
+    restart()
     expect ask("board", "ADVANCE 12.499999") == "ERR past"
   })
 }
 
 // ## The timeline
-
-fn load(timeline: Str) -> Text { ask("board", "LOAD\n{timeline}\nEND") }
 
 test "a flawed timeline is refused, and none of its lines is run as a command" {
   with_relay(() => {
@@ -192,22 +262,13 @@ test "a frame is refused if it's malformed, or names a time that isn't the clock
 test "consoles that send at once each get a different number" {
   with_relay(() => {
     expect load(plain_link) == "OK"
-    for i in 0..3 { _ = ask("console-{i}", "HELLO {token_of("ground")}") }
+    for i in 0..3 { _ = dial("console-{i}", "ground") }
     replies = simulate(only: [], () => tasks.map_index(3, i => ask("console-{i}", "SEND 0 ping")))
     expect replies.sorted() == ["OK ground-1", "OK ground-2", "OK ground-3"]
   })
 }
 
 // ## Receiving
-
-fn advance(time: Str) { expect ask("board", "ADVANCE {time}") == "OK {time}" }
-
-// Moves the clock, and sends a frame once the side has heard the new time.
-fn send_at(time: Str, side: Str, payload: Str) {
-  advance(time)
-  _ = hear(side)
-  expect ask(side, "SEND {time} {payload}").starts_with("OK {side}-")
-}
 
 test "a frame is given to the other side when its last bit arrives, and only once" {
   with_relay(() => {
@@ -245,14 +306,13 @@ test "a station that dials in again gets what it missed, and can't probe for any
     expect redial("ground")
       == "OK ground sent=0\nFRAME spacecraft-1 101 x\nFRAME spacecraft-3 121 x\nCLOCK 125"
 
-    hello = "HELLO {token_of("ground")}"
-    expect ask("resumed", "{hello} spacecraft-1")
+    expect resume("resumed", "ground", "spacecraft-1")
       == "OK ground sent=0\nFRAME spacecraft-3 121 x\nCLOCK 125"
-    expect ask("confused", "{hello} ground-1") == "ERR bad"
+    expect resume("confused", "ground", "ground-1") == "ERR bad"
 
     // These are lost, in flight and never sent.
     for id in ["spacecraft-2", "spacecraft-4", "spacecraft-5"] {
-      expect ask(id, "{hello} {id}") == "ERR missing"
+      expect resume(id, "ground", id) == "ERR missing"
     }
   })
 }
@@ -275,7 +335,7 @@ test "a station hears the same, whatever has been lost or is still on its way" {
 // Returns all that a side hears in 300 seconds, while it sends and probes as `seed` says. The other
 // side's first frames arrive. If there's a `secret`, it then sends others that are lost or are
 // still in flight at the end, and an outage of its own loses some of this side's.
-fn transcript(side: Side, seed: u64, secret: u64?) -> List<Text> {
+fn heard_despite_secret(side: Side, seed: u64, secret: u64?) -> List<Text> {
   (near, far) = (side.name, side.other().name)
   var heard = List<Text>(), rng = random.new(seed), hidden = random.new(secret else 0)
   with_relay(() => {
@@ -292,7 +352,7 @@ fn transcript(side: Side, seed: u64, secret: u64?) -> List<Text> {
       heard.push(hear(near))
       heard.push(ask(near, "SEND {time + rng.below(4) / 3} {model.random_payload(edit rng)}"))
       heard.push(ask(near, "SENT"))
-      heard.push(ask("probe", "HELLO {token_of(near)} {far}-{1 + rng.below(8)}"))
+      heard.push(resume("probe", near, "{far}-{1 + rng.below(8)}"))
       close("probe")
     }
 
@@ -307,14 +367,14 @@ test "a station hears the same in two worlds that differ in what hasn't reached 
   secret: u64,
 ) {
   side = each(Side.all)
-  heard = transcript(side, seed, none)
+  heard = heard_despite_secret(side, seed, none)
   expect heard[heard.size - 1].count("FRAME") == 2
-  expect transcript(side, seed, secret) == heard
+  expect heard_despite_secret(side, seed, secret) == heard
 }
 
 // Returns all that both sides hear in 20 seconds, while they send more than can leave by then. Each
 // has an outage, which may not have begun or ended by then.
-fn transcript_with(later_outages: Str, seed: u64) -> List<Text> {
+fn heard_before_outages(later_outages: Str, seed: u64) -> List<Text> {
   var heard = List<Text>(), rng = random.new(seed)
   with_relay(() => {
     outages = Side.all.map(side => "OUTAGE {side.name} {16 + rng.below(9)} 25").join("\n")
@@ -342,7 +402,7 @@ test "both stations hear the same, whatever outages are still to come" (seed: u6
     "OUTAGE {side.name} {from}.000001 {from + 1 + hidden.below(15)}"
   })
 
-  expect transcript_with(later_outages.join("\n"), seed) == transcript_with("", seed)
+  expect heard_before_outages(later_outages.join("\n"), seed) == heard_before_outages("", seed)
 }
 
 test "a station that stops reading holds up nobody, and misses nothing" {
@@ -364,14 +424,13 @@ test "whatever fails, a confirmed frame arrives once, and the welcome says if on
     expect load(plain_link) == "OK"
     reply = simulate(() => ask("ground", "SEND 0 safe"))
 
-    welcome = ask("ground again", "HELLO {token_of("ground")}")
+    welcome = dial("ground again", "ground")
     was_taken = welcome == "OK ground sent=1\nCLOCK 0"
     expect was_taken or (welcome == "OK ground sent=0\nCLOCK 0" and reply != "OK ground-1")
 
-    expect ask("board again", "HELLO {token_of("board")}\nADVANCE 999") == "OK board\nOK 999"
+    expect ask("board again", "{hello("board")}\nADVANCE 999") == "OK board\nOK 999"
     frames = if was_taken { "FRAME ground-1 104 safe\n" } else { "" }
-    expect ask("spacecraft again", "HELLO {token_of("spacecraft")}")
-      == "OK spacecraft sent=0\n{frames}CLOCK 999"
+    expect dial("spacecraft again", "spacecraft") == "OK spacecraft sent=0\n{frames}CLOCK 999"
   })
 }
 
@@ -382,7 +441,7 @@ test "whatever fails, a time or a frame that a station has heard isn't taken bac
     (reply, heard) =
       simulate(() => tasks.all(() => ask("board", "ADVANCE 200"), () => hear("ground")))
 
-    welcome = ask("ground again", "HELLO {token_of("ground")}")
+    welcome = dial("ground again", "ground")
     has_moved = welcome == "OK ground sent=0\nFRAME spacecraft-1 105 fault\nCLOCK 200"
     expect has_moved
       or (welcome == "OK ground sent=0\nCLOCK 0" and reply != "OK 200" and heard == "")
@@ -402,7 +461,7 @@ fn sent_count(welcome: Str) -> Int {
 
 // Does what README.md says to do after no reply.
 fn send_again(payloads: [Text]) {
-  sent = sent_count(ask("ground again", "HELLO {token_of("ground")}"))
+  sent = sent_count(dial("ground again", "ground"))
   for line in send_lines(payloads)[sent..] { _ = ask("ground again", line) }
 }
 
@@ -470,15 +529,14 @@ test "a frame that names an id gets that one, or is told why not" {
 test "a console that names another's id is told of the clash, and not that its frame was taken" {
   with_relay(() => {
     load_deep_space("RATE ground 0 80")
-    _ = ask("console", "HELLO {token_of("ground")}")
+    _ = dial("console", "ground")
     expect ask("ground", "SEND ground-1 0 start slew") == "OK ground-1"
     expect ask("console", "SEND ground-1 0 safe mode") == "ERR clash"
     expect ask("console", "SEND ground-2 0 safe mode") == "OK ground-2"
     advance("10")
 
-    power_loss()
-    start([])
-    for role in ["board", "ground"] { _ = redial(role) }
+    restart()
+    _ = redial("ground")
     expect ask("ground", "SEND ground-1 0 start%20slew") == "ERR taken"
     for rest in ["10 start slew", "0 start stop"] {
       expect ask("ground", "SEND ground-1 {rest}") == "ERR clash"
@@ -493,12 +551,12 @@ test "a console that names another's id is told of the clash, and not that its f
 test "whatever fails, a frame that's sent twice at once is kept once if either is told so" {
   with_relay(() => {
     expect load(plain_link) == "OK"
-    _ = ask("console", "HELLO {token_of("ground")}")
+    _ = dial("console", "ground")
     line = "SEND ground-1 0 burn"
     replies = simulate(() => tasks.map(["ground", "console"], name => ask(name, line)))
     expect replies.count(reply => reply == "OK ground-1") <= 1
 
-    welcome = ask("ground again", "HELLO {token_of("ground")}")
+    welcome = dial("ground again", "ground")
     is_promised = replies.any(reply => reply == "OK ground-1" or reply == "ERR taken")
     expect welcome == "OK ground sent=1\nCLOCK 0"
       or (welcome == "OK ground sent=0\nCLOCK 0" and not is_promised)
@@ -509,11 +567,11 @@ test "whatever fails, a frame that's sent twice at once is kept once if either i
 test "whatever fails, a console that's told OK or taken has its own frame in the record" {
   with_relay(() => {
     expect load(plain_link) == "OK"
-    _ = ask("console", "HELLO {token_of("ground")}")
+    _ = dial("console", "ground")
     names = ["ground", "console"]
     replies = simulate(() => tasks.map(names, name => ask(name, "SEND ground-1 0 from {name}")))
 
-    recorded = ask("board again", "HELLO {token_of("board")}\nFRAME ground-1")
+    recorded = ask("board again", "{hello("board")}\nFRAME ground-1")
     for i, reply in replies {
       if reply == "OK ground-1" or reply == "ERR taken" {
         expect recorded.ends_with(" payload=from {names[i]}")
@@ -637,9 +695,7 @@ test "the record survives a power failure" {
     send_at("0", "spacecraft", "fault")
     send_at("105", "ground", "safe")
 
-    power_loss()
-    start([])
-    _ = redial("board")
+    restart()
     fault = "spacecraft-1 sent=0 leaves=0 arrives=105 bytes=5 state=received"
     expect ask("board", "STATUS") == "OK clock=105 ground=1 spacecraft=1 next=209"
     expect ask("board", "FRAME spacecraft-1") == "OK {fault} payload=fault"
@@ -712,17 +768,6 @@ test "the example in README.md" {
 }
 
 // ## Rates that change
-
-// Loads a timeline with these entries for the ground.
-fn load_deep_space(entries: Str) {
-  expect load("TRAVEL 0 600\nRATE spacecraft 0 160\n{entries}") == "OK"
-}
-
-// It arrives at 600.95.
-fn send_alarm() { send_at("0", "spacecraft", "wheel 2 overheating") }
-
-// The board's line about a frame, without its payload.
-fn described(id: Str) -> Text { ask("board", "FRAME {id}").cut_text(" payload=").0 }
 
 const falling_rate = "RATE ground 0 2000\nRATE ground 1000 8"
 
@@ -843,23 +888,6 @@ test "a frame that races the alarm's arrival can't change a verdict that isn't p
 
 // ## Finding frames
 
-// The alarm repeats. The first two are lost as they arrive, and spacecraft-4 arrives at 660.95.
-fn with_overheating_wheel(scenario: fn()) {
-  with_relay(() => {
-    load_deep_space("""
-      RATE ground 0 80
-      OUTAGE ground 590 640
-      OUTAGE ground 900 1000
-      OUTAGE spacecraft 1700 1750
-      """)
-    for time in ["0", "30", "45", "60", "90"] {
-      send_at(time, "spacecraft", if time == "45" { "wheel 1 ok" } else { "wheel 2 overheating" })
-    }
-
-    scenario()
-  })
-}
-
 test "FIND lists the frames that contain a text, as FRAMES would" {
   with_overheating_wheel(() => {
     all = ask("board", "FRAMES spacecraft")
@@ -938,16 +966,6 @@ test "WINDOWS refuses a malformed word, even about a frame that's lost or missin
   })
 }
 
-// The ground is out for a second in every ten, 1,500 times. The spacecraft's frame arrives at 1.1.
-fn with_many_outages(scenario: fn()) {
-  with_relay(() => {
-    outages = List.filled_by(1_500, i => "OUTAGE ground {10 * i + 10} {10 * i + 11}").join("\n")
-    expect load("TRAVEL 0 1\nRATE ground 0 80\nRATE spacecraft 0 80\n{outages}") == "OK"
-    send_at("0", "spacecraft", "x")
-    scenario()
-  })
-}
-
 test "a long list of windows comes in pages" {
   with_many_outages(() => {
     request = "WINDOWS spacecraft-1 20000 1 0"
@@ -964,15 +982,6 @@ test "a long list of windows comes in pages" {
 }
 
 // ## Faults
-
-// Asks about the overheating wheel, and a command of 9 bytes.
-fn judge_wheel(deadline: Str, decide: Str = "60") -> Text {
-  ask("board", "FAULT spacecraft overheat safe {deadline} 9 {decide}")
-}
-
-fn judge_wheel_after(id: Str, deadline: Str) -> Text {
-  ask("board", "FAULT spacecraft overheat safe {deadline} 9 60 {id}")
-}
 
 const wheel_alarm = "alarm=spacecraft-4 missed=2 known=660.95"
 
@@ -1110,19 +1119,19 @@ test "FAULT judges a fault's second time, from the alarms after an id" {
     first = "alarm=spacecraft-1 missed=0 known=600.95 earliest=660.95 latest=9399.1"
     answered = "OK in-time {first} usable=8738.15 response=met command=ground-1 took=99.05"
     expect judge_wheel("10000") == answered
-    expect judge_wheel_after("spacecraft-0", "10000") == answered
+    expect judge_wheel("10000", after: "spacecraft-0") == answered
 
     second = "alarm=spacecraft-2 missed=0 known=9600.95 earliest=9660.95"
-    expect judge_wheel_after("spacecraft-1", "10000")
+    expect judge_wheel("10000", after: "spacecraft-1")
       == "OK too-late {second} latest=9399.1 cause=link response=none"
-    expect judge_wheel_after("spacecraft-1", "11000")
+    expect judge_wheel("11000", after: "spacecraft-1")
       == "OK in-time {second} latest=10399.1 usable=738.15 response=none"
     for number in [2, 9, Int.max_value()] {
-      expect judge_wheel_after("spacecraft-{number}", "11000") == "OK unheard missed=0"
+      expect judge_wheel("11000", after: "spacecraft-{number}") == "OK unheard missed=0"
     }
 
-    for id in ["ground-1", "spacecraft-x"] { expect judge_wheel_after(id, "11000") == "ERR bad" }
-    expect judge_wheel_after("spacecraft-1 spacecraft-2", "11000") == "ERR unknown"
+    for id in ["ground-1", "spacecraft-x"] { expect judge_wheel("11000", after: id) == "ERR bad" }
+    expect judge_wheel("11000", after: "spacecraft-1 spacecraft-2") == "ERR unknown"
   })
 }
 
@@ -1160,7 +1169,7 @@ test "the very first alarm's wait counts, even if that alarm is lost or an outag
     (verdict, times) = ("OK too-late alarm=spacecraft-3", "known=1700.95 earliest=1760.95")
     expect judge_wheel("1800")
       == "{verdict} missed=1 {times} latest=1199.1 cause=alarm-queue response=none"
-    expect judge_wheel_after("spacecraft-2", "1800")
+    expect judge_wheel("1800", after: "spacecraft-2")
       == "{verdict} missed=0 {times} latest=1199.1 cause=link response=none"
     expect judge_wheel("2250")
       == "{verdict} missed=1 {times} latest=1649.1 cause=lost-alarms response=none"
@@ -1201,10 +1210,9 @@ test "a station lists its side's frames, from any of its clients and across a re
       expect ask("ground", request) == "OK 3\n{upload}\n{command} state=in-flight\n{lost}"
     }
 
-    power_loss()
-    start([])
+    restart()
     _ = redial("ground")
-    _ = ask("console", "HELLO {token_of("ground")}")
+    _ = dial("console", "ground")
     expect ask("ground", "SEND 120 start slew") == "OK ground-4"
     expect ask("console", "SENT ground-3")
       == "OK 1\nground-4 sent=120 leaves=120 arrives=721 bytes=10 state=in-flight"
@@ -1266,7 +1274,7 @@ test "SENT doesn't say whether a frame was received, though the board can see it
 }
 
 // Moves the clock, and returns what the console's SENT then says of the frames after `id`.
-fn sent_at(time: Str, id: Str) -> Text {
+fn advance_and_list(time: Str, id: Str) -> Text {
   advance(time)
   _ = hear("ground")
   ask("ground", "SENT {id}")
@@ -1284,17 +1292,17 @@ test "SENT shows a frame as lost only once the side's outage has touched it" {
       ("49.999999", "in-flight"),
       ("50", "lost-leaving"),
     ] {
-      expect sent_at(time, "ground-1") == "OK 1\n{second} state={state}"
+      expect advance_and_list(time, "ground-1") == "OK 1\n{second} state={state}"
     }
 
     // The outage has begun, but it might still end before this one leaves.
     send_at("50", "ground", "safe mode")
     third = "ground-3 sent=50 leaves=50.4 arrives=651.3 bytes=9"
     for (time, state) in [("50", "queued"), ("50.399999", "queued"), ("50.4", "lost-leaving")] {
-      expect sent_at(time, "ground-2") == "OK 1\n{third} state={state}"
+      expect advance_and_list(time, "ground-2") == "OK 1\n{third} state={state}"
     }
 
-    expect sent_at("700", "") == """
+    expect advance_and_list("700", "") == """
       OK 3
       ground-1 sent=0 leaves=0 arrives=649 bytes=490 state=unknown
       {second} state=lost-leaving
@@ -1319,7 +1327,7 @@ test "asking for the list changes nothing, and works while nothing can be saved"
 test "consoles that send and list at once each see their own frame, and all before it" {
   with_relay(() => {
     expect load(plain_link) == "OK"
-    for i in 0..3 { _ = ask("console-{i}", "HELLO {token_of("ground")}") }
+    for i in 0..3 { _ = dial("console-{i}", "ground") }
     replies =
       simulate(only: [], () => tasks.map_index(3, i => ask("console-{i}", "SEND 0 x\nSENT")))
 
@@ -1355,11 +1363,11 @@ test "the relay's own lines never come inside a list that races the clock" {
 test "whatever fails, a frame that was confirmed or listed stays in the list" {
   with_relay(() => {
     expect load(plain_link) == "OK"
-    _ = ask("console", "HELLO {token_of("ground")}")
+    _ = dial("console", "ground")
     (reply, seen) =
       simulate(() => tasks.all(() => ask("ground", "SEND 0 x"), () => ask("console", "SENT")))
 
-    _ = ask("ground again", "HELLO {token_of("ground")}")
+    _ = dial("ground again", "ground")
     list = ask("ground again", "SENT")
     expect list == "OK 1\nground-1 sent=0 leaves=0 arrives=101 bytes=1 state=in-flight"
       or (list == "OK 0" and reply != "OK ground-1" and not seen.contains("ground-1"))
@@ -1447,11 +1455,7 @@ test "an older folder's frames keep their times, and new ones queue behind them 
       == "OK in-time known=600.95 earliest=600.95 latest=996.4 margin=395.45"
     expect ask("ground", "SEND 999.999999 safe mode") == "OK ground-2"
 
-    if each(false, true) {
-      power_loss()
-      start([])
-      _ = redial("board")
-    }
+    if each(false, true) { restart() }
 
     expect ask("board", "FRAMES ground") == """
       OK 2
@@ -1480,9 +1484,9 @@ test "an alarm in an older folder is held up by its queue only if it waited, at 
     expect judge_wheel("1202.8") == "{first} latest=601.9 cause=link response=none provisional"
 
     second = "OK too-late alarm=spacecraft-2 missed=0 known=619.95 earliest=679.95"
-    expect judge_wheel_after("spacecraft-1", "1202.799999")
+    expect judge_wheel("1202.799999", after: "spacecraft-1")
       == "{second} latest=601.899999 cause=link response=none provisional"
-    expect judge_wheel_after("spacecraft-1", "1202.8")
+    expect judge_wheel("1202.8", after: "spacecraft-1")
       == "{second} latest=601.9 cause=alarm-queue response=none provisional"
   })
 }
@@ -1524,7 +1528,7 @@ fn send_with(edit world: World, side: Side, payload: Str) {
 fn resume_with(world: World, side: Side) {
   received = world.received(side, world.clock)
   for number in 1..=world.sent_by(side.other()).size + 1 {
-    reply = ask("resumed", "HELLO {token_of(side.name)} {side.other().name}-{number}")
+    reply = resume("resumed", side.name, "{side.other().name}-{number}")
     close("resumed")
     expect reply == match received.find_where(frame => frame.number == number) {
       some(at) => world.welcome(side, has: at + 1)
@@ -1534,9 +1538,7 @@ fn resume_with(world: World, side: Side) {
 }
 
 fn restart_with(world: World) {
-  power_loss()
-  start([])
-  expect redial("board") == "OK board"
+  restart()
   for side in Side.all { expect redial(side.name) == world.welcome(side, has: 0) }
 }
 

@@ -13,7 +13,7 @@ const roles = ["board", "ground", "spacecraft"]
 fn token_of(role: Str) -> Text { "secret-token-of-the-{role}" }
 
 // Starts the relay, with a connection signed in for each role and named after it.
-fn with_relay(scenario: fn()) { with_relay_on([], scenario) }
+pub fn with_relay(scenario: fn()) { with_relay_on([], scenario) }
 
 // The same, on a disk that starts with these files.
 fn with_relay_on(files: [(Str, [u8])], scenario: fn()) {
@@ -31,15 +31,15 @@ fn with_relay_on(files: [(Str, [u8])], scenario: fn()) {
 
 // ## Clients
 
-fn hello(role: Str) -> Text { "HELLO {token_of(role)}" }
+pub fn hello(role: Str) -> Text { "HELLO {token_of(role)}" }
 
 // Sends a line on the named connection, which stays open, and returns all that comes back.
-fn ask(connection: Str, line: Str) -> Text {
+pub fn ask(connection: Str, line: Str) -> Text {
   write_bytes(connection, "{line}\n", 10s).bytes().utf8_lossy().trim_end()
 }
 
 // Returns what the relay has pushed to the named connection.
-fn hear(connection: Str) -> Text {
+pub fn hear(connection: Str) -> Text {
   write_bytes(connection, "", 1s).bytes().utf8_lossy().trim_end()
 }
 
@@ -50,19 +50,19 @@ fn dial(connection: Str, role: Str) -> Text { ask(connection, hello(role)) }
 fn resume(connection: Str, side: Str, id: Str) -> Text { ask(connection, "{hello(side)} {id}") }
 
 // Drops the role's own connection, and signs in on it again.
-fn redial(role: Str) -> Text {
+pub fn redial(role: Str) -> Text {
   close(role)
   dial(role, role)
 }
 
 // ## Steps
 
-fn load(timeline: Str) -> Text { ask("board", "LOAD\n{timeline}\nEND") }
+pub fn load(timeline: Str) -> Text { ask("board", "LOAD\n{timeline}\nEND") }
 
-fn advance(time: Str) { expect ask("board", "ADVANCE {time}") == "OK {time}" }
+pub fn advance(time: Str) { expect ask("board", "ADVANCE {time}") == "OK {time}" }
 
 // Moves the clock, and sends a frame once the side has heard the new time.
-fn send_at(time: Str, side: Str, payload: Str) {
+pub fn send_at(time: Str, side: Str, payload: Str) {
   advance(time)
   _ = hear(side)
   expect ask(side, "SEND {time} {payload}").starts_with("OK {side}-")
@@ -76,17 +76,17 @@ fn restart() {
 }
 
 // The board's line about a frame, without its payload.
-fn described(id: Str) -> Text { ask("board", "FRAME {id}").cut_text(" payload=").0 }
+pub fn described(id: Str) -> Text { ask("board", "FRAME {id}").cut_text(" payload=").0 }
 
 // ## Incidents
 
 // Loads a timeline in which a signal takes 600 seconds. The entries have to give the ground's rate.
-fn load_deep_space(entries: Str) {
+pub fn load_deep_space(entries: Str) {
   expect load("TRAVEL 0 600\nRATE spacecraft 0 160\n{entries}") == "OK"
 }
 
 // In deep space, it arrives at 600.95.
-fn send_alarm() { send_at("0", "spacecraft", "wheel 2 overheating") }
+pub fn send_alarm() { send_at("0", "spacecraft", "wheel 2 overheating") }
 
 // The alarm repeats. The first two are lost as they arrive, and spacecraft-4 arrives at 660.95.
 fn with_overheating_wheel(scenario: fn()) {
@@ -123,60 +123,6 @@ fn judge_wheel(deadline: Str, decide: Str = "60", after: Str? = none) -> Text {
 
 // ## Signing in
 
-test "a client without a token is turned away, and its later lines aren't run" {
-  with_relay(() => {
-    (greeting, refusal) = each(("HELLO a-guess-at-the-secret", "token"), ("ADVANCE 9", "unknown"))
-    reply = write_bytes("stranger", "{greeting}\nADVANCE 9\n", 5s)
-    expect reply.bytes() == "ERR {refusal}\n".bytes
-    expect reply.is_closed()
-    expect ask("board", "ADVANCE 1") == "OK 1"
-  })
-}
-
-test "a line that isn't a command closes the connection, and the lines after it aren't run" {
-  with_relay(() => {
-    reply = write_bytes("board", "REWIND\nADVANCE 9\n", 1s)
-    expect reply.bytes() == "ERR unknown\n"
-    expect reply.is_closed()
-    expect redial("board") == "OK board"
-    expect ask("board", "ADVANCE 1") == "OK 1"
-  })
-}
-
-test "a request with a word too many or too few is unknown, and closes the connection" {
-  with_relay(() => {
-    (connection, line) = each(
-      ("new", "HELLO"),
-      ("new", "{hello("board")} ground-1"),
-      ("new", "{hello("ground")} spacecraft-1 spacecraft-2"),
-      ("board", "KNEW ground-1 spacecraft-1 spacecraft-2"),
-      ("board", "LATEST ground-1 9"),
-      ("board", "FIND spacecraft"),
-      ("board", "FIND moon wheel spacecraft-1 spacecraft-2"),
-      ("board", "WINDOWS ground-1 9 1"),
-      ("board", "WINDOWS ground-1 9 1 0 0 0"),
-      ("board", "FAULT ground a b 9 1"),
-      ("board", "FAULT moon a b 9 1 0 ground-1 ground-2"),
-      ("ground", "SEND 0"),
-      ("ground", "SEND ground-1"),
-      ("ground", "SEND ground-1 0"),
-      ("ground", "SENT ground-1 ground-2"),
-      ("ground", "SENT spacecraft-1 x"),
-    )
-    reply = write_bytes(connection, "{line}\n", 1s)
-    expect reply.bytes() == "ERR unknown\n"
-    expect reply.is_closed()
-  })
-}
-
-test "a line that isn't UTF-8 is unknown, and closes the connection" {
-  with_relay(() => {
-    reply = write_bytes(each("new", "board"), concat(["HELLO ", [u8(0xff)], "\n"]), 1s)
-    expect reply.bytes() == "ERR unknown\n"
-    expect reply.is_closed()
-  })
-}
-
 test "a shutdown doesn't wait for idle clients" {
   with_relay(() => {
     since = scenarios.checkpoint()
@@ -187,19 +133,6 @@ test "a shutdown doesn't wait for idle clients" {
 }
 
 // ## The clock
-
-test "only the board moves the clock" {
-  with_relay(() => {
-    side = each("ground", "spacecraft")
-    expect ask(side, "ADVANCE 9") == "ERR unknown"
-    expect redial(side) == "OK {side} sent=0\nCLOCK 0"
-
-    wait(1h, jumps: 10)
-    expect hear(side) == ""
-    expect ask("board", "ADVANCE 1") == "OK 1"
-    expect hear(side) == "CLOCK 1"
-  })
-}
 
 test "the clock never goes back, even after a power failure" {
   with_relay(() => {
@@ -212,35 +145,7 @@ test "the clock never goes back, even after a power failure" {
   })
 }
 
-// ## The timeline
-
-test "a flawed timeline is refused, and none of its lines is run as a command" {
-  with_relay(() => {
-    expect load("{plain_link}\nADVANCE 9") == "ERR timeline line 4 isn't a valid entry"
-    expect load(plain_link) == "OK"
-    expect ask("board", "ADVANCE 1") == "OK 1"
-  })
-}
-
-test "a timeline may have 10,000 lines" {
-  with_relay(() => {
-    expect load(plain_link + "\n#".repeat(9_997)) == "OK"
-    expect load(plain_link + "\n#".repeat(9_998)) == "ERR long"
-  })
-}
-
 // ## Sending
-
-test "frames need a timeline, which is fixed from the first one on" {
-  with_relay(() => {
-    side = each("ground", "spacecraft")
-    expect ask(side, "SEND 0 ping") == "ERR unloaded"
-    expect load(plain_link) == "OK"
-    expect load(plain_link) == "OK"
-    expect ask(side, "SEND 0 ping") == "OK {side}-1"
-    expect load(plain_link) == "ERR started"
-  })
-}
 
 test "a frame is refused if it's malformed, or names a time that isn't the clock's" {
   with_relay(() => {
@@ -662,33 +567,6 @@ test "whatever becomes of a burst, a console that sends it again gets each frame
 
 // ## Reports
 
-test "a station can't ask the board's questions, and the board can't send frames" {
-  with_relay(() => {
-    request = each(
-      "STATUS",
-      "FRAMES spacecraft",
-      "FRAME spacecraft-1",
-      "KNEW spacecraft-1",
-      "LATEST spacecraft-1 9 1",
-      "FIND spacecraft wheel",
-      "WINDOWS spacecraft-1 9 1 0",
-      "FAULT spacecraft overheat safe 9 1 0",
-      "LOAD",
-    )
-    expect ask("ground", request) == "ERR unknown"
-    expect ask("board", "SEND 0 forged") == "ERR unknown"
-  })
-}
-
-test "a station has no command that moves the clock, or counts what's in flight" {
-  with_relay(() => {
-    load_deep_space("RATE ground 0 8")
-    send_alarm()
-    expect ask("ground", each("JUMP 700", "PEEK")) == "ERR unknown"
-    expect ask("board", "STATUS") == "OK clock=0 ground=0 spacecraft=1 next=600.95"
-  })
-}
-
 test "the record survives a power failure" {
   with_relay(() => {
     expect load(plain_link) == "OK"
@@ -764,81 +642,6 @@ test "the example in README.md" {
     response = "met command=ground-2 took=99.05"
     expect ask("board", "FAULT spacecraft overheat safe 1800 9 60")
       == "OK in-time alarm=spacecraft-1 missed=0 {times} response={response} provisional"
-  })
-}
-
-// ## Rates that change
-
-const falling_rate = "RATE ground 0 2000\nRATE ground 1000 8"
-
-test "a frame slows down when the rate falls, and LATEST allows for that" {
-  with_relay(() => {
-    load_deep_space(falling_rate)
-    send_alarm()
-    advance("999.999999")
-    expect ask("board", "LATEST spacecraft-1 1700 1000")
-      == "OK in-time known=600.95 earliest=600.95 latest=996.4 margin=395.45"
-
-    send_at("999.999999", "ground", "x".repeat(1_000))
-    expect described("ground-1").contains(" leaves=999.999999 arrives=2599.99975 ")
-  })
-}
-
-test "a frame speeds up when the rate rises, and the next one leaves sooner" {
-  with_relay(() => {
-    load_deep_space("RATE ground 0 8\nRATE ground 1000 2000")
-    for payload in ["x".repeat(1_000), "safe mode"] { send_at("900", "ground", payload) }
-    expect described("ground-1").contains(" leaves=900 arrives=1603.6 ")
-    expect described("ground-2").contains(" leaves=1003.6 arrives=1603.636 ")
-  })
-}
-
-test "a frame that slows down can run into an outage" {
-  with_relay(() => {
-    load_deep_space("{falling_rate}\nOUTAGE ground 1050 1060")
-    send_alarm()
-    advance("996.4")
-    expect ask("board", "LATEST spacecraft-1 1700 1000")
-      == "OK in-time known=600.95 earliest=600.95 latest=996.199999 margin=395.249999"
-
-    send_at("996.4", "ground", "x".repeat(1_000))
-    expect described("ground-1").ends_with(" arrives=1700 bytes=1000 state=lost-leaving")
-  })
-}
-
-test "the rates along the way decide whether a frame leaves before the clock runs out" {
-  with_relay(() => {
-    (rates, reply) = each(
-      ("RATE ground 0 8\nRATE ground 999999999.5 7", "ERR range"),
-      ("RATE ground 0 1\nRATE ground 999999999.5 15", "OK ground-1"),
-    )
-    load_deep_space(rates)
-    advance("999999999")
-    _ = hear("ground")
-    expect ask("ground", "SEND 999999999 x") == reply
-  })
-}
-
-test "a frame is rounded up only once, however often its rate changes" {
-  with_relay(() => {
-    load_deep_space("RATE ground 0 3\nRATE ground 1 0.5\nRATE ground 3 7")
-    send_at("0", "ground", "x")
-    expect described("ground-1").contains(" arrives=603.571429 ")
-  })
-}
-
-test "a rate has up to six decimal places, and is above 0 and at most 1000000000000" {
-  with_relay(() => {
-    for rate in ["0", "0.000000", "0.0000001", "1000000000000.000001"] {
-      expect load("TRAVEL 0 600\nRATE spacecraft 0 160\nRATE ground 0 {rate}")
-        == "ERR timeline line 3 isn't a valid entry"
-    }
-
-    (rate, size, arrives) =
-      each(("0.000001", 125, "1000000600"), ("1000000000000", 65_536, "600.000001"))
-    load_deep_space("RATE ground 0 {rate}")
-    send_at("0", "ground", "x".repeat(size))
-    expect described("ground-1").contains(" arrives={arrives} ")
   })
 }
 
@@ -1231,13 +1034,6 @@ test "SENT refuses an id that isn't one of the side's own, and isn't the board's
   })
 }
 
-test "SENT may have 1,024 bytes, like any line but a SEND" {
-  with_relay(() => {
-    expect ask("ground", "SENT ground-".pad_end(1_024, '0')) == "OK 0"
-    expect ask("ground", "SENT ground-".pad_end(1_025, '0')) == "ERR long"
-  })
-}
-
 test "a side's frames come in the same pages as the board's" {
   with_relay(() => {
     load_deep_space("RATE ground 0 80")
@@ -1371,66 +1167,6 @@ test "whatever fails, a frame that was confirmed or listed stays in the list" {
     list = ask("ground again", "SENT")
     expect list == "OK 1\nground-1 sent=0 leaves=0 arrives=101 bytes=1 state=in-flight"
       or (list == "OK 0" and reply != "OK ground-1" and not seen.contains("ground-1"))
-  })
-}
-
-// ## Many requests at once
-
-// Writes the requests at once, and sees that they get these replies, each within 10 seconds of the
-// one before. Work takes no time in a scene, so a slow disk stands in for it. A sync may take up to
-// a second, since one save can wait for seven of them while the store rewrites its log.
-fn expect_prompt_replies(connection: Str, exchanges: [(Text, Text)], sync_time: Duration) {
-  scenarios.set_disk_fault(:slow(sync_time))
-  var heard = ask(connection, exchanges.map(pair => pair.0).join("\n"))
-  expect heard != ""
-  while heard.lines().size < exchanges.size {
-    more = write_bytes(connection, "", 10s).bytes().utf8_lossy().trim_end()
-    expect more != ""
-    heard.add("\n{more}")
-  }
-
-  expect heard == exchanges.map(pair => pair.1).join("\n")
-}
-
-test "the board's replies come promptly and in order, whatever is waiting behind them" (seed: u64) {
-  with_relay(() => {
-    var rng = random.new(seed), clock = 0
-    exchanges = List.filled_by(48 + rng.below(72), i => {
-      match rng.below(6) {
-        _ if i % 3 == 2 => {
-          clock += 1
-          ("ADVANCE {clock}", "OK {clock}")
-        }
-        0 => ("LOAD\n{plain_link}\nEND", "OK")
-        1 => ("STATUS", "OK clock={clock} ground=0 spacecraft=0 next=none")
-        2 => ("FIND ground x", "OK 0")
-        3 => ("FAULT ground x y 0 1 0", "OK unheard missed=0")
-        4 => ("FRAME ground-1", "ERR missing")
-        else => ("ADVANCE soon", "ERR bad")
-      }
-    })
-
-    expect_prompt_replies("board", exchanges, Duration.from_ms(1 + rng.below(1_000)))
-  })
-}
-
-test "a station's replies come promptly and in order, whatever is waiting behind them" (seed: u64) {
-  with_relay(() => {
-    var rng = random.new(seed), sent = 0
-    side = Side.all[rng.below(2)].name
-    exchanges = List.filled_by(48 + rng.below(72), i => {
-      match rng.below(3) {
-        0 if i > 0 => ("SENT {side}-{sent}", "OK 0")
-        1 if i > 0 => ("SEND {side}-1 0 x", "ERR taken")
-        else => {
-          sent += 1
-          ("SEND 0 x", "OK {side}-{sent}")
-        }
-      }
-    })
-
-    expect load(plain_link) == "OK"
-    expect_prompt_replies(side, exchanges, Duration.from_ms(1 + rng.below(1_000)))
   })
 }
 

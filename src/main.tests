@@ -103,7 +103,7 @@ pub fn with_overheating_wheel(scenario: fn()) {
 }
 
 // The ground is out for a second in every ten, 1,500 times. The spacecraft's frame arrives at 1.1.
-fn with_many_outages(scenario: fn()) {
+pub fn with_many_outages(scenario: fn()) {
   with_relay(() => {
     outages = List.filled_by(1_500, i => "OUTAGE ground {10 * i + 10} {10 * i + 11}").join("\n")
     expect load("TRAVEL 0 1\nRATE ground 0 80\nRATE spacecraft 0 80\n{outages}") == "OK"
@@ -113,7 +113,7 @@ fn with_many_outages(scenario: fn()) {
 }
 
 // Asks FAULT about the overheating wheel, and a command of 9 bytes.
-fn judge_wheel(deadline: Str, decide: Str = "60", after: Str? = none) -> Text {
+pub fn judge_wheel(deadline: Str, decide: Str = "60", after: Str? = none) -> Text {
   request = "FAULT spacecraft overheat safe {deadline} 9 {decide}"
   ask("board", if after is some(id) { "{request} {id}" } else { request })
 }
@@ -206,25 +206,6 @@ test "the record survives a power failure" {
   })
 }
 
-test "a reply sent at the latest moment gets through, and one sent just after doesn't" {
-  with_relay(() => {
-    expect load("{plain_link}\nOUTAGE ground 350 450") == "OK"
-    send_at("0", "spacecraft", "fault")
-    expect ask("board", "LATEST spacecraft-1 500 4")
-      == "OK in-time known=105 earliest=105 latest=345.999999 margin=240.999999 provisional"
-    for size in ["0", "65537"] {
-      expect ask("board", "LATEST spacecraft-1 500 {size}") == "ERR bad"
-    }
-
-    expect ask("board", "LATEST spacecraft-2 500 4") == "ERR missing"
-
-    (time, gets_through) = each(("345.999999", true), ("346", false))
-    send_at(time, "ground", "safe")
-    advance("500")
-    expect hear("spacecraft").contains("FRAME ground-1") == gets_through
-  })
-}
-
 test "the example in README.md" {
   with_relay(() => {
     expect load("TRAVEL 0 600\nRATE ground 0 80\nRATE spacecraft 0 160\nOUTAGE ground 900 1500")
@@ -245,298 +226,6 @@ test "the example in README.md" {
     response = "met command=ground-2 took=99.05"
     expect ask("board", "FAULT spacecraft overheat safe 1800 9 60")
       == "OK in-time alarm=spacecraft-1 missed=0 {times} response={response} provisional"
-  })
-}
-
-// ## Verdicts that may still change
-
-test "a verdict is provisional until the frame has arrived" {
-  with_relay(() => {
-    load_deep_space("RATE ground 0 7.8125")
-    send_alarm()
-    for (time, mark) in [("600.949999", " provisional"), ("600.95", "")] {
-      advance(time)
-      expect ask("board", "LATEST spacecraft-1 1800 9")
-        == "OK in-time known=600.95 earliest=600.95 latest=1190.784 margin=589.834{mark}"
-      expect ask("board", "LATEST spacecraft-1 1000 9")
-        == "OK too-late known=600.95 earliest=600.95 latest=390.784 short=210.166{mark}"
-      expect ask("board", "LATEST spacecraft-1 100 9") == "OK unreachable"
-    }
-  })
-}
-
-test "a frame that races the alarm's arrival can't change a verdict that isn't provisional" {
-  with_relay(() => {
-    load_deep_space("RATE ground 0 8")
-    send_alarm()
-    advance("600.949999")
-    _ = hear("ground")
-    request = "LATEST spacecraft-1 1800 9"
-    (heard, verdict) = simulate(
-      only: [],
-      () => tasks.all(
-        () => ask("ground", "SEND 600.949999 {"x".repeat(1_000)}"),
-        () => ask("board", "ADVANCE 600.95\n{request}"),
-      ),
-    )
-
-    expected = if heard.contains("OK ground-1") {
-      "OK too-late known=600.95 earliest=1600.949999 latest=1191 short=409.949999"
-    } else {
-      "OK in-time known=600.95 earliest=600.95 latest=1191 margin=590.05"
-    }
-
-    expect verdict == "OK 600.95\n{expected}"
-    send_at("600.95", "ground", "x".repeat(1_000))
-    expect ask("board", request) == expected
-  })
-}
-
-// ## Windows
-
-test "WINDOWS lists when a reply could leave, and is provisional until the replier is ready" {
-  with_overheating_wheel(() => {
-    request = "WINDOWS spacecraft-4 1800 9 60"
-    last_two = "first=1000 last=1099.099999\nfirst=1150 last=1199.1"
-    all = "first=720.95 last=899.099999\n{last_two}"
-    expect ask("board", request) == "OK 3 provisional\n{all}"
-    expect ask("board", "WINDOWS spacecraft-1 1800 9 60") == "OK 0"
-    advance("720.949999")
-    expect ask("board", request) == "OK 3 provisional\n{all}"
-
-    advance("720.95")
-    expect ask("board", request) == "OK 3\n{all}"
-    expect ask("board", "{request} 720.949999") == "OK 3\n{all}"
-    for time in ["720.95", "800", "899.099999"] {
-      expect ask("board", "{request} {time}") == "OK 2\n{last_two}"
-    }
-
-    expect ask("board", "WINDOWS spacecraft-4 1800 9 538.15")
-      == "OK 1 provisional\nfirst=1199.1 last=1199.1"
-    for decide in ["538.150001", "1000000000"] {
-      expect ask("board", "WINDOWS spacecraft-4 1800 9 {decide}") == "OK 0 provisional"
-    }
-  })
-}
-
-test "WINDOWS refuses a malformed word, even about a frame that's lost or missing" {
-  with_overheating_wheel(() => {
-    id = each("spacecraft-1", "spacecraft-4", "spacecraft-6")
-    for rest in ["1800 0 60", "1800 65537 60", "soon 9 60", "1800 9 -1", "1800 9 60 spacecraft-1"] {
-      expect ask("board", "WINDOWS {id} {rest}") == "ERR bad"
-    }
-
-    expect ask("board", "WINDOWS spacecraft-6 1800 9 60") == "ERR missing"
-  })
-}
-
-test "a long list of windows comes in pages" {
-  with_many_outages(() => {
-    request = "WINDOWS spacecraft-1 20000 1 0"
-    expect ask("board", request).starts_with("OK 1000 more provisional\n")
-
-    advance("20000")
-    between = List.filled_by(1_499, i => "first={10 * i + 11} last={10 * i + 19}.899999")
-    all: List<Text> = ["first=1.1 last=9.899999"] + between + ["first=15001 last=19998.9"]
-    expect all[999] == "first=9991 last=9999.899999"
-    expect ask("board", request) == "OK 1000 more\n{all[..1_000].join("\n")}"
-    expect ask("board", "{request} 9999.899999") == "OK 501\n{all[1_000..].join("\n")}"
-    expect ask("board", "{request} 5001") == "OK 1000\n{all[501..].join("\n")}"
-  })
-}
-
-// ## Faults
-
-const wheel_alarm = "alarm=spacecraft-4 missed=2 known=660.95"
-
-test "FAULT reports the command that was really sent once the alarm had arrived" {
-  with_overheating_wheel(() => {
-    verdict = "OK in-time {wheel_alarm} earliest=720.95 latest=1199.1 usable=326.349998"
-    send_at("660.949999", "ground", "safe mode")
-    expect judge_wheel("1800") == "{verdict} response=none provisional"
-    send_at("950", "ground", "safe mode")
-    expect judge_wheel("1800") == "{verdict} response=lost command=ground-2 took=289.05 provisional"
-
-    send_at("1160", "ground", "safe mode")
-    response = "command=ground-3 took=499.05"
-    advance("1799.999999")
-    expect judge_wheel("1800") == "{verdict} response=met {response} provisional"
-    advance("1800")
-    expect judge_wheel("1800") == "{verdict} response=met {response}"
-    times = "earliest=720.95 latest=1159.999999 usable=287.249997"
-    expect judge_wheel("1760.899999") == "OK in-time {wheel_alarm} {times} response=late {response}"
-    expect judge_wheel("1760.9").ends_with(" response=met {response}")
-  })
-}
-
-test "FAULT says why it was too late" {
-  with_overheating_wheel(() => {
-    advance("1800")
-    for (deadline, latest, cause) in [
-      ("1321.849999", "720.949999", "deciding"),
-      ("1300", "699.1", "deciding"),
-      ("1261.85", "660.95", "deciding"),
-      ("1261.849999", "660.949999", "lost-alarms"),
-      ("1250", "649.1", "lost-alarms"),
-      ("1200", "589.099999", "link"),
-    ] {
-      expect judge_wheel(deadline)
-        == "OK too-late {wheel_alarm} earliest=720.95 latest={latest} cause={cause} response=none"
-    }
-
-    expect judge_wheel("500") == "OK unreachable {wheel_alarm} response=none"
-    expect judge_wheel("60") == "OK unheard missed=2"
-    expect ask("board", "FAULT spacecraft fire safe 1800.000001 9 60")
-      == "OK unheard missed=0 provisional"
-
-    // The deadline has passed, but the ground isn't ready until a microsecond from now.
-    expect judge_wheel("500", "1139.050001").ends_with(" response=none provisional")
-    expect judge_wheel("500", "1139.05").ends_with(" response=none")
-  })
-}
-
-test "an upload holds up the command only if it was sent before the ground was ready" {
-  with_overheating_wheel(() => {
-    send_at("700", "ground", "x".repeat(5_000))
-    advance("1800")
-    expect judge_wheel("1800", "39.05")
-      == "OK in-time {wheel_alarm} earliest=700 latest=1199.1 usable=347.299998 response=none"
-    expect judge_wheel("1800", "39.050001")
-      == "OK too-late {wheel_alarm} earliest=1200 latest=1199.1 cause=queue response=none"
-    expect ask("board", "LATEST spacecraft-4 1800 9")
-      == "OK in-time known=660.95 earliest=660.95 latest=1199.1 margin=538.15"
-  })
-}
-
-test "a command that's sent as the alarm arrives can meet the deadline, whatever the verdict" {
-  with_overheating_wheel(() => {
-    send_at("660.95", "ground", "safe mode")
-    reply = judge_wheel("1300")
-    expect reply.starts_with("OK too-late ")
-    expect reply.ends_with(" cause=deciding response=met command=ground-1 took=0 provisional")
-  })
-}
-
-test "the usable time counts every window, and not just a page of them" {
-  with_many_outages(() => {
-    advance("20000")
-    times = "known=1.1 earliest=1.1 latest=19998.9 usable=18347.7985"
-    expect ask("board", "FAULT spacecraft x x 20000 1 0")
-      == "OK in-time alarm=spacecraft-1 missed=0 {times} response=none"
-  })
-}
-
-test "a command that races the deadline can't change a finding that isn't provisional" {
-  with_overheating_wheel(() => {
-    advance("1299.999999")
-    _ = hear("ground")
-    request = "FAULT spacecraft overheat safe 1300 9 60"
-    (heard, finding) = simulate(
-      only: [],
-      () => tasks.all(
-        () => ask("ground", "SEND 1299.999999 safe mode"),
-        () => ask("board", "ADVANCE 1300\n{request}"),
-      ),
-    )
-
-    response = if heard.contains("OK ground-1") {
-      "late command=ground-1 took=639.049999"
-    } else {
-      "none"
-    }
-
-    times = "earliest=720.95 latest=699.1 cause=deciding"
-    expected = "OK too-late {wheel_alarm} {times} response={response}"
-    expect finding == "OK 1300\n{expected}"
-    send_at("1300", "ground", "safe mode")
-    expect ask("board", request) == expected
-  })
-}
-
-test "FAULT refuses a malformed word even if there's no alarm, and needs no timeline" {
-  with_relay(() => {
-    for arguments in [
-      "moon overheat safe 1800 9 60",
-      "spacecraft 50% safe 1800 9 60",
-      "spacecraft overheat %zz 1800 9 60",
-      "spacecraft overheat safe soon 9 60",
-      "spacecraft overheat safe 1800 0 60",
-      "spacecraft overheat safe 1800 9 -1",
-      "spacecraft overheat safe 1800 9 60 0",
-    ] {
-      expect ask("board", "FAULT {arguments}") == "ERR bad"
-    }
-
-    expect judge_wheel("1800") == "OK unheard missed=0 provisional"
-    expect judge_wheel("0") == "OK unheard missed=0"
-  })
-}
-
-test "FAULT judges a fault's second time, from the alarms after an id" {
-  with_relay(() => {
-    load_deep_space("RATE ground 0 80")
-    send_alarm()
-    send_at("700", "ground", "safe mode")
-    send_at("9000", "spacecraft", "wheel 2 overheating")
-    advance("11000")
-
-    first = "alarm=spacecraft-1 missed=0 known=600.95 earliest=660.95 latest=9399.1"
-    answered = "OK in-time {first} usable=8738.15 response=met command=ground-1 took=99.05"
-    expect judge_wheel("10000") == answered
-    expect judge_wheel("10000", after: "spacecraft-0") == answered
-
-    second = "alarm=spacecraft-2 missed=0 known=9600.95 earliest=9660.95"
-    expect judge_wheel("10000", after: "spacecraft-1")
-      == "OK too-late {second} latest=9399.1 cause=link response=none"
-    expect judge_wheel("11000", after: "spacecraft-1")
-      == "OK in-time {second} latest=10399.1 usable=738.15 response=none"
-    for number in [2, 9, Int.max_value()] {
-      expect judge_wheel("11000", after: "spacecraft-{number}") == "OK unheard missed=0"
-    }
-
-    for id in ["ground-1", "spacecraft-x"] { expect judge_wheel("11000", after: id) == "ERR bad" }
-    expect judge_wheel("11000", after: "spacecraft-1 spacecraft-2") == "ERR unknown"
-  })
-}
-
-// The alarm waits for 1,000 seconds. Without the download, it would have arrived at 600.95.
-fn send_alarm_behind_download() {
-  send_at("0", "spacecraft", "x".repeat(20_000))
-  send_alarm()
-}
-
-test "FAULT blames the alarm's own queue where the link would have been fast enough" {
-  with_relay(() => {
-    load_deep_space("RATE ground 0 80")
-    send_alarm_behind_download()
-    advance("2300")
-    verdict = "OK too-late alarm=spacecraft-2 missed=0 known=1600.95 earliest=1660.95"
-    for (deadline, latest, cause) in [
-      ("1201.849999", "600.949999", "link"),
-      ("1201.85", "600.95", "alarm-queue"),
-      ("1800", "1199.1", "alarm-queue"),
-      ("2201.849999", "1600.949999", "alarm-queue"),
-      ("2201.85", "1600.95", "deciding"),
-    ] {
-      expect judge_wheel(deadline) == "{verdict} latest={latest} cause={cause} response=none"
-    }
-  })
-}
-
-test "the very first alarm's wait counts, even if that alarm is lost or an outage would lose it" {
-  with_relay(() => {
-    outage = each("", "OUTAGE spacecraft 0 1", "OUTAGE ground 600 601")
-    load_deep_space("RATE ground 0 80\nOUTAGE spacecraft 1000 1001\n{outage}")
-    send_alarm_behind_download()
-    send_at("1100", "spacecraft", "wheel 2 overheating")
-    advance("2300")
-    (verdict, times) = ("OK too-late alarm=spacecraft-3", "known=1700.95 earliest=1760.95")
-    expect judge_wheel("1800")
-      == "{verdict} missed=1 {times} latest=1199.1 cause=alarm-queue response=none"
-    expect judge_wheel("1800", after: "spacecraft-2")
-      == "{verdict} missed=0 {times} latest=1199.1 cause=link response=none"
-    expect judge_wheel("2250")
-      == "{verdict} missed=1 {times} latest=1649.1 cause=lost-alarms response=none"
   })
 }
 

@@ -1,8 +1,6 @@
 // Loading a timeline, and how its rates decide a frame's times.
 import server/scenarios
-import ../main {
-  advance, ask, described, hear, load, load_deep_space, send_alarm, send_at, with_relay,
-}
+import ../main { advance, ask, described, hear, load, load_deep_space, send_at, with_relay }
 import ../samples { plain_link }
 
 with scenarios
@@ -52,40 +50,12 @@ test "a rate has up to six decimal places, and is above 0 and at most 1000000000
 
 // ## Rates that change
 
-const falling_rate = "RATE ground 0 2000\nRATE ground 1000 8"
-
-test "a frame slows down when the rate falls, and LATEST allows for that" {
-  with_relay(() => {
-    load_deep_space(falling_rate)
-    send_alarm()
-    advance("999.999999")
-    expect ask("board", "LATEST spacecraft-1 1700 1000")
-      == "OK in-time known=600.95 earliest=600.95 latest=996.4 margin=395.45"
-
-    send_at("999.999999", "ground", "x".repeat(1_000))
-    expect described("ground-1").contains(" leaves=999.999999 arrives=2599.99975 ")
-  })
-}
-
 test "a frame speeds up when the rate rises, and the next one leaves sooner" {
   with_relay(() => {
     load_deep_space("RATE ground 0 8\nRATE ground 1000 2000")
     for payload in ["x".repeat(1_000), "safe mode"] { send_at("900", "ground", payload) }
     expect described("ground-1").contains(" leaves=900 arrives=1603.6 ")
     expect described("ground-2").contains(" leaves=1003.6 arrives=1603.636 ")
-  })
-}
-
-test "a frame that slows down can run into an outage" {
-  with_relay(() => {
-    load_deep_space("{falling_rate}\nOUTAGE ground 1050 1060")
-    send_alarm()
-    advance("996.4")
-    expect ask("board", "LATEST spacecraft-1 1700 1000")
-      == "OK in-time known=600.95 earliest=600.95 latest=996.199999 margin=395.249999"
-
-    send_at("996.4", "ground", "x".repeat(1_000))
-    expect described("ground-1").ends_with(" arrives=1700 bytes=1000 state=lost-leaving")
   })
 }
 

@@ -149,6 +149,24 @@ test "the very first alarm's wait counts, even if that alarm is lost or an outag
   })
 }
 
+test "the ground's own alarm is judged too, at the rates that it would have met had it not waited" {
+  with_relay(() => {
+    load_deep_space("RATE ground 0 80\nRATE ground 1 8\nRATE ground 100 80")
+    for payload in ["x".repeat(109), "debris warning"] { send_at("0", "ground", payload) }
+    send_at("750", "spacecraft", "dodging")
+    advance("1400")
+    alarm = "alarm=ground-2 missed=0 known=701.4 earliest=711.4"
+    for (deadline, verdict, details) in [
+      ("1205.349999", "too-late", "latest=604.999999 cause=link response=late"),
+      ("1205.35", "too-late", "latest=605 cause=alarm-queue response=late"),
+      ("1400", "in-time", "latest=799.65 usable=88.25 response=met"),
+    ] {
+      expect ask("board", "FAULT ground debris dodg {deadline} 7 10")
+        == "OK {verdict} {alarm} {details} command=spacecraft-1 took=48.6"
+    }
+  })
+}
+
 // ## The response
 
 test "FAULT reports the command that was really sent once the alarm had arrived" {

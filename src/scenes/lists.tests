@@ -1,13 +1,35 @@
-// The lists of a side's frames: the board's FIND, and the side's own SENT.
+// Lists of frames: the board's, and a side's own.
 import tasks
 import server/scenarios
 import ../main {
-  advance, ask, dial, hear, load, load_deep_space, redial, restart, send_at, with_overheating_wheel,
-  with_relay,
+  advance, ask, dial, hear, load, load_deep_space, redial, restart, resume, send_alarm, send_at,
+  with_overheating_wheel, with_relay,
 }
 import ../samples { plain_link }
 
 with scenarios
+
+// ## Going on from an id
+
+test "a list by number goes on from any id, but one by arrival only from a frame that's in it" {
+  with_relay(() => {
+    load_deep_space("RATE ground 0 80")
+    send_alarm()
+    send_at("700", "ground", "safe mode")
+    for request in [
+      "FRAMES spacecraft spacecraft-0",
+      "FIND spacecraft wheel spacecraft-0",
+      "KNEW ground-1",
+    ] {
+      expect ask("board", request)
+        == "OK 1\nspacecraft-1 sent=0 leaves=0 arrives=600.95 bytes=19 state=received"
+    }
+
+    expect ask("board", "KNEW ground-1 spacecraft-0") == "ERR missing"
+    expect resume("console", "ground", "spacecraft-0") == "ERR missing"
+    expect ask("board", "FRAMES spacecraft spacecraft-9223372036854775807") == "OK 0"
+  })
+}
 
 // ## FIND
 

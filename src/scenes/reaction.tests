@@ -2,8 +2,8 @@
 import tasks
 import server/scenarios
 import ../main {
-  advance, ask, described, hear, load, load_deep_space, send_alarm, send_at, with_many_outages,
-  with_overheating_wheel, with_relay,
+  advance, ask, described, hear, judge_wheel, load, load_deep_space, send_alarm, send_at,
+  with_many_outages, with_overheating_wheel, with_relay,
 }
 import ../samples { plain_link }
 
@@ -150,5 +150,48 @@ test "a long list of windows comes in pages" {
     expect ask("board", request) == "OK 1000 more\n{all[..1_000].join("\n")}"
     expect ask("board", "{request} 9999.899999") == "OK 501\n{all[1_000..].join("\n")}"
     expect ask("board", "{request} 5001") == "OK 1000\n{all[501..].join("\n")}"
+  })
+}
+
+// ## LATEST, WINDOWS and FAULT together
+
+test "a frame that arrives beyond the end of the clock is judged, but only provisionally" {
+  with_relay(() => {
+    load_deep_space("RATE ground 0 80")
+    send_at("999999900", "spacecraft", "wheel 2 overheating")
+    end = "1000000000"
+    advance(end)
+    expect ask("board", "STATUS") == "OK clock={end} ground=0 spacecraft=1 next=1000000500.95"
+
+    (known, latest) = ("known=1000000500.95", "latest=999999399.1")
+    expect ask("board", "LATEST spacecraft-1 {end} 9")
+      == "OK too-late {known} earliest=1000000500.95 {latest} short=1101.85 provisional"
+    expect ask("board", "WINDOWS spacecraft-1 {end} 9 {end}") == "OK 0 provisional"
+
+    times = "{known} earliest=2000000500.95 {latest}"
+    expect judge_wheel(end, decide: end)
+      == "OK too-late alarm=spacecraft-1 missed=0 {times} cause=link response=none provisional"
+  })
+}
+
+test "a transmitter that comes free during an outage has no chance until the outage ends" {
+  with_relay(() => {
+    load_deep_space("RATE ground 0 80\nOUTAGE ground 640 700")
+    send_alarm()
+    send_at("600", "ground", "x".repeat(500))
+    advance("1800")
+
+    (alarm, times) = ("alarm=spacecraft-1 missed=0", "known=600.95 earliest=650")
+    expect ask("board", "LATEST spacecraft-1 1300.9 9")
+      == "OK in-time {times} latest=700 margin=99.05"
+    expect ask("board", "WINDOWS spacecraft-1 1300.9 9 0") == "OK 1\nfirst=700 last=700"
+    expect judge_wheel("1300.9", decide: "0")
+      == "OK in-time {alarm} {times} latest=700 usable=0 response=none"
+
+    expect ask("board", "LATEST spacecraft-1 1300.899999 9")
+      == "OK too-late {times} latest=639.099999 short=10.900001"
+    expect ask("board", "WINDOWS spacecraft-1 1300.899999 9 0") == "OK 0"
+    expect judge_wheel("1300.899999", decide: "0")
+      == "OK too-late {alarm} {times} latest=639.099999 cause=queue response=none"
   })
 }

@@ -1,7 +1,7 @@
 // How any request is read and answered, whatever it's about.
 import random
-import server/scenarios { write_bytes }
-import ../main { ask, hello, load, redial, with_relay }
+import server/scenarios { close, write_bytes }
+import ../main { ask, hello, load, load_deep_space, redial, with_relay }
 import ../samples { plain_link }
 import ../side { Side }
 
@@ -45,6 +45,18 @@ test "a request with a word too many or too few is unknown, and closes the conne
   })
 }
 
+test "FRAMES and KNEW refuse a bad first argument before a word too many, unlike the others" {
+  with_relay(() => {
+    load_deep_space("RATE ground 0 80")
+    for line in ["FRAMES moon a b", "KNEW x a b"] { expect ask("board", line) == "ERR bad" }
+
+    line = each("FRAMES ground a b", "WINDOWS x 1 1 1 1 1", "")
+    reply = write_bytes("board", "{line}\n", 1s)
+    expect reply.bytes() == "ERR unknown\n"
+    expect reply.is_closed()
+  })
+}
+
 test "a line that isn't UTF-8 is unknown, and closes the connection" {
   with_relay(() => {
     reply = write_bytes(each("new", "board"), concat(["HELLO ", [u8(0xff)], "\n"]), 1s)
@@ -53,10 +65,41 @@ test "a line that isn't UTF-8 is unknown, and closes the connection" {
   })
 }
 
+// ## The ends of lines
+
+test "a HELLO and the board's requests may have 1,024 bytes" {
+  with_relay(() => {
+    load_deep_space("RATE ground 0 80")
+    (connection, line, answer) = each(
+      ("new", hello("board"), "OK board"),
+      ("board", "STATUS", "OK clock=0 ground=0 spacecraft=0 next=none"),
+    )
+    expect ask(connection, line.pad_end(1_024)) == answer
+
+    if connection == "new" { close(connection) }
+    reply = write_bytes(connection, "{line.pad_end(1_025)}\n", 1s)
+    expect reply.bytes() == "ERR long\n"
+    expect reply.is_closed()
+  })
+}
+
 test "SENT may have 1,024 bytes, like any line but a SEND" {
   with_relay(() => {
     expect ask("ground", "SENT ground-".pad_end(1_024, '0')) == "OK 0"
     expect ask("ground", "SENT ground-".pad_end(1_025, '0')) == "ERR long"
+  })
+}
+
+test "a line may end with CR LF, which is no part of a payload" {
+  with_relay(() => {
+    expect ask("new", "{hello("board")}\r") == "OK board"
+    timeline = "TRAVEL 0 600\r\nRATE ground 0 80\r\nRATE spacecraft 0 160"
+    expect ask("new", "LOAD\r\n{timeline}\r\nEND\r") == "OK"
+    expect ask("ground", "SEND 0 ping\r\nSEND 0 ping%0d\r") == "OK ground-1\nOK ground-2"
+    expect ask("board", "FRAME ground-1")
+      == "OK ground-1 sent=0 leaves=0 arrives=600.4 bytes=4 state=in-flight payload=ping"
+    expect ask("board", "FRAME ground-2")
+      == "OK ground-2 sent=0 leaves=0.4 arrives=600.9 bytes=5 state=queued payload=ping%0d"
   })
 }
 

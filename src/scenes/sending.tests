@@ -28,6 +28,18 @@ test "a frame is refused if it's malformed, or names a time that isn't the clock
   })
 }
 
+test "a frame is refused for its words first, then its id, then the timeline, and then its time" {
+  with_relay(() => {
+    expect ask("ground", "SEND ground-2 0 %zz") == "ERR bad"
+    expect ask("ground", "SEND ground-2 0 x") == "ERR order"
+    expect ask("ground", "SEND ground-1 5 x") == "ERR unloaded"
+
+    load_deep_space("RATE ground 0 80")
+    expect ask("ground", "SEND ground-2 5 x") == "ERR order"
+    expect ask("ground", "SEND ground-1 5 x") == "ERR stale"
+  })
+}
+
 test "consoles that send at once each get a different number" {
   with_relay(() => {
     expect load(plain_link) == "OK"

@@ -68,10 +68,10 @@ pub fn Channel.sent_after(self, after: Int, limit: Size) -> List<(Int, Frame)> {
 }
 
 // Whether the frame with this number has this sending time and payload.
-pub spec fn Channel.has_frame(self, number: Int, sent: Time, payload: Payload) -> Bool {
+pub spec fn Channel.frame_matches(self, number: Int, sent: Time, payload: Payload) -> Bool {
   @frames.row(number)?.sent == sent and @contents.row(number)?.payload == payload
 }
 
-pub spec fn Channel.has_text(self, number: Int, text: [u8]) -> Bool {
+pub spec fn Channel.payload_contains(self, number: Int, text: [u8]) -> Bool {
   @contents.row(number) is some(saved) and saved.payload.contains(text)
 }

@@ -7,14 +7,16 @@ pub fn containing(channel: Channel, text: [u8], after: Int, limit: Size) -> List
   require after >= 0
   claim result.size <= limit
   claim every (number, frame) in result {
-    number > after and channel.frames.row(number) == frame and channel.has_text(number, text)
+    number > after
+      and channel.frames.row(number) == frame
+      and channel.payload_contains(number, text)
   }
 
   claim every i in 1..result.size { result[i - 1].0 < result[i].0 }
 
   // A frame is only left out if the page has filled up with earlier ones.
   claim every number in after + 1..=channel.count() {
-    if channel.has_text(number, text) and not result.any(row => row.0 == number) {
+    if channel.payload_contains(number, text) and not result.any(row => row.0 == number) {
       result.size == limit and every row in result { row.0 < number }
     }
   }
@@ -43,7 +45,7 @@ pub spec fn is_attempt(channel: Channel, message: Message, number: Int) -> Bool 
   channel.frames.row(number) is some(frame)
     and number > message.after
     and message.from <= frame.sent < message.until
-    and channel.has_text(number, message.text)
+    and channel.payload_contains(number, message.text)
 }
 
 pub spec fn gets_through(channel: Channel, message: Message, number: Int) -> Bool {

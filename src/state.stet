@@ -30,7 +30,7 @@ pub State is saved_state.Stored {
     proved require kept_clock
 
     timeline_is_fixed =
-      not before.has_frames() or after.timelines.all_old_rows(before.timelines, _ => false)
+      not before.has_started() or after.timelines.all_old_rows(before.timelines, _ => false)
     kept_timeline_is_fixed =
       tx.keeps_rule("the timeline is fixed once a frame is sent", timeline_is_fixed)
     proved require kept_timeline_is_fixed
@@ -49,7 +49,7 @@ pub State is saved_state.Stored {
     // These are only proved, since a check would scan the outages a second time for each frame.
     if not tx.skips_proof {
       proved require if before.is_valid() { after.is_valid() }
-      proved require if before.is_valid() { after.adds_only_true_frames(before) }
+      proved require if before.is_valid() { after.times_new_frames_right(before) }
       proved require if before.is_valid() { after.continues(before) }
     }
   }
@@ -78,16 +78,16 @@ pub spec fn State.is_valid(self) -> Bool {
 }
 
 // Rule 9 of NOTES.md, for every frame that this relay saves.
-spec fn State.adds_only_true_frames(self, before: State) -> Bool {
+spec fn State.times_new_frames_right(self, before: State) -> Bool {
   timeline = @loaded() else return true
-  @from_ground.adds_only_true_frames(before.from_ground, timeline, :ground)
-    and @from_spacecraft.adds_only_true_frames(before.from_spacecraft, timeline, :spacecraft)
+  @from_ground.times_new_frames_right(before.from_ground, timeline, :ground)
+    and @from_spacecraft.times_new_frames_right(before.from_spacecraft, timeline, :spacecraft)
 }
 
 // Whether this record is `before`, with nothing added that happened before its clock.
 pub spec fn State.continues(self, before: State) -> Bool {
   @clock >= before.clock
-    and (not before.has_frames() or @loaded() == before.loaded())
+    and (not before.has_started() or @loaded() == before.loaded())
     and @from_ground.continues(before.from_ground, before.clock)
     and @from_spacecraft.continues(before.from_spacecraft, before.clock)
 }
@@ -152,7 +152,8 @@ pub fn State.known_to_sender(self, id: FrameId, after: Int?, limit: Size) -> Lis
   @sent_by(id.sender.other()).received_by(@frame(id).sent, after, limit)
 }
 
-fn State.has_frames(self) -> Bool {
+// The reenactment starts with the first frame from either side.
+fn State.has_started(self) -> Bool {
   @from_ground.frames.size() > 0 or @from_spacecraft.frames.size() > 0
 }
 
@@ -171,7 +172,7 @@ pub fn State.load(edit self, take timeline: Timeline) {
   claim if succeeds { @loaded() is some(loaded) and loaded == old timeline }
   claim @clock == old @clock
 
-  if @has_frames() { fail Refusal.started }
+  if @has_started() { fail Refusal.started }
   @timelines.put(timeline_key, Frozen.of(timeline))
 }
 
@@ -188,7 +189,11 @@ pub fn State.send(edit self, sender: Side, now: Time, payload: Payload, named: I
   spec quota = Quota { frames: 200_000, bytes: 128 * 1_024 * 1_024 }
   claim match (old self).loaded() {
     _ if named is some(number) and 1 <= number <= before.count() => {
-      if before.has_frame(number, now, payload) { fails Refusal.taken } else { fails Refusal.clash }
+      if before.frame_matches(number, now, payload) {
+        fails Refusal.taken
+      } else {
+        fails Refusal.clash
+      }
     }
     _ if named is some(number) and number != before.count() + 1 => fails Refusal.order
     none => fails Refusal.unloaded
@@ -198,8 +203,8 @@ pub fn State.send(edit self, sender: Side, now: Time, payload: Payload, named: I
       fails Refusal.range
     some(timeline) => succeeds
       and result == @sent_by(sender).count()
-      and @sent_by(sender).has_taken(before, now, payload)
-      and @sent_by(sender).has_true_frame(result, timeline, sender)
+      and @sent_by(sender).adds_one_frame(before, now, payload)
+      and @sent_by(sender).is_timed_right(result, timeline, sender)
   }
 
   claim if fails { identical(self, old self) }

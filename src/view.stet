@@ -130,7 +130,7 @@ pub fn send(edit state: State, side: Side, now: Time, payload: Payload, named: I
 
   // A sender stops trying once it's told `OK` or `taken`, so the record then has its very frame.
   claim if named is some(number) and (succeeds or fails Refusal.taken) {
-    state.sent_by(side).has_frame(number, now, payload)
+    state.sent_by(side).frame_matches(number, now, payload)
   }
 
   "OK {FrameId { sender: side, number: state.send(side, now, payload, named) }}"

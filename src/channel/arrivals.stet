@@ -73,10 +73,6 @@ pub spec fn Channel.is_page(
 // Returns the first `limit` frames that the other side had received by `time`, in order of arrival.
 // To go on from one of them, pass its number as `after`.
 pub fn Channel.received_by(self, time: Time, after: Int?, limit: Size) -> List<(Int, Frame)> {
-  claim if succeeds {
-    every (number, frame) in result { @frames.row(number) == frame and frame.is_received_by(time) }
-  }
-
   claim if @can_resume(after, time) {
     succeeds and @is_page(result, time, after, limit)
   } else {

@@ -34,8 +34,8 @@ pub fn Channel.send(
   } else {
     succeeds
       and result == @count()
-      and @has_taken(old self, now, payload)
-      and @has_true_frame(result, timeline, sender)
+      and @adds_one_frame(old self, now, payload)
+      and @is_timed_right(result, timeline, sender)
   }
 
   claim if fails { identical(self, old self) }
@@ -95,7 +95,7 @@ pub spec fn Channel.has_time(
 }
 
 // Whether this channel is `before` with one more frame, which has this sending time and payload.
-pub spec fn Channel.has_taken(self, before: Channel, now: Time, payload: Payload) -> Bool {
+pub spec fn Channel.adds_one_frame(self, before: Channel, now: Time, payload: Payload) -> Bool {
   number = before.count() + 1
   @count() == number
     and @frames.row(number)?.sent == now

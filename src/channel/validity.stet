@@ -10,7 +10,7 @@ pub fn Frame.keeps_to(self, timeline: Timeline) -> Bool {
 
 // Whether this frame is saved with the times and the fate that the timeline gives it, for its own
 // side, its own payload's size and its own turn at the transmitter.
-pub spec fn Channel.has_true_frame(self, number: Int, timeline: Timeline, sender: Side) -> Bool {
+pub spec fn Channel.is_timed_right(self, number: Int, timeline: Timeline, sender: Side) -> Bool {
   number >= 1
     and @frames.row(number) is some(frame)
     and @contents.row(number)?.payload.size == frame.size
@@ -66,8 +66,8 @@ pub spec fn Channel.continues(self, before: Channel, time: Time) -> Bool {
   }
 }
 
-// Whether every frame is true, apart from any that were already saved in `before` and weren't.
-pub spec fn Channel.adds_only_true_frames(
+// Whether every frame is timed right, apart from any that `before` already had and that weren't.
+pub spec fn Channel.times_new_frames_right(
   self,
   before: Channel,
   timeline: Timeline,
@@ -75,8 +75,8 @@ pub spec fn Channel.adds_only_true_frames(
 ) -> Bool {
   every number: Int {
     if @frames.row(number) is not none
-        and (before.frames.row(number) is none or before.has_true_frame(number, timeline, sender)) {
-      @has_true_frame(number, timeline, sender)
+        and (before.frames.row(number) is none or before.is_timed_right(number, timeline, sender)) {
+      @is_timed_right(number, timeline, sender)
     }
   }
 }

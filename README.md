@@ -211,7 +211,7 @@ These are proved too:
 
 ## What's checked as it runs
 - That no frame comes twice in a page, and that a station is never given frames for a time beyond the clock. If either were false, the connection would end with no answer.
-- That each frame which `FIND`, `FAULT`, `SENT` or a repeated `SEND` reads is in the record, and so is any payload or timeline that's read with it. If one weren't, the connection would end with no answer.
+- That a page of `FRAMES` or `SENT` has each of the next numbers, that each frame which `FIND`, `FAULT` or a repeated `SEND` reads is in the record, and so is any payload or timeline that's read with it. If one weren't, the connection would end with no answer.
 - Rules 1 and 7, and that the clock never goes back, are checked before each change is saved, as well as proved.
 
 ## What's only tested

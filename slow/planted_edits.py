@@ -64,7 +64,7 @@ EDITS = {
     ],
     "a command asks as the other side": [command("PEEK", "gateway.welcome(side.other(), none)")],
     "a command lists the other side's frames": [
-        command("PEEK", "listing.page(gateway.own_frames(side.other(), none))")
+        command("PEEK", "gateway.own_frames(side.other(), none).reply(entry => entry.line())")
     ],
     "SENT says that the other side's antenna lost a frame": [
         (

@@ -63,8 +63,12 @@ pub fn Channel.sent_after(self, after: Int, limit: Size) -> List<(Int, Frame)> {
     result[i].0 == after + 1 + i and @frames.row(after + 1 + i) == result[i].1
   }
 
-  size = min(limit, max(@frames.size() - after, 0))
-  List.filled_by(size, i => (after + 1 + i, @frame_at(after + 1 + i)))
+  // One walk is several times as fast as looking up each number.
+  rows = @frames.all().after(after).limit(limit).to_list()
+  has_no_gaps = rows.size == min(limit, max(@frames.size() - after, 0))
+    and every i in 0..rows.size { rows[i].0 == after + 1 + i }
+  if not has_no_gaps { panic("frames are numbered with no gaps") }
+  rows
 }
 
 // Whether the frame with this number has this sending time and payload.

@@ -4,7 +4,7 @@
 import server/rules
 import server/saved_state { Database, Store }
 import ./channel { Payload }
-import ./listing { Entry }
+import ./listing { Entry, Page }
 import ./refusal { Refusal }
 import ./seconds { Time }
 import ./side { Side }
@@ -65,7 +65,7 @@ pub fn frame_line(side: Side, number: Int) -> Text uses Store.state {
   view.frame_line(database.state(), side, number)
 }
 
-pub fn own_frames(side: Side, after: Int?) -> List<Entry> uses Store.state {
+pub fn own_frames(side: Side, after: Int?) -> Page<Entry> uses Store.state {
   claim last Database<State>.state returned state and result == view.own_frames(state, side, after)
 
   view.own_frames(database.state(), side, after)

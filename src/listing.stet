@@ -4,7 +4,29 @@ import ./channel { Frame, FrameId }
 import ./link { FrameSize }
 import ./seconds { Time }
 
-pub const page_size = 1_000
+// ## Pages
+
+const page_size = 1_000
+
+pub data Page<T> { items: List<T>, has_more: Bool }
+
+// Returns a list's first page. `first_items` returns as many as it's asked for, or all that there
+// are, so asking for one too many shows whether the list goes on.
+pub fn page<T, E>(first_items: fn(Size) -> List<T> fails E) -> Page<T> {
+  var items = first_items(page_size + 1)
+  has_more = items.size > page_size
+  items.truncate(page_size)
+  Page { items, has_more }
+}
+
+// `mark` goes at the end of the first line.
+pub fn Page.reply(self, line: fn(T) -> Text, mark: Str = "") -> Text {
+  var reply = "OK {@items.size}{if @has_more { " more" } else { "" }}{mark}"
+  for item in @items { reply.add("\n{line(item)}") }
+  reply
+}
+
+// ## Frames
 
 pub table Stage | word: Str {
   queued        | "queued"
@@ -34,16 +56,4 @@ pub fn Entry.line(self) -> Text {
   leaves = seconds.format(@leaves)
   arrives = seconds.format(@arrives)
   "{@id} sent={sent} leaves={leaves} arrives={arrives} bytes={@size} state={@stage.word}"
-}
-
-// A list's first line. `count` is more than a page if the list goes on.
-pub fn heading(count: Size) -> Text {
-  if count > page_size { "OK {page_size} more" } else { "OK {count}" }
-}
-
-// `entries` has one more than a page if the list goes on.
-pub fn page(entries: [Entry]) -> Text {
-  var reply = heading(entries.size)
-  for each in entries.first_items(page_size) { reply.add("\n{each.line()}") }
-  reply
 }

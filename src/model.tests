@@ -4,7 +4,6 @@
 import random
 import ./channel { FrameId }
 import ./fault { Fault }
-import ./listing
 import ./reports
 import ./side { Side }
 import ./state { State }
@@ -304,8 +303,9 @@ test "a side's list of its own frames agrees with the model" (seed: u64) {
     world.send(sender, payload)
     for side in Side.all {
       (frames, after) = (world.sent_by(side), rng.below(10))
-      expect listing.page(view.own_frames(state, side, none)) == world.own_listing(frames)
-      expect listing.page(view.own_frames(state, side, after))
+      expect view.own_frames(state, side, none).reply(entry => entry.line())
+        == world.own_listing(frames)
+      expect view.own_frames(state, side, after).reply(entry => entry.line())
         == world.own_listing(frames.filter(frame => frame.number > after))
     }
   }

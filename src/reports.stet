@@ -2,7 +2,7 @@
 import ./channel { Frame, FrameId }
 import ./fault { Fault, Response }
 import ./link { FrameSize }
-import ./listing { Entry, heading, page_size, Stage }
+import ./listing { Entry, Page, Stage }
 import ./reaction { Timing }
 import ./search
 import ./seconds { Time }
@@ -18,13 +18,13 @@ pub fn status(state: State) -> Text {
 }
 
 pub fn frames(state: State, sender: Side, after: Int?) -> Text {
-  rows = state.sent_by(sender).frames.all().after(after).limit(page_size + 1).to_list()
-  page(sender, rows, state.clock)
+  page = listing.page(limit => state.sent_by(sender).sent_after(after else 0, limit))
+  list_frames(sender, page, state.clock)
 }
 
 pub fn find(state: State, sender: Side, text: [u8], after: Int?) -> Text {
-  rows = search.containing(state.sent_by(sender), text, after else 0, page_size + 1)
-  page(sender, rows, state.clock)
+  page = listing.page(limit => search.containing(state.sent_by(sender), text, after else 0, limit))
+  list_frames(sender, page, state.clock)
 }
 
 pub fn frame(state: State, id: FrameId) -> Text {
@@ -33,7 +33,8 @@ pub fn frame(state: State, id: FrameId) -> Text {
 }
 
 pub fn knowledge(state: State, id: FrameId, after: Int?) -> Text {
-  page(id.sender.other(), state.known_to_sender(id, after, page_size + 1), state.clock)
+  page = listing.page(limit => state.known_to_sender(id, after, limit))
+  list_frames(id.sender.other(), page, state.clock)
 }
 
 pub fn latest_reply(state: State, id: FrameId, due: Time, size: FrameSize) -> Text {
@@ -61,12 +62,12 @@ pub fn windows(
 ) -> Text {
   chances = reaction.chances(state, id, size, due, decide) else return "OK 0"
   rest = chances.windows.filter(window => window.first > (after else -1))
-  var reply = "{heading(rest.size)}{mark(chances.is_provisional(state.clock))}"
-  for window in rest.first_items(page_size) {
-    reply.add("\nfirst={seconds.format(window.first)} last={seconds.format(window.last)}")
-  }
-
-  reply
+  listing
+    .page(limit => copy rest.first_items(limit))
+    .reply(
+      window => "first={seconds.format(window.first)} last={seconds.format(window.last)}",
+      mark(chances.is_provisional(state.clock)),
+    )
 }
 
 pub fn finding(state: State, asked: Fault) -> Text {
@@ -98,9 +99,8 @@ fn mark(is_provisional: Bool) -> Str {
   if is_provisional { " provisional" } else { "" }
 }
 
-// `rows` has one more than a page if the list goes on.
-fn page(sender: Side, rows: [(Int, Frame)], clock: Time) -> Text {
-  listing.page(rows.map(((number, each)) => describe(FrameId { sender, number }, each, clock)))
+fn list_frames(sender: Side, page: Page<(Int, Frame)>, clock: Time) -> Text {
+  page.reply(((number, each)) => describe(FrameId { sender, number }, each, clock).line())
 }
 
 fn describe(id: FrameId, described: Frame, clock: Time) -> Entry {

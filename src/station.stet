@@ -4,7 +4,6 @@ import server/listener
 import server/saved_state { Store }
 import ./gateway
 import ./link
-import ./listing
 import ./refusal { Refusal }
 import ./replies
 import ./seconds { Time }
@@ -114,7 +113,7 @@ fn list_sent(side: Side, line: [u8]) -> Text {
   claim never uses Store except [Store.state]
 
   request = words.split(line)
-  listing.page(gateway.own_frames(side, words.cursor(request[1..], side)))
+  gateway.own_frames(side, words.cursor(request[1..], side)).reply(entry => entry.line())
 }
 
 fn respond(side: Side, line: [u8]) -> Text {

@@ -2,7 +2,7 @@
 // it depends on a frame that hasn't arrived, so add a proof there for any function that's new here,
 // before package.stet lets a station call it.
 import ./channel { Frame, FrameId, Payload }
-import ./listing { Entry, Stage }
+import ./listing { Entry, Page, Stage }
 import ./refusal { Refusal }
 import ./seconds { Time }
 import ./side { Side }
@@ -40,22 +40,25 @@ pub fn frame_line(state: State, side: Side, number: Int) -> Text {
   "FRAME {id} {seconds.format(arrival)} {words.escape(state.sent_by(id.sender).payload(number))}"
 }
 
-// Returns a page of the side's own frames, with one more if the list goes on.
-pub fn own_frames(state: State, side: Side, after: Int?) -> List<Entry> {
+pub fn own_frames(state: State, side: Side, after: Int?) -> Page<Entry> {
   // It has each of the next frames once and in order, and none of the other side's.
   spec own = state.sent_by(side)
   spec skipped = after else 0
-  claim result.size == min(1_001, max(own.count() - skipped, 0))
-  claim every i in 0..result.size {
-    result[i].id.sender == side
-      and result[i].id.number == skipped + 1 + i
+  claim result.items.size == min(1_000, max(own.count() - skipped, 0))
+  claim result.has_more == (own.count() - skipped > 1_000)
+  claim every i in 0..result.items.size {
+    entry = result.items[i]
+    entry.id.sender == side
+      and entry.id.number == skipped + 1 + i
       and own.frames.row(skipped + 1 + i) is some(frame)
-      and tells_of(result[i], frame)
-      and if state.is_valid() { is_right_stage(result[i].stage, state, side, frame) }
+      and tells_of(entry, frame)
+      and if state.is_valid() { is_right_stage(entry.stage, state, side, frame) }
   }
 
-  state.sent_by(side).sent_after(after else 0, listing.page_size + 1).map(((number, frame)) => {
-    listing.entry(FrameId { sender: side, number }, frame, stage_for_sender(state, side, frame))
+  listing.page(limit => {
+    state.sent_by(side).sent_after(after else 0, limit).map(((number, frame)) => {
+      listing.entry(FrameId { sender: side, number }, frame, stage_for_sender(state, side, frame))
+    })
   })
 }
 

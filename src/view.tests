@@ -19,7 +19,7 @@ test "a sender sees the same stages, whether or not the other side's antenna los
     ("1000000000", Stage.unknown),
   ] {
     state.advance(at(time))
-    expect own_frames(state, side, 1).map(entry => entry.stage) == [stage]
+    expect own_frames(state, side, 1).items.map(entry => entry.stage) == [stage]
   }
 }
 
@@ -35,9 +35,9 @@ test "a sender sees a frame as lost from when its own outage touches it, whateve
   own_outages = outages.split(',').map(times => "OUTAGE {side.name} {times}").join("\n")
   var state = two_frames_from(side, "{own_outages}\n{far_outage}")
   state.advance(at(before))
-  expect own_frames(state, side, 1).map(entry => entry.stage) == [stage]
+  expect own_frames(state, side, 1).items.map(entry => entry.stage) == [stage]
   for time in [touched, "2", "102"] {
     state.advance(at(time))
-    expect own_frames(state, side, 1).map(entry => entry.stage) == [Stage.lost_leaving]
+    expect own_frames(state, side, 1).items.map(entry => entry.stage) == [Stage.lost_leaving]
   }
 }

@@ -87,7 +87,7 @@ fn respond(line: [u8]) -> Text {
       sender = words.side(side)
       reports.finding(database.state(), Fault {
         side: sender,
-        after: words.cursor(request[7..], sender) else 0,
+        after: words.cursor(request[7..], sender),
         alarm: words.payload(alarm),
         command: words.payload(command),
         due: words.time(due),

@@ -55,18 +55,20 @@ pub fn Channel.payload(self, number: Int) -> Payload {
   (@contents.get(number) else panic("every frame is saved with its payload")).payload
 }
 
-// Returns the first `limit` frames that have a number above `after`, in order.
-pub fn Channel.sent_after(self, after: Int, limit: Size) -> List<(Int, Frame)> {
-  require after >= 0
-  claim result.size == min(limit, max(@count() - after, 0))
+// Returns the first `limit` frames, in order. Like every list of frames, it goes on from the number
+// `after` if there is one.
+pub fn Channel.sent_after(self, after: Int?, limit: Size) -> List<(Int, Frame)> {
+  require (after else 0) >= 0
+  claim result.size == min(limit, max(@count() - (after else 0), 0))
   claim every i in 0..result.size {
-    result[i].0 == after + 1 + i and @frames.row(after + 1 + i) == result[i].1
+    result[i].0 == (after else 0) + 1 + i and @frames.row(result[i].0) == result[i].1
   }
 
   // One walk is several times as fast as looking up each number.
-  rows = @frames.all().after(after).limit(limit).to_list()
-  has_no_gaps = rows.size == min(limit, max(@frames.size() - after, 0))
-    and every i in 0..rows.size { rows[i].0 == after + 1 + i }
+  skipped = after else 0
+  rows = @frames.all().after(skipped).limit(limit).to_list()
+  has_no_gaps = rows.size == min(limit, max(@frames.size() - skipped, 0))
+    and every i in 0..rows.size { rows[i].0 == skipped + 1 + i }
   if not has_no_gaps { panic("frames are numbered with no gaps") }
   rows
 }

@@ -12,11 +12,11 @@ import ./state { State }
 import ./timeline { Timeline }
 import ./transmission { carries }
 
-// `side` sends the alarms, and only its frames with a number above `after` count. The other side
-// takes `decide` to settle on a reply of `size` bytes.
+// `side` sends the alarms. If there's an `after`, only its frames with a higher number count. The
+// other side takes `decide` to settle on a reply of `size` bytes.
 pub data Fault {
   side: Side,
-  after: Int,
+  after: Int?,
   alarm: Payload,
   command: Payload,
   due: Time,
@@ -57,7 +57,7 @@ pub fn judge(state: State, fault: Fault) -> Finding {
   }
 
   // An earlier fault's alarm is never judged in place of this one's.
-  claim if succeeds and result.heard is some(heard) { heard.alarm.number > fault.after }
+  claim if succeeds and result.heard is some(heard) { heard.alarm.number > (fault.after else 0) }
 
   // Nobody is credited with answering an alarm that hadn't reached them, or with a command that
   // wasn't there by the deadline.

@@ -382,7 +382,7 @@ fn World.response(self, asked: Fault, judged: Sent) -> Text {
 
 fn World.finding(self, asked: Fault) -> Text {
   alarms = @containing(asked.side, asked.alarm.utf8_lossy())
-    .filter(frame => frame.number > asked.after and frame.sent < asked.due)
+    .filter(frame => frame.number > (asked.after else 0) and frame.sent < asked.due)
   var mark = if @clock < asked.due { " provisional" } else { "" }
   missed = alarms.find_where(frame => frame.flight.loss is none)
     else return "OK unheard missed={alarms.size}{mark}"
@@ -402,7 +402,7 @@ fn random_letters(edit rng: random.Rng, most: Int) -> Text {
 fn random_fault(edit rng: random.Rng) -> Fault {
   Fault {
     side: Side.all[rng.below(2)],
-    after: rng.below(2) * rng.below(14),
+    after: [none, some(rng.below(14))][rng.below(2)],
     alarm: copy random_letters(edit rng, 2).bytes,
     command: copy random_letters(edit rng, 2).bytes,
     due: rng.below(horizon),

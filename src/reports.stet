@@ -18,12 +18,12 @@ pub fn status(state: State) -> Text {
 }
 
 pub fn frames(state: State, sender: Side, after: Int?) -> Text {
-  page = listing.page(limit => state.sent_by(sender).sent_after(after else 0, limit))
+  page = listing.page(limit => state.sent_by(sender).sent_after(after, limit))
   list_frames(sender, page, state.clock)
 }
 
 pub fn find(state: State, sender: Side, text: [u8], after: Int?) -> Text {
-  page = listing.page(limit => search.containing(state.sent_by(sender), text, after else 0, limit))
+  page = listing.page(limit => search.containing(state.sent_by(sender), text, after, limit))
   list_frames(sender, page, state.clock)
 }
 

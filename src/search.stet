@@ -2,12 +2,13 @@
 import ./channel { Channel, Frame, Payload }
 import ./seconds { Time }
 
-// Returns the first `limit` frames that contain `text` and have a number above `after`, in order.
-pub fn containing(channel: Channel, text: [u8], after: Int, limit: Size) -> List<(Int, Frame)> {
-  require after >= 0
+// Returns the first `limit` frames that contain `text` and come after the number `after`, in order.
+pub fn containing(channel: Channel, text: [u8], after: Int?, limit: Size) -> List<(Int, Frame)> {
+  require (after else 0) >= 0
+  spec skipped = after else 0
   claim result.size <= limit
   claim every (number, frame) in result {
-    number > after
+    number > skipped
       and channel.frames.row(number) == frame
       and channel.payload_contains(number, text)
   }
@@ -15,13 +16,13 @@ pub fn containing(channel: Channel, text: [u8], after: Int, limit: Size) -> List
   claim every i in 1..result.size { result[i - 1].0 < result[i].0 }
 
   // A frame is only left out if the page has filled up with earlier ones.
-  claim every number in after + 1..=channel.count() {
+  claim every number in skipped + 1..=channel.count() {
     if channel.payload_contains(number, text) and not result.any(row => row.0 == number) {
       result.size == limit and every row in result { row.0 < number }
     }
   }
 
-  var found = List<(Int, Frame)>(), number = after
+  var found = List<(Int, Frame)>(), number = after else 0
   while number < channel.frames.size() and found.size < limit {
     number += 1
     if channel.payload(number).contains(text) { found.push((number, channel.frame_at(number))) }
@@ -34,7 +35,7 @@ pub fn containing(channel: Channel, text: [u8], after: Int, limit: Size) -> List
 
 // A message may be sent many times before it gets through. An attempt is a frame that contains
 // `text`, has a number above `after`, and was sent at `from` or later but before `until`.
-pub data Message { text: Payload, after: Int = 0, from: Int, until: Int }
+pub data Message { text: Payload, after: Int? = none, from: Int, until: Int }
 
 pub data Attempt { number: Int, frame: Frame }
 
@@ -43,7 +44,7 @@ pub data Attempts { first: Attempt?, first_delivered: Attempt?, missed: Size }
 
 pub spec fn is_attempt(channel: Channel, message: Message, number: Int) -> Bool {
   channel.frames.row(number) is some(frame)
-    and number > message.after
+    and number > (message.after else 0)
     and message.from <= frame.sent < message.until
     and channel.payload_contains(number, message.text)
 }
@@ -87,7 +88,7 @@ pub fn attempts(channel: Channel, message: Message) -> Attempts {
       channel.frames.row(it.number) == it.frame and is_attempt(channel, message, it.number)
     }
 
-    if number <= message.after { continue }
+    if message.after is some(last) and number <= last { continue }
 
     frame = channel.frame_at(number)
     if not (message.from <= frame.sent < message.until) { continue }

@@ -56,7 +56,7 @@ pub fn own_frames(state: State, side: Side, after: Int?) -> Page<Entry> {
   }
 
   listing.page(limit => {
-    state.sent_by(side).sent_after(after else 0, limit).map(((number, frame)) => {
+    state.sent_by(side).sent_after(after, limit).map(((number, frame)) => {
       listing.entry(FrameId { sender: side, number }, frame, stage_for_sender(state, side, frame))
     })
   })

@@ -10,7 +10,6 @@ import ./state { database }
 import ./timeline_text
 import ./words
 
-const max_line_size = 1_024
 const max_timeline_lines = 10_000
 
 pub fn serve(edit connection: listener.Connection) {
@@ -18,7 +17,7 @@ pub fn serve(edit connection: listener.Connection) {
   var flushed = Clock.monotonic()
   loop {
     connection.mark_idle()
-    line = connection.read_line(max_line_size)
+    line = connection.read_line(words.max_line_size)
     stays_open = if line.trim() == "LOAD" {
       lines = read_timeline_lines(edit connection)
       replies.send(edit connection, edit flushed, () => load(lines))
@@ -33,7 +32,7 @@ pub fn serve(edit connection: listener.Connection) {
 fn read_timeline_lines(edit connection: listener.Connection) -> List<Text> {
   var lines = List<Text>()
   loop {
-    line = connection.read_line(max_line_size)
+    line = connection.read_line(words.max_line_size)
     if line.trim() == "END" { return lines }
     if lines.size == max_timeline_lines { fail listener.EndReason.too_long }
     lines.push(line.utf8_lossy())
@@ -46,6 +45,9 @@ fn load(lines: [Text]) -> Text {
   "OK"
 }
 
+// The first refusal is the one that's given, so it matters when `words.optional` is called. FRAMES
+// and KNEW read an argument before it, and `FRAMES moon a b` is `bad`. The others call it first, so
+// `FIND moon x a b` is `unknown`, which also closes the connection.
 fn respond(line: [u8]) -> Text {
   request = words.split(line)
   match request[..] {
@@ -57,17 +59,19 @@ fn respond(line: [u8]) -> Text {
     ["STATUS"] => reports.status(database.state())
     ["FRAMES", side, ..] => {
       sender = words.side(side)
-      reports.frames(database.state(), sender, words.cursor(request[2..], sender))
+      last = words.optional(request[2..])
+      reports.frames(database.state(), sender, words.cursor(last, sender))
     }
-    ["FIND", side, text] | ["FIND", side, text, _] => {
+    ["FIND", side, text, ..] => {
+      last = words.optional(request[3..])
       sender = words.side(side)
-      after = words.cursor(request[3..], sender)
-      reports.find(database.state(), sender, words.payload(text), after)
+      reports.find(database.state(), sender, words.payload(text), words.cursor(last, sender))
     }
     ["FRAME", id] => reports.frame(database.state(), words.frame_id(id))
     ["KNEW", frame, ..] => {
       id = words.frame_id(frame)
-      reports.knowledge(database.state(), id, words.cursor(request[2..], id.sender.other()))
+      last = words.optional(request[2..])
+      reports.knowledge(database.state(), id, words.cursor(last, id.sender.other()))
     }
     ["LATEST", id, due, size] => reports.latest_reply(
       database.state(),
@@ -75,19 +79,23 @@ fn respond(line: [u8]) -> Text {
       words.time(due),
       words.frame_size(size),
     )
-    ["WINDOWS", id, due, size, decide] | ["WINDOWS", id, due, size, decide, _] => reports.windows(
-      database.state(),
-      words.frame_id(id),
-      words.time(due),
-      words.frame_size(size),
-      words.time(decide),
-      request.get(5).map(time => words.time(time)),
-    )
-    ["FAULT", side, alarm, command, due, size, decide, ..] if request.size <= 8 => {
+    ["WINDOWS", id, due, size, decide, ..] => {
+      last = words.optional(request[5..])
+      reports.windows(
+        database.state(),
+        words.frame_id(id),
+        words.time(due),
+        words.frame_size(size),
+        words.time(decide),
+        last.map(time => words.time(time)),
+      )
+    }
+    ["FAULT", side, alarm, command, due, size, decide, ..] => {
+      last = words.optional(request[7..])
       sender = words.side(side)
       reports.finding(database.state(), Fault {
         side: sender,
-        after: words.cursor(request[7..], sender),
+        after: words.cursor(last, sender),
         alarm: words.payload(alarm),
         command: words.payload(command),
         due: words.time(due),

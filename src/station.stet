@@ -12,8 +12,7 @@ import ./state { State }
 import ./view
 import ./words
 
-const max_line_size = 64 + 3 * link.max_frame_size  // Every byte of a payload may be escaped.
-const max_question_size = 1_024
+const max_send_size = 64 + 3 * link.max_frame_size  // Every byte of a payload may be escaped.
 
 // `resume` is the rest of the greeting, which may name the last frame that the client has.
 pub fn serve(edit connection: listener.Connection, side: Side, resume: [Str])
@@ -46,7 +45,7 @@ pub fn serve(edit connection: listener.Connection, side: Side, resume: [Str])
   claim before gateway.own_frames(asker, _) { asker == side }
   claim before gateway.send(sender, _, _, _) { sender == side }
 
-  var last_given = words.cursor(resume, side.other()) catch reason {
+  var last_given = words.cursor(words.optional(resume), side.other()) catch reason {
     return connection.send("ERR {reason.name}\n")
   }
 
@@ -70,14 +69,9 @@ pub fn serve(edit connection: listener.Connection, side: Side, resume: [Str])
     news = gateway.watch_clock(clock) catch _ { fail listener.EndReason.aborted }
 
     connection.mark_idle()
-    line = connection.read_line_or(max_line_size, news.key, () => news.is_due()) else continue
-    stays_open = if line.words().first() == "SENT" {
-      if line.size > max_question_size { fail listener.EndReason.too_long }
-      replies.send(edit connection, edit flushed, () => list_sent(side, line))
-    } else {
-      replies.send(edit connection, edit flushed, () => respond(side, line))
-    }
-
+    line = connection.read_line_or(max_send_size, news.key, () => news.is_due()) else continue
+    if asks_for_list(line) and line.size > words.max_line_size { fail listener.EndReason.too_long }
+    stays_open = replies.send(edit connection, edit flushed, () => respond(side, line))
     if not stays_open { return }
   }
 }
@@ -107,16 +101,24 @@ fn give_frames(
   }
 }
 
+// A line that's neither SENT nor SEND is refused by `send_frame`.
+fn respond(side: Side, line: [u8]) -> Text {
+  if asks_for_list(line) { list_sent(side, line) } else { send_frame(side, line) }
+}
+
+fn asks_for_list(line: [u8]) -> Bool { line.words().first() == "SENT" }
+
 // The list is one reply, so none of the relay's own lines can come inside it.
 fn list_sent(side: Side, line: [u8]) -> Text {
   // Asking only reads the record, so it can't change it or use any quota.
   claim never uses Store except [Store.state]
 
   request = words.split(line)
-  gateway.own_frames(side, words.cursor(request[1..], side)).reply(entry => entry.line())
+  after = words.cursor(words.optional(request[1..]), side)
+  gateway.own_frames(side, after).reply(entry => entry.line())
 }
 
-fn respond(side: Side, line: [u8]) -> Text {
+fn send_frame(side: Side, line: [u8]) -> Text {
   arguments = line.strip_prefix("SEND ") else fail Refusal.unknown
   (named, rest) = cut_id(arguments, side)
   (time, escaped) = rest.cut(' ')

@@ -9,8 +9,6 @@ import ./side { Side }
 import ./station
 import ./words
 
-const max_greeting_size = 1_024
-
 pub const options: listener.Options = listener.Options {
   shutdown_timeout: 4s,
   request_read_timeout: 30s,
@@ -44,7 +42,7 @@ pub fn handle_connection(edit connection: listener.Connection, tokens: config.To
   }
 
   connection.mark_idle()
-  line = connection.read_line(max_greeting_size)
+  line = connection.read_line(words.max_line_size)
   greeting = words.split(line) catch _ { return connection.send("ERR unknown\n") }
   ["HELLO", token, ..] = greeting[..] else return connection.send("ERR unknown\n")
   name = match auth_throttle.verify_token_text(connection.socket, token, tokens) {

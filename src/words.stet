@@ -6,6 +6,9 @@ import ./refusal { Refusal }
 import ./seconds { Time }
 import ./side { Side }
 
+// The limit on any line but a SEND.
+pub const max_line_size = 1_024
+
 pub fn split(line: [u8]) -> List<Str> { (line.utf8() else fail Refusal.unknown).words().list() }
 
 pub fn time(word: Str) -> Time { seconds.parse(word) else fail Refusal.bad }
@@ -28,11 +31,14 @@ pub fn frame_number(word: Str, sender: Side) -> Int {
   id.number
 }
 
-// Reads the optional last word of a request, which names the frame from `sender` to go on after.
-pub fn cursor(rest: [Str], sender: Side) -> Int? {
+// Returns a request's optional last word. `rest` is all that follows the words that it has to have.
+pub fn optional(rest: [Str]) -> Str? {
   if rest.size > 1 { fail Refusal.unknown }
-  frame_number(try rest.first(), sender)
+  rest.first()
 }
+
+// Reads the optional id of the frame from `sender` to go on after.
+pub fn cursor(word: Str?, sender: Side) -> Int? { frame_number(try word, sender) }
 
 // Any byte may be written as %XX. A percent sign or a line ending has to be.
 pub fn payload(escaped: [u8]) -> Payload {

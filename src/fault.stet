@@ -1,5 +1,5 @@
 // Judges a fault, from its first alarm to the command that was really sent.
-part fault_rules
+part fault_rules, proofs/fault
 
 import ./channel { Channel, Frame, FrameId, Payload }
 import ./deadline { covers, meets }
@@ -166,25 +166,4 @@ fn response_to(sent: Channel, fault: Fault, known: Int) -> Response? {
 
   command = FrameId { sender: fault.side.other(), number }
   Response { outcome, command, took: frame.sent - known }
-}
-
-// Rule 10 of NOTES.md, for FAULT.
-pub proof fn final_finding_stands(before: State, after: State, fault: Fault) {
-  require before.is_valid(), after.is_valid(), after.continues(before)
-  claim if judge(before, fault) returns finding
-      and not finding.is_provisional
-      and judge(after, fault) returns later {
-    later == finding
-  }
-
-  if judge(before, fault) returns finding and not finding.is_provisional {
-    (side, replier) = (fault.side, fault.side.other())
-    search.attempts_stand(before.sent_by(side), after.sent_by(side), before.clock, fault.alarms())
-    if finding.heard is some(heard) {
-      prove after.loaded() == before.loaded()
-      reaction.final_chances_stand(before, after, heard.alarm, fault.size, fault.due, fault.decide)
-      commands = fault.commands(heard.known)
-      search.attempts_stand(before.sent_by(replier), after.sent_by(replier), before.clock, commands)
-    }
-  }
 }

@@ -5,7 +5,7 @@ import ./channel { Channel, Frame, FrameId, Payload }
 import ./deadline { covers, meets }
 import ./link { FrameSize }
 import ./reaction { can_leave, Chances }
-import ./search { Attempt, count_before, gets_through, is_attempt, Message }
+import ./search { Attempt, count_before, Filter, gets_through, is_attempt }
 import ./seconds { Time }
 import ./side { Side }
 import ./state { State }
@@ -69,8 +69,8 @@ pub fn judge(state: State, fault: Fault) -> Finding {
         == (commands.received(response.command.number, fault.due) is not none)
   }
 
-  message = Message { text: fault.alarm, after: fault.after, from: 0, until: fault.due }
-  alarms = search.attempts(state.sent_by(fault.side), message)
+  filter = Filter { text: fault.alarm, after: fault.after, from: 0, until: fault.due }
+  alarms = search.attempts(state.sent_by(fault.side), filter)
   is_open = state.clock < fault.due
   heard = alarms.first_delivered
     else return Finding { missed: alarms.missed, heard: none, is_provisional: is_open }
@@ -154,7 +154,7 @@ fn weigh(
 fn response_to(sent: Channel, fault: Fault, known: Int) -> Response? {
   claim if sent.is_in_order() { is_right_response(result, sent, fault, known) }
 
-  commands = search.attempts(sent, Message { text: fault.command, from: known, until: fault.due })
+  commands = search.attempts(sent, Filter { text: fault.command, from: known, until: fault.due })
   Attempt { number, frame } = try (commands.first_delivered else commands.first)
   outcome: Outcome = if frame.passage.fate is not :delivered {
     :lost

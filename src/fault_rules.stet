@@ -1,12 +1,12 @@
 // What a finding has to say, going only by the record. Only claims use these.
 part of fault
 
-spec fn Fault.alarms(self) -> Message {
-  Message { text: @alarm, after: @after, from: 0, until: @due }
+spec fn Fault.alarms(self) -> Filter {
+  Filter { text: @alarm, after: @after, from: 0, until: @due }
 }
 
-spec fn Fault.commands(self, known: Int) -> Message {
-  Message { text: @command, from: known, until: @due }
+spec fn Fault.commands(self, known: Int) -> Filter {
+  Filter { text: @command, from: known, until: @due }
 }
 
 spec fn is_right(finding: Finding, state: State, fault: Fault) -> Bool {
@@ -25,14 +25,14 @@ spec fn is_right(finding: Finding, state: State, fault: Fault) -> Bool {
     and is_right_response(heard.response, state.sent_by(fault.side.other()), fault, heard.known)
 }
 
-spec fn is_first(sent: Channel, message: Message, number: Int) -> Bool {
-  is_attempt(sent, message, number)
-    and every earlier in 1..number { not is_attempt(sent, message, earlier) }
+spec fn is_first(sent: Channel, filter: Filter, number: Int) -> Bool {
+  is_attempt(sent, filter, number)
+    and every earlier in 1..number { not is_attempt(sent, filter, earlier) }
 }
 
-spec fn is_first_through(sent: Channel, message: Message, number: Int) -> Bool {
-  gets_through(sent, message, number)
-    and every earlier in 1..number { not gets_through(sent, message, earlier) }
+spec fn is_first_through(sent: Channel, filter: Filter, number: Int) -> Bool {
+  gets_through(sent, filter, number)
+    and every earlier in 1..number { not gets_through(sent, filter, earlier) }
 }
 
 spec fn is_right_verdict(verdict: Verdict, state: State, fault: Fault, known: Int) -> Bool {

@@ -35,66 +35,67 @@ pub fn containing(channel: Channel, text: [u8], after: Int?, limit: Size) -> Lis
 
 // ## Attempts
 
-// A message may be sent many times before it gets through. An attempt is a frame that contains
-// `text`, has a number above `after`, and was sent at `from` or later but before `until`.
-pub data Message { text: Payload, after: Int? = none, from: Int, until: Int }
+// A message may be sent many times before it gets through, and a filter picks out those attempts.
+// Each contains `text`, was sent at `from` or later but before `until`, and has a number above
+// `after` if there is one.
+pub data Filter { text: Payload, after: Int? = none, from: Int, until: Int }
 
 pub data Attempt { number: Int, frame: Frame }
 
 // `missed` counts the attempts before the first that isn't lost, or all of them if they all are.
 pub data Attempts { first: Attempt?, first_delivered: Attempt?, missed: Size }
 
-pub spec fn is_attempt(channel: Channel, message: Message, number: Int) -> Bool {
+pub spec fn is_attempt(channel: Channel, filter: Filter, number: Int) -> Bool {
   channel.frames.row(number) is some(frame)
-    and number > (message.after else 0)
-    and message.from <= frame.sent < message.until
-    and channel.payload_contains(number, message.text)
+    and number > (filter.after else 0)
+    and filter.from <= frame.sent < filter.until
+    and channel.payload_contains(number, filter.text)
 }
 
-pub spec fn gets_through(channel: Channel, message: Message, number: Int) -> Bool {
-  is_attempt(channel, message, number) and channel.frames.row(number)?.passage.fate == :delivered
+pub spec fn gets_through(channel: Channel, filter: Filter, number: Int) -> Bool {
+  is_attempt(channel, filter, number) and channel.frames.row(number)?.passage.fate == :delivered
 }
 
-pub spec fn count_before(channel: Channel, message: Message, end: Int) -> Int {
-  range_list(1, end).count(number => is_attempt(channel, message, number))
+pub spec fn count_before(channel: Channel, filter: Filter, end: Int) -> Int {
+  range_list(1, end).count(number => is_attempt(channel, filter, number))
 }
 
 // Whether these are the attempts that the record has.
-pub spec fn Attempts.are_right(self, channel: Channel, message: Message) -> Bool {
+pub spec fn Attempts.are_right(self, channel: Channel, filter: Filter) -> Bool {
   end = channel.count() + 1
   (if @first is some(it) {
-    channel.frames.row(it.number) == it.frame and is_attempt(channel, message, it.number)
+    channel.frames.row(it.number) == it.frame and is_attempt(channel, filter, it.number)
   })
     and (if @first_delivered is some(it) {
-      channel.frames.row(it.number) == it.frame and gets_through(channel, message, it.number)
+      channel.frames.row(it.number) == it.frame and gets_through(channel, filter, it.number)
     })
-    and (every number in 1..(@first?.number else end) { not is_attempt(channel, message, number) })
+    and (every number in 1..(@first?.number else end) { not is_attempt(channel, filter, number) })
     and (every number in 1..(@first_delivered?.number else end) {
-      not gets_through(channel, message, number)
+      not gets_through(channel, filter, number)
     })
-    and @missed == count_before(channel, message, @first_delivered?.number else end)
+    and @missed == count_before(channel, filter, @first_delivered?.number else end)
 }
 
-pub fn attempts(channel: Channel, message: Message) -> Attempts {
-  claim result.are_right(channel, message)
+pub fn attempts(channel: Channel, filter: Filter) -> Attempts {
+  claim result.are_right(channel, filter)
 
   var first: Attempt? = none, missed: Size = 0
   for number in 1..channel.frames.size() + 1 {
-    invariant missed == count_before(channel, message, number)
-    invariant every earlier in 1..number { not gets_through(channel, message, earlier) }
+    invariant missed == count_before(channel, filter, number)
+    invariant every earlier in 1..number { not gets_through(channel, filter, earlier) }
     invariant every earlier in 1..(first?.number else number) {
-      not is_attempt(channel, message, earlier)
+      not is_attempt(channel, filter, earlier)
     }
 
     invariant if first is some(it) {
-      channel.frames.row(it.number) == it.frame and is_attempt(channel, message, it.number)
+      channel.frames.row(it.number) == it.frame and is_attempt(channel, filter, it.number)
     }
 
-    if message.after is some(last) and number <= last { continue }
+    if filter.after is some(last) and number <= last { continue }
 
     frame = channel.frame_at(number)
-    if not (message.from <= frame.sent < message.until) { continue }
-    if not channel.payload(number).contains(message.text) { continue }
+    if not (filter.from <= frame.sent < filter.until) { continue }
+    if not channel.payload(number).contains(filter.text) { continue }
 
     attempt = Attempt { number, frame }
     if first is none { first = attempt }

@@ -8,7 +8,7 @@ fn attempts_at(text: Str, from: Str, until: Str) -> (Int?, Int?, Int) {
     _ = channel.send(timeline, :ground, at("{10 * i}"), copy payload.bytes)
   }
 
-  found = attempts(channel, Message { text: copy text.bytes, from: at(from), until: at(until) })
+  found = attempts(channel, Filter { text: copy text.bytes, from: at(from), until: at(until) })
   (found.first?.number, found.first_delivered?.number, found.missed)
 }
 

@@ -87,7 +87,7 @@ pub fn judge(state: State, fault: Fault) -> Finding {
   // There's a window just when the last chance isn't before `earliest`.
   prove if chances.windows.first() is some(window) { covers(chances.windows, window.first) }
   prove if state.is_valid() {
-    (chances.windows.size > 0) == (latest is some(moment) and moment >= chances.earliest)
+    (chances.windows.size > 0) == (latest is some(moment) and moment >= chances.readiness.earliest)
   }
 
   without_wait = arrival_without_wait(state.timeline(), fault.side, first.frame)
@@ -96,7 +96,7 @@ pub fn judge(state: State, fault: Fault) -> Finding {
   Finding {
     missed: alarms.missed,
     heard: Heard { alarm, known, verdict, response },
-    is_provisional: is_open or chances.is_provisional(state.clock),
+    is_provisional: is_open or chances.readiness.is_provisional,
   }
 }
 
@@ -131,7 +131,7 @@ fn weigh(
   known: Int,
 ) -> Verdict {
   latest = last_chance else return :unreachable
-  earliest = chances.earliest
+  earliest = chances.readiness.earliest
   if not chances.windows.is_empty() {
     usable = chances.windows.sum(window => window.last - window.first)
     return :in_time(InTime { earliest, latest, usable })
@@ -141,7 +141,7 @@ fn weigh(
     if without_wait is some(arrival) and arrival <= latest { :alarm_queue } else { :link }
   } else if latest < known {
     :lost_alarms
-  } else if latest < chances.ready {
+  } else if latest < chances.readiness.ready {
     :deciding
   } else {
     :queue

@@ -3,7 +3,7 @@ import ./channel { Frame, FrameId }
 import ./fault { Fault, Response }
 import ./link { FrameSize }
 import ./listing { Entry, Page, Stage }
-import ./reaction { Timing }
+import ./reaction { Judgment }
 import ./search
 import ./seconds { Time }
 import ./side { Side }
@@ -38,17 +38,16 @@ pub fn knowledge(state: State, id: FrameId, after: Int?) -> Text {
 }
 
 pub fn latest_reply(state: State, id: FrameId, due: Time, size: FrameSize) -> Text {
-  match reaction.judge_reply(state, id, size, due) {
-    :in_time(timing) => "OK in-time {details(timing, "margin", timing.latest - timing.known)}"
-    :too_late(timing) => "OK too-late {details(timing, "short", timing.earliest - timing.latest)}"
-    :unreachable => "OK unreachable"
-    :lost => "OK lost"
+  Judgment { readiness, verdict } =
+    reaction.judge(state, id, size, due, decide: 0) else return "OK lost"
+  (word, latest, gap) = match verdict {
+    :in_time(at) => ("in-time", at, "margin={seconds.format(at - readiness.known)}")
+    :too_late(at) => ("too-late", at, "short={seconds.format(readiness.earliest - at)}")
+    :unreachable => return "OK unreachable"
   }
-}
 
-fn details(timing: Timing, gap_name: Str, gap: Int) -> Text {
-  times = "known={seconds.format(timing.known)} {bounds(timing.earliest, timing.latest)}"
-  "{times} {gap_name}={seconds.format(gap)}{mark(timing.is_provisional)}"
+  times = "known={seconds.format(readiness.known)} {bounds(readiness.earliest, latest)}"
+  "OK {word} {times} {gap}{mark(readiness.is_provisional)}"
 }
 
 // Lists the windows that begin after `after`.
@@ -66,7 +65,7 @@ pub fn windows(
     .page(limit => copy rest.first_items(limit))
     .reply(
       window => "first={seconds.format(window.first)} last={seconds.format(window.last)}",
-      mark(chances.is_provisional(state.clock)),
+      mark(chances.readiness.is_provisional),
     )
 }
 

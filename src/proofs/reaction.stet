@@ -3,35 +3,28 @@ part of reaction
 
 // ## Final answers
 
-// Rule 10 of NOTES.md. Every change continues the record, so none alters a verdict that's final.
-pub proof fn final_verdict_stands(
+// Rule 10 of NOTES.md. Every change continues the record, so none alters a judgment that's final.
+pub proof fn final_judgment_stands(
   before: State,
   after: State,
   id: FrameId,
   size: FrameSize,
   due: Time,
+  decide: Time,
 ) {
   require before.is_valid(), after.is_valid(), after.continues(before)
-  claim if judge_reply(before, id, size, due) returns verdict and is_final(verdict) {
-    judge_reply(after, id, size, due) == verdict
+  claim if judge(before, id, size, due, decide) returns judgment
+      and judgment?.readiness.is_provisional != true {
+    judge(after, id, size, due, decide) == judgment
   }
 
-  if before.sent_by(id.sender).frames.row(id.number) is some(frame) {
-    prove after.sent_by(id.sender).frames.row(id.number) == frame
-    prove after.loaded() == before.loaded()
-    known = frame.passage.arriving.last
-    replier = id.sender.other()
-    if known <= before.clock {
-      after.sent_by(replier).stays_as_busy(before.sent_by(replier), before.clock, known)
-    }
+  // LATEST gives no times with `unreachable`, so that's final even before the frame has arrived.
+  claim if judge(before, id, size, due, decide) returns some(judgment)
+      and judgment.verdict is :unreachable {
+    judge(after, id, size, due, decide)?.verdict == :unreachable
   }
-}
 
-spec fn is_final(verdict: Verdict) -> Bool {
-  match verdict {
-    :in_time(timing) | :too_late(timing) => not timing.is_provisional
-    :unreachable | :lost => true
-  }
+  past_stands(before, after, id, decide)
 }
 
 // Rule 10 of NOTES.md, for WINDOWS.
@@ -45,15 +38,29 @@ pub proof fn final_chances_stand(
 ) {
   require before.is_valid(), after.is_valid(), after.continues(before)
   claim if chances(before, id, size, due, decide) returns found
-      and (found is none or found?.is_provisional(before.clock) == false) {
-    chances(after, id, size, due, decide) == found and found?.is_provisional(after.clock) != true
+      and found?.readiness.is_provisional != true {
+    chances(after, id, size, due, decide) == found
+  }
+
+  past_stands(before, after, id, decide)
+}
+
+// The frame and the timeline stay as they were. So does the replier's queue, once it's ready.
+proof fn past_stands(before: State, after: State, id: FrameId, decide: Time) {
+  require before.is_valid(), after.is_valid(), after.continues(before)
+
+  spec replier = id.sender.other()
+  claim if before.sent_by(id.sender).frames.row(id.number) is some(frame) {
+    ready = frame.passage.arriving.last + decide
+    after.sent_by(id.sender).frames.row(id.number) == frame
+      and after.loaded() == before.loaded()
+      and if ready <= before.clock {
+        after.sent_by(replier).busy_until(ready) == before.sent_by(replier).busy_until(ready)
+      }
   }
 
   if before.sent_by(id.sender).frames.row(id.number) is some(frame) {
-    prove after.sent_by(id.sender).frames.row(id.number) == frame
-    prove after.loaded() == before.loaded()
     ready = frame.passage.arriving.last + decide
-    replier = id.sender.other()
     if ready <= before.clock {
       after.sent_by(replier).stays_as_busy(before.sent_by(replier), before.clock, ready)
     }
@@ -72,17 +79,19 @@ pub fn reply_at_latest_is_in_time(
 ) -> ProofOnly<Bool> fails nothing {
   claim if (old state).is_valid() { result }
 
-  verdict = judge_reply(state, id, reply.size, due) catch _ { return proof_only(true) }
-  :in_time(timing) = verdict else return proof_only(true)
-  state.advance(timing.latest) catch _ { return proof_only(true) }
+  answer = judge(state, id, reply.size, due, decide: 0) catch _ { return proof_only(true) }
+  judgment = answer else return proof_only(true)
+  :in_time(latest) = judgment.verdict else return proof_only(true)
+  state.advance(latest) catch _ { return proof_only(true) }
 
   // The reply takes the place of anything that was sent once the frame had arrived.
   replier = id.sender.other()
   spec has_sent_since = any sent: Int {
-    state.sent_by(replier).frames.row(sent) is some(frame) and frame.sent >= timing.known
+    state.sent_by(replier).frames.row(sent) is some(frame)
+      and frame.sent >= judgment.readiness.known
   }
 
-  number = state.send(replier, timing.latest, reply) catch refusal {
+  number = state.send(replier, latest, reply) catch refusal {
     return proof_only(has_sent_since or refusal is :full)
   }
 
@@ -104,13 +113,13 @@ pub fn windows_are_the_real_chances(
 
   answer = chances(state, id, reply.size, due, decide) catch _ { return proof_only(true) }
   found = answer else return proof_only(true)
-  if moment < found.earliest { return proof_only(true) }
+  if moment < found.readiness.earliest { return proof_only(true) }
   state.advance(moment) catch _ { return proof_only(true) }
 
   // The reply takes the place of anything that was sent once the replier was ready.
   replier = id.sender.other()
   spec has_sent_since = any sent: Int {
-    state.sent_by(replier).frames.row(sent) is some(frame) and frame.sent >= found.ready
+    state.sent_by(replier).frames.row(sent) is some(frame) and frame.sent >= found.readiness.ready
   }
 
   spec is_chance = covers(found.windows, moment)

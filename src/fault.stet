@@ -2,9 +2,8 @@
 part fault_rules, proofs/fault
 
 import ./channel { Channel, Frame, FrameId, Payload }
-import ./deadline { covers, meets }
 import ./link { FrameSize }
-import ./reaction { can_leave, Chances }
+import ./reaction { is_right_judgment, Judgment, Readiness }
 import ./search { Attempt, count_before, Filter, gets_through, is_attempt }
 import ./seconds { Time }
 import ./side { Side }
@@ -27,16 +26,18 @@ pub data Fault {
 // `missed` counts the alarms that were lost before one got through. If none did, `heard` is none.
 pub data Finding { missed: Size, heard: Heard?, is_provisional: Bool }
 
-// The first alarm that isn't lost, which arrives at `known`.
-pub data Heard { alarm: FrameId, known: Int, verdict: Verdict, response: Response? }
-
-pub type Verdict = in_time(InTime) | too_late(TooLate) | unreachable
-
-pub data InTime { earliest: Int, latest: Time, usable: Int }
-pub data TooLate { earliest: Int, latest: Time, cause: Cause }
+// The first alarm that isn't lost. `usable` is there if its verdict is `in_time`, and `cause` if
+// that's `too_late`.
+pub data Heard {
+  alarm: FrameId,
+  judgment: Judgment,
+  usable: Int?,
+  cause: Cause?,
+  response: Response?,
+}
 
 pub type Cause =
-  | link         // Even the very first alarm would have come too late, had it left at once.
+  | link         // The very first alarm came too late, and no wait of its own explains that.
   | alarm_queue  // It would have come in time, but waited for its own transmitter.
   | lost_alarms  // It would have come in time, but was lost.
   | deciding     // An alarm came in time, but left too little to decide.
@@ -47,13 +48,13 @@ pub data Response { outcome: Outcome, command: FrameId, took: Int }
 
 pub type Outcome = met | late | lost
 
-pub fn judge(state: State, fault: Fault) -> Finding {
-  claim if state.is_valid() { succeeds and is_right(result, state, fault) }
+pub fn examine(state: State, fault: Fault) -> Finding {
+  claim if state.is_valid() { succeeds and is_right_finding(result, state, fault) }
 
   // `usable` adds up the same windows that WINDOWS lists.
-  claim if succeeds and result.heard is some(heard) and heard.verdict is :in_time(it) {
+  claim if succeeds and result.heard is some(heard) and heard.judgment.verdict is :in_time(_) {
     reaction.chances(state, heard.alarm, fault.size, fault.due, fault.decide) returns some(chances)
-      and it.usable == chances.windows.sum(window => window.last - window.first)
+      and heard.usable == chances.windows.sum(window => window.last - window.first)
   }
 
   // An earlier fault's alarm is never judged in place of this one's.
@@ -76,78 +77,66 @@ pub fn judge(state: State, fault: Fault) -> Finding {
     else return Finding { missed: alarms.missed, heard: none, is_provisional: is_open }
 
   alarm = FrameId { sender: fault.side, number: heard.number }
-  chances = reaction.chances(state, alarm, fault.size, fault.due, fault.decide)
+  judgment = reaction.judge(state, alarm, fault.size, fault.due, fault.decide)
     else panic("an alarm that gets through isn't lost")
   first = alarms.first else panic("an alarm that gets through is an alarm")
 
-  replier = fault.side.other()
-  known = heard.frame.passage.arriving.last
-  latest = deadline.latest_departure(state.timeline(), replier, fault.size, fault.due)
-
-  // There's a window just when the last chance isn't before `earliest`.
-  prove if chances.windows.first() is some(window) { covers(chances.windows, window.first) }
-  prove if state.is_valid() {
-    (chances.windows.size > 0) == (latest is some(moment) and moment >= chances.readiness.earliest)
+  (timeline, readiness) = (state.timeline(), judgment.readiness)
+  var usable: Int? = none, cause: Cause? = none
+  match judgment.verdict {
+    :in_time(_) => usable = usable_time(timeline, fault, readiness)
+    :too_late(latest) => cause = cause_of(timeline, fault, first.frame, readiness, latest)
+    :unreachable => {}
   }
 
-  without_wait = arrival_without_wait(state.timeline(), fault.side, first.frame)
-  verdict = weigh(chances, latest, first.frame.passage.arriving.last, without_wait, known)
-  response = response_to(state.sent_by(replier), fault, known)
+  response = response_to(state.sent_by(readiness.replier), fault, readiness.known)
   Finding {
     missed: alarms.missed,
-    heard: Heard { alarm, known, verdict, response },
-    is_provisional: is_open or chances.readiness.is_provisional,
+    heard: Heard { alarm, judgment, usable, cause, response },
+    is_provisional: is_open or readiness.is_provisional,
   }
 }
 
-// Returns when a frame that waited for its transmitter would have arrived, lost or not, had it left
-// at once. One that didn't wait gives none, since an older relay may have given it another time.
-fn arrival_without_wait(timeline: Timeline, sender: Side, frame: Frame) -> Int? {
-  claim every time: Time {
-    (result is some(arrival) and arrival <= time)
-      == (frame.sent < frame.passage.leaving.first
-        and could_arrive_by(timeline, sender, frame, time))
+fn usable_time(timeline: Timeline, fault: Fault, readiness: Readiness) -> Int {
+  readiness.windows(timeline, fault.size, fault.due).sum(window => window.last - window.first)
+}
+
+// `first` is the very first alarm, lost or not.
+fn cause_of(
+  timeline: Timeline,
+  fault: Fault,
+  first: Frame,
+  readiness: Readiness,
+  latest: Time,
+) -> Cause {
+  if latest < first.passage.arriving.last {
+    if waited_too_long(timeline, fault.side, first, latest) { :alarm_queue } else { :link }
+  } else if latest < readiness.known {
+    :lost_alarms
+  } else if latest < readiness.ready {
+    :deciding
+  } else {
+    :queue
   }
+}
 
-  if frame.passage.leaving.first <= frame.sent { return none }
+// Whether a frame waited for its transmitter, and would have arrived by `time`, lost or not, had it
+// left at once.
+fn waited_too_long(timeline: Timeline, sender: Side, frame: Frame, time: Time) -> Bool {
+  claim result
+    == (frame.sent < frame.passage.leaving.first and could_arrive_by(timeline, sender, frame, time))
 
-  passage = try link.cross(timeline, sender, frame.sent, frame.size)
+  // An older relay may have given a frame that didn't wait a later arrival than today's rules do.
+  if frame.passage.leaving.first <= frame.sent { return false }
+
+  passage = link.cross(timeline, sender, frame.sent, frame.size) else return false
   prove every end: Time {
     if end >= passage.leaving.last { timeline.travel.arrival(end) >= passage.arriving.last }
   } by {
     if end >= passage.leaving.last { timeline.travel.nothing_overtakes(passage.leaving.last, end) }
   }
 
-  passage.arriving.last
-}
-
-// `first_arrives` is when the very first alarm arrives, or would have if it weren't lost.
-// `without_wait` is about the same alarm.
-fn weigh(
-  chances: Chances,
-  last_chance: Time?,
-  first_arrives: Int,
-  without_wait: Int?,
-  known: Int,
-) -> Verdict {
-  latest = last_chance else return :unreachable
-  earliest = chances.readiness.earliest
-  if not chances.windows.is_empty() {
-    usable = chances.windows.sum(window => window.last - window.first)
-    return :in_time(InTime { earliest, latest, usable })
-  }
-
-  cause: Cause = if latest < first_arrives {
-    if without_wait is some(arrival) and arrival <= latest { :alarm_queue } else { :link }
-  } else if latest < known {
-    :lost_alarms
-  } else if latest < chances.readiness.ready {
-    :deciding
-  } else {
-    :queue
-  }
-
-  :too_late(TooLate { earliest, latest, cause })
+  passage.arriving.last <= time
 }
 
 // `sent` is the replier's frames. A command that it sent before `known` can't have been a response.

@@ -9,20 +9,22 @@ spec fn Fault.commands(self, known: Int) -> Filter {
   Filter { text: @command, from: known, until: @due }
 }
 
-spec fn is_right(finding: Finding, state: State, fault: Fault) -> Bool {
+spec fn is_right_finding(finding: Finding, state: State, fault: Fault) -> Bool {
   sent = state.sent_by(fault.side)
   heard = finding.heard
     else return (every number: Int { not gets_through(sent, fault.alarms(), number) })
       and finding.missed == count_before(sent, fault.alarms(), sent.count() + 1)
       and finding.is_provisional == (state.clock < fault.due)
 
+  Judgment { readiness, verdict } = heard.judgment
   heard.alarm.sender == fault.side
     and is_first_through(sent, fault.alarms(), heard.alarm.number)
     and finding.missed == count_before(sent, fault.alarms(), heard.alarm.number)
-    and sent.frames.row(heard.alarm.number)?.passage.arriving.last == heard.known
-    and finding.is_provisional == (state.clock < max(fault.due, heard.known + fault.decide))
-    and is_right_verdict(heard.verdict, state, fault, heard.known)
-    and is_right_response(heard.response, state.sent_by(fault.side.other()), fault, heard.known)
+    and is_right_judgment(heard.judgment, state, heard.alarm, fault.size, fault.due, fault.decide)
+    and finding.is_provisional == (state.clock < max(fault.due, readiness.known + fault.decide))
+    and (heard.usable is not none) == (verdict is :in_time(_))
+    and is_right_cause(heard.cause, heard.judgment, state, fault)
+    and is_right_response(heard.response, state.sent_by(fault.side.other()), fault, readiness.known)
 }
 
 spec fn is_first(sent: Channel, filter: Filter, number: Int) -> Bool {
@@ -35,52 +37,23 @@ spec fn is_first_through(sent: Channel, filter: Filter, number: Int) -> Bool {
     and every earlier in 1..number { not gets_through(sent, filter, earlier) }
 }
 
-spec fn is_right_verdict(verdict: Verdict, state: State, fault: Fault, known: Int) -> Bool {
+spec fn is_right_cause(given: Cause?, judgment: Judgment, state: State, fault: Fault) -> Bool {
+  :too_late(latest) = judgment.verdict else return given is none
+  cause = given else return false
   timeline = state.loaded() else return false
-  match verdict {
-    :in_time(it) =>
-      are_bounds(it.earliest, it.latest, state, fault, known) and it.earliest <= it.latest
-    :too_late(it) => are_bounds(it.earliest, it.latest, state, fault, known)
-      and it.latest < it.earliest
-      and is_right_cause(it, timeline, state.sent_by(fault.side), fault, known)
-    :unreachable => every start: Time {
-      not meets(timeline, fault.side.other(), fault.size, start, fault.due)
-    }
-  }
-}
-
-// Whether a reply can leave from just `earliest` on, and `latest` is the last moment that would do.
-spec fn are_bounds(earliest: Int, latest: Time, state: State, fault: Fault, known: Int) -> Bool {
-  timeline = state.loaded() else return false
-  replier = fault.side.other()
-  (every start: Int {
-    can_leave(state, replier, known + fault.decide, start) == (start >= earliest)
-  })
-    and meets(timeline, replier, fault.size, latest, fault.due)
-    and every later: Time {
-      if later > latest { not meets(timeline, replier, fault.size, later, fault.due) }
-    }
-}
-
-spec fn is_right_cause(
-  late: TooLate,
-  timeline: Timeline,
-  sent: Channel,
-  fault: Fault,
-  known: Int,
-) -> Bool {
+  (sent, known) = (state.sent_by(fault.side), judgment.readiness.known)
   ready = known + fault.decide
   every number: Int {
     if is_first(sent, fault.alarms(), number) and sent.frames.row(number) is some(first) {
       arrives = first.passage.arriving.last
       was_held_up = first.sent < first.passage.leaving.first
-        and could_arrive_by(timeline, fault.side, first, late.latest)
-      match late.cause {
-        :link => late.latest < arrives and not was_held_up
-        :alarm_queue => late.latest < arrives and was_held_up
-        :lost_alarms => arrives <= late.latest < known
-        :deciding => max(arrives, known) <= late.latest < ready
-        :queue => max(arrives, ready) <= late.latest
+        and could_arrive_by(timeline, fault.side, first, latest)
+      match cause {
+        :link => latest < arrives and not was_held_up
+        :alarm_queue => latest < arrives and was_held_up
+        :lost_alarms => arrives <= latest < known
+        :deciding => max(arrives, known) <= latest < ready
+        :queue => max(arrives, ready) <= latest
       }
     }
   }

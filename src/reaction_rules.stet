@@ -4,7 +4,7 @@ part of reaction
 
 // Whether a reply could leave at `start`. The replier has to be ready, and what it had sent before
 // then has to have left.
-pub spec fn can_leave(state: State, replier: Side, ready: Int, start: Int) -> Bool {
+spec fn can_leave(state: State, replier: Side, ready: Int, start: Int) -> Bool {
   ready <= start and state.sent_by(replier).is_clear_at(start, ready)
 }
 

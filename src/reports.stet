@@ -3,7 +3,7 @@ import ./channel { Frame, FrameId }
 import ./fault { Fault, Response }
 import ./link { FrameSize }
 import ./listing { Entry, Page, Stage }
-import ./reaction { Judgment }
+import ./reaction { Judgment, Verdict }
 import ./search
 import ./seconds { Time }
 import ./side { Side }
@@ -38,16 +38,15 @@ pub fn knowledge(state: State, id: FrameId, after: Int?) -> Text {
 }
 
 pub fn latest_reply(state: State, id: FrameId, due: Time, size: FrameSize) -> Text {
-  Judgment { readiness, verdict } =
-    reaction.judge(state, id, size, due, decide: 0) else return "OK lost"
-  (word, latest, gap) = match verdict {
-    :in_time(at) => ("in-time", at, "margin={seconds.format(at - readiness.known)}")
-    :too_late(at) => ("too-late", at, "short={seconds.format(readiness.earliest - at)}")
+  judgment = reaction.judge(state, id, size, due, decide: 0) else return "OK lost"
+  Judgment { readiness, verdict } = judgment
+  gap = match verdict {
+    :in_time(latest) => "margin={seconds.format(latest - readiness.known)}"
+    :too_late(latest) => "short={seconds.format(readiness.earliest - latest)}"
     :unreachable => return "OK unreachable"
   }
 
-  times = "known={seconds.format(readiness.known)} {bounds(readiness.earliest, latest)}"
-  "OK {word} {times} {gap}{mark(readiness.is_provisional)}"
+  "OK {word_for(verdict)} {times(judgment)} {gap}{mark(readiness.is_provisional)}"
 }
 
 // Lists the windows that begin after `after`.
@@ -70,19 +69,14 @@ pub fn windows(
 }
 
 pub fn finding(state: State, asked: Fault) -> Text {
-  found = fault.judge(state, asked)
+  found = fault.examine(state, asked)
   ending = mark(found.is_provisional)
   heard = found.heard else return "OK unheard missed={found.missed}{ending}"
-  alarm = "alarm={heard.alarm} missed={found.missed} known={seconds.format(heard.known)}"
-  verdict = match heard.verdict {
-    :in_time(it) =>
-      "in-time {alarm} {bounds(it.earliest, it.latest)} usable={seconds.format(it.usable)}"
-    :too_late(it) =>
-      "too-late {alarm} {bounds(it.earliest, it.latest)} cause={it.cause.name.replace("_", "-")}"
-    :unreachable => "unreachable {alarm}"
-  }
-
-  "OK {verdict} response={describe_response(heard.response)}{ending}"
+  alarm = "alarm={heard.alarm} missed={found.missed}"
+  var reply = "OK {word_for(heard.judgment.verdict)} {alarm} {times(heard.judgment)}"
+  if heard.usable is some(usable) { reply.add(" usable={seconds.format(usable)}") }
+  if heard.cause is some(cause) { reply.add(" cause={cause.name.replace("_", "-")}") }
+  "{reply} response={describe_response(heard.response)}{ending}"
 }
 
 fn describe_response(response: Response?) -> Text {
@@ -90,8 +84,16 @@ fn describe_response(response: Response?) -> Text {
   "{outcome.name} command={command} took={seconds.format(took)}"
 }
 
-fn bounds(earliest: Int, latest: Time) -> Text {
-  "earliest={seconds.format(earliest)} latest={seconds.format(latest)}"
+table word_for(verdict: Verdict) -> Str {
+  :in_time(_)  => "in-time"
+  :too_late(_) => "too-late"
+  :unreachable => "unreachable"
+}
+
+fn times(judgment: Judgment) -> Text {
+  known = "known={seconds.format(judgment.readiness.known)}"
+  :in_time(latest) | :too_late(latest) = judgment.verdict else return known
+  "{known} earliest={seconds.format(judgment.readiness.earliest)} latest={seconds.format(latest)}"
 }
 
 fn mark(is_provisional: Bool) -> Str {

@@ -1,16 +1,11 @@
 // A slow model of the relay, in a world so short that it can try every microsecond. The model is
-// written from the rules' words, and calls none of the relay's code. The test here compares the
-// board's reports with it, and main.tests compares what the running relay sends.
+// written from the rules' words, and calls none of the relay's code. agreement.tests compares the
+// relay's functions with it, and scenes/against_model.tests compares what the running relay sends.
 import random
-import ./channel { FrameId }
 import ./fault { Fault }
-import ./reports
 import ./side { Side }
-import ./state { State }
-import ./timeline_text
-import ./view
 
-const horizon = 120
+pub const horizon = 120
 
 // Each list has a value for every microsecond.
 data Antenna { microbits_per_second: List<Int>, is_out: List<Bool> }
@@ -23,7 +18,7 @@ pub type World {
   antennas: List<Antenna> = [],
   pub entries: List<Text> = [],
   pub clock: Int = 0,
-  log: List<Sent> = [],
+  pub readonly log: List<Sent> = [],
 }
 
 pub fn written(micros: Int) -> Text {
@@ -32,64 +27,7 @@ pub fn written(micros: Int) -> Text {
   if micros == 0 { "0" } else { text }
 }
 
-// Draws from one to eight TRAVEL entries. Travel time often falls as fast as it may, so that frames
-// arrive together.
-fn World.draw_travel(edit self, edit rng: random.Rng) {
-  var from = rng.below(20)
-  @entries.push("TRAVEL 0 {written(from)}")
-  for _ in 0..rng.below(8) {
-    length = 1 + rng.below(30)
-    to = max(from - length, if rng.below(3) == 0 { 0 } else { rng.below(30) })
-    for t in 0..length {
-      @travel.push((from * (length - t) + to * t).ceil_div(length))
-    }
-
-    @entries.push("TRAVEL {written(@travel.size)} {written(to)}")
-    from = to
-  }
-
-  @travel.grow_to(8 * horizon, from)
-}
-
-// It's a whole number of bits each microsecond, or a microbit a second off that. So the last
-// decimal place often decides in which microsecond a frame ends.
-fn random_rate(edit rng: random.Rng) -> Int {
-  (1 + rng.below(12)) * 1_000_000_000_000 + [0, 0, 1, -1][rng.below(4)]
-}
-
-pub fn random_world(edit rng: random.Rng) -> World {
-  var world = World {}
-  world.draw_travel(edit rng)
-  for side in Side.all {
-    var antenna = Antenna { microbits_per_second: [], is_out: List.filled(8 * horizon, false) }
-    var rate = 0
-    steadiness = [2, 30][rng.below(2)]  // Some rates change many times within a frame.
-    for t in 0..8 * horizon {
-      if t == 0 or (t < horizon and rng.below(steadiness) == 0) {
-        rate = random_rate(edit rng)
-        bits_per_second = "{rate / 1_000_000}.{(rate % 1_000_000).zero_pad(6)}"
-        world.entries.push("RATE {side.name} {written(t)} {bits_per_second}")
-      }
-
-      antenna.microbits_per_second.push(rate)
-    }
-
-    for _ in 0..rng.below(4) {
-      (from, length) = (rng.below(horizon), 1 + rng.below(15))
-      world.entries.push("OUTAGE {side.name} {written(from)} {written(from + length)}")
-      for t in from..from + length { antenna.is_out[t] = true }
-    }
-
-    world.antennas.push(antenna)
-  }
-
-  rng.shuffle(edit world.entries)
-  world
-}
-
-pub fn random_payload(edit rng: random.Rng) -> Text {
-  "{100 + rng.below(900)}".first_bytes(1 + rng.below(3))
-}
+// ## Frames
 
 fn World.fly(self, sender: Side, leaves: Int, size: Int) -> Flight {
   (near, far) = (@antennas[Int(sender)], @antennas[1 - Int(sender)])
@@ -158,7 +96,7 @@ fn World.stage(self, flight: Flight) -> Text {
   if @clock < flight.arrives { "in-flight" } else { "received" }
 }
 
-fn World.describe(self, frame: Sent) -> Text {
+pub fn World.describe(self, frame: Sent) -> Text {
   (leaves, arrives) = (written(frame.flight.leaves), written(frame.flight.arrives))
   times = "sent={written(frame.sent)} leaves={leaves} arrives={arrives}"
   "{frame.id()} {times} bytes={frame.payload.size} state={@stage(frame.flight)}"
@@ -192,7 +130,7 @@ pub fn World.status(self) -> Text {
   "OK clock={written(@clock)} {counts} next={next}"
 }
 
-fn World.containing(self, sender: Side, text: Str) -> List<Sent> {
+pub fn World.containing(self, sender: Side, text: Str) -> List<Sent> {
   @sent_by(sender).filter(frame => frame.payload.contains(text))
 }
 
@@ -213,7 +151,7 @@ fn World.earliest(self, asked: Sent, decide: Int) -> Int {
   @free_at(Side.all[1 - Int(asked.sender)], ready, ready)
 }
 
-fn World.latest_reply(self, asked: Sent, due: Int, size: Int) -> Text {
+pub fn World.latest_reply(self, asked: Sent, due: Int, size: Int) -> Text {
   if asked.flight.loss is not none { return "OK lost" }
 
   latest = @chances(asked, due, size).last() else return "OK unreachable"
@@ -237,7 +175,7 @@ fn World.runs(self, asked: Sent, due: Int, size: Int, decide: Int) -> List<(Int,
   List.filled_by(firsts.size, i => (firsts[i], lasts[i]))
 }
 
-fn World.windows(self, asked: Sent, due: Int, size: Int, decide: Int, after: Int?) -> Text {
+pub fn World.windows(self, asked: Sent, due: Int, size: Int, decide: Int, after: Int?) -> Text {
   if asked.flight.loss is not none { return "OK 0" }
 
   var runs = @runs(asked, due, size, decide)
@@ -246,103 +184,6 @@ fn World.windows(self, asked: Sent, due: Int, size: Int, decide: Int, after: Int
   if asked.flight.arrives + decide > @clock { reply.add(" provisional") }
   for (first, last) in runs { reply.add("\nfirst={written(first)} last={written(last)}") }
   reply
-}
-
-test "the reports agree with the model" (seed: u64) {
-  var rng = random.new(seed), state = State.new()
-  var world = random_world(edit rng)
-  state.load(timeline_text.parse(world.entries))
-  for _ in 0..16 {
-    world.clock += rng.below(3) * rng.below(8)
-    (sender, payload) = (Side.all[rng.below(2)], random_payload(edit rng))
-    state.advance(world.clock)
-    _ = state.send(sender, world.clock, copy payload.bytes)
-    world.send(sender, payload)
-    expect reports.status(state) == world.status()
-    expect reports.frames(state, sender, none) == world.listing(world.sent_by(sender))
-  }
-
-  for frame in world.log {
-    id = FrameId { sender: frame.sender, number: frame.number }
-    expect reports.frame(state, id) == "OK {world.describe(frame)} payload={frame.payload}"
-    expect reports.frames(state, frame.sender, frame.number)
-      == world.listing(world.sent_by(frame.sender)[frame.number..])
-
-    text = random_payload(edit rng).last_bytes(1 + rng.below(2))
-    found = world.containing(frame.sender, text)
-    expect reports.find(state, frame.sender, text, none) == world.listing(found)
-    expect reports.find(state, frame.sender, text, frame.number)
-      == world.listing(found.filter(later => later.number > frame.number))
-
-    known = world.received(frame.sender, frame.sent)
-    expect reports.knowledge(state, id, none) == world.listing(known)
-    for at, last in known {
-      expect reports.knowledge(state, id, last.number) == world.listing(known[at + 1..])
-    }
-
-    (due, size) = (rng.below(horizon), 1 + rng.below(3))
-    expect reports.latest_reply(state, id, due, size) == world.latest_reply(frame, due, size)
-
-    decide = rng.below(3) * rng.below(12)
-    for after in [none, some(rng.below(horizon))] {
-      expect reports.windows(state, id, due, size, decide, after)
-        == world.windows(frame, due, size, decide, after)
-    }
-  }
-}
-
-test "a side's list of its own frames agrees with the model" (seed: u64) {
-  var rng = random.new(seed), state = State.new()
-  var world = random_world(edit rng)
-  state.load(timeline_text.parse(world.entries))
-  for _ in 0..16 {
-    world.clock += rng.below(3) * rng.below(8)
-    (sender, payload) = (Side.all[rng.below(2)], random_payload(edit rng))
-    state.advance(world.clock)
-    _ = state.send(sender, world.clock, copy payload.bytes)
-    world.send(sender, payload)
-    for side in Side.all {
-      (frames, after) = (world.sent_by(side), rng.below(10))
-      expect view.own_frames(state, side, none).reply(entry => entry.line())
-        == world.own_listing(frames)
-      expect view.own_frames(state, side, after).reply(entry => entry.line())
-        == world.own_listing(frames.filter(frame => frame.number > after))
-    }
-  }
-}
-
-test "once LATEST has answered without `provisional`, its answer never changes" (seed: u64) {
-  var rng = random.new(seed), state = State.new()
-  state.load(timeline_text.parse(random_world(edit rng).entries))
-  var asked = List<(FrameId, Int, Text)>()
-  for _ in 0..16 {
-    state.advance(state.clock + rng.below(3) * rng.below(8))
-    sender = Side.all[rng.below(2)]
-    number = state.send(sender, state.clock, copy random_payload(edit rng).bytes)
-    asked.push((FrameId { sender, number }, rng.below(horizon), "provisional"))
-    for edit request in asked {
-      reply = reports.latest_reply(state, request.0, request.1, 1)
-      expect request.2.ends_with("provisional") or reply == request.2
-      request.2 = reply
-    }
-  }
-}
-
-test "once WINDOWS has answered without `provisional`, its answer never changes" (seed: u64) {
-  var rng = random.new(seed), state = State.new()
-  state.load(timeline_text.parse(random_world(edit rng).entries))
-  var asked = List<(FrameId, Int, Text)>()
-  for _ in 0..16 {
-    state.advance(state.clock + rng.below(3) * rng.below(8))
-    sender = Side.all[rng.below(2)]
-    number = state.send(sender, state.clock, copy random_payload(edit rng).bytes)
-    asked.push((FrameId { sender, number }, rng.below(20), "provisional"))
-    for edit request in asked {
-      reply = reports.windows(state, request.0, horizon, 1, request.1, none)
-      expect request.2.contains("provisional") or reply == request.2
-      request.2 = reply
-    }
-  }
 }
 
 // ## Faults
@@ -380,7 +221,7 @@ fn World.response(self, asked: Fault, judged: Sent) -> Text {
   "{outcome} command={command.id()} took={written(command.sent - judged.flight.arrives)}"
 }
 
-fn World.finding(self, asked: Fault) -> Text {
+pub fn World.finding(self, asked: Fault) -> Text {
   alarms = @containing(asked.side, asked.alarm.utf8_lossy())
     .filter(frame => frame.number > (asked.after else 0) and frame.sent < asked.due)
   var mark = if @clock < asked.due { " provisional" } else { "" }
@@ -394,12 +235,73 @@ fn World.finding(self, asked: Fault) -> Text {
   "OK {verdict} {alarm}{details} response={@response(asked, judged)}{mark}"
 }
 
+// ## Random worlds
+
+// Draws from one to eight TRAVEL entries. Travel time often falls as fast as it may, so that frames
+// arrive together.
+fn World.draw_travel(edit self, edit rng: random.Rng) {
+  var from = rng.below(20)
+  @entries.push("TRAVEL 0 {written(from)}")
+  for _ in 0..rng.below(8) {
+    length = 1 + rng.below(30)
+    to = max(from - length, if rng.below(3) == 0 { 0 } else { rng.below(30) })
+    for t in 0..length {
+      @travel.push((from * (length - t) + to * t).ceil_div(length))
+    }
+
+    @entries.push("TRAVEL {written(@travel.size)} {written(to)}")
+    from = to
+  }
+
+  @travel.grow_to(8 * horizon, from)
+}
+
+// It's a whole number of bits each microsecond, or a microbit a second off that. So the last
+// decimal place often decides in which microsecond a frame ends.
+fn random_rate(edit rng: random.Rng) -> Int {
+  (1 + rng.below(12)) * 1_000_000_000_000 + [0, 0, 1, -1][rng.below(4)]
+}
+
+pub fn random_world(edit rng: random.Rng) -> World {
+  var world = World {}
+  world.draw_travel(edit rng)
+  for side in Side.all {
+    var antenna = Antenna { microbits_per_second: [], is_out: List.filled(8 * horizon, false) }
+    var rate = 0
+    steadiness = [2, 30][rng.below(2)]  // Some rates change many times within a frame.
+    for t in 0..8 * horizon {
+      if t == 0 or (t < horizon and rng.below(steadiness) == 0) {
+        rate = random_rate(edit rng)
+        bits_per_second = "{rate / 1_000_000}.{(rate % 1_000_000).zero_pad(6)}"
+        world.entries.push("RATE {side.name} {written(t)} {bits_per_second}")
+      }
+
+      antenna.microbits_per_second.push(rate)
+    }
+
+    for _ in 0..rng.below(4) {
+      (from, length) = (rng.below(horizon), 1 + rng.below(15))
+      world.entries.push("OUTAGE {side.name} {written(from)} {written(from + length)}")
+      for t in from..from + length { antenna.is_out[t] = true }
+    }
+
+    world.antennas.push(antenna)
+  }
+
+  rng.shuffle(edit world.entries)
+  world
+}
+
+pub fn random_payload(edit rng: random.Rng) -> Text {
+  "{100 + rng.below(900)}".first_bytes(1 + rng.below(3))
+}
+
 // Payloads and texts have only two letters, so that most frames match.
-fn random_letters(edit rng: random.Rng, most: Int) -> Text {
+pub fn random_letters(edit rng: random.Rng, most: Int) -> Text {
   List.filled_by(1 + rng.below(most), _ => ["a", "b"][rng.below(2)]).join("")
 }
 
-fn random_fault(edit rng: random.Rng) -> Fault {
+pub fn random_fault(edit rng: random.Rng) -> Fault {
   Fault {
     side: Side.all[rng.below(2)],
     after: [none, some(rng.below(14))][rng.below(2)],
@@ -408,47 +310,5 @@ fn random_fault(edit rng: random.Rng) -> Fault {
     due: rng.below(horizon),
     size: 1 + rng.below(3),
     decide: rng.below(3) * rng.below(12),
-  }
-}
-
-test "FAULT agrees with the model as the record grows, and a final answer never changes" (
-  seed: u64,
-) {
-  var rng = random.new(seed), state = State.new()
-  var world = random_world(edit rng)
-  state.load(timeline_text.parse(world.entries))
-  var asked: List<(Fault, Text)> = List.filled_by(8, _ => (random_fault(edit rng), "provisional"))
-  for _ in 0..24 {
-    world.clock += rng.below(3) * rng.below(8)
-    (sender, payload) = (Side.all[rng.below(2)], random_letters(edit rng, 3))
-    state.advance(world.clock)
-    _ = state.send(sender, world.clock, copy payload.bytes)
-    world.send(sender, payload)
-    for edit request in asked {
-      reply = reports.finding(state, request.0)
-      expect reply == world.finding(request.0)
-      expect request.1.ends_with("provisional") or reply == request.1
-      request.1 = reply
-    }
-  }
-}
-
-// The test above seldom has a first alarm that waits for the transmitter. Here most frames do.
-test "FAULT agrees with the model about a backlog, whatever the deadline" (seed: u64) {
-  var rng = random.new(seed), state = State.new()
-  var world = random_world(edit rng)
-  state.load(timeline_text.parse(world.entries))
-  fault = Fault { ..random_fault(edit rng), after: rng.below(4) }
-  for _ in 0..8 {
-    world.clock += rng.below(2) * rng.below(6)
-    payload = random_letters(edit rng, 3)
-    state.advance(world.clock)
-    _ = state.send(fault.side, world.clock, copy payload.bytes)
-    world.send(fault.side, payload)
-  }
-
-  for due in 0..horizon {
-    asked = Fault { ..fault, due }
-    expect reports.finding(state, asked) == world.finding(asked)
   }
 }

@@ -1,4 +1,4 @@
-// Two channels that bring the same frames give the same page, since only one list fits `is_page`.
+// Two channels with the same arrivals give the same page, since only one list fits `is_page`.
 part of privacy
 
 proof fn pages_agree(
@@ -9,14 +9,14 @@ proof fn pages_agree(
   after: Int?,
   limit: Size,
 ) {
-  claim if bring_the_same(one, other, clock)
+  claim if same_arrivals(one, other, clock)
       and time <= clock
       and one.received_by(time, after, limit) returns page
       and other.received_by(time, after, limit) returns other_page {
     page.map(row => row.0) == other_page.map(row => row.0)
   }
 
-  if bring_the_same(one, other, clock)
+  if same_arrivals(one, other, clock)
       and time <= clock
       and one.received_by(time, after, limit) returns page
       and other.received_by(time, after, limit) returns other_page {
@@ -35,7 +35,7 @@ proof fn starts_agree(
   other_page: [(Int, Frame)],
   end: Int,
 ) {
-  require bring_the_same(one, other, time), one.can_resume(after, time), 0 <= end <= page.size
+  require same_arrivals(one, other, time), one.can_resume(after, time), 0 <= end <= page.size
   require one.is_page(page, time, after, limit), other.is_page(other_page, time, after, limit)
   claim end <= other_page.size and every i in 0..end { page[i].0 == other_page[i].0 }
 
@@ -57,7 +57,7 @@ proof fn next_is_no_later(
   other_page: [(Int, Frame)],
   at: Int,
 ) {
-  require bring_the_same(one, other, time), one.can_resume(after, time), 0 <= at < page.size
+  require same_arrivals(one, other, time), one.can_resume(after, time), 0 <= at < page.size
   require one.is_page(page, time, after, limit), other.is_page(other_page, time, after, limit)
   require at <= other_page.size, every i in 0..at { page[i].0 == other_page[i].0 }
   claim at < other_page.size

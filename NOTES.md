@@ -31,7 +31,6 @@
 ### The board's questions
 - The board sees a frame's fate and arrival time as soon as it's sent, so a response that's still in flight is already `met`, `late` or `lost`. A frame that would arrive after 1000000000 seconds stays in flight, since the clock can't get there.
 - A reply goes from the frame's receiver to its sender, and its last bit has to arrive by the deadline. Time to act on it isn't counted, and `LATEST` counts no time to decide either.
-- `LATEST`, `WINDOWS` and `FAULT` ignore quotas, and may find a chance for a side that could send nothing more.
 - `FAULT`'s id only picks the alarms. Earlier frames still hold them up, and any command sent once the judged alarm has arrived is a response, even if it was meant for an earlier fault.
 - `alarm-queue` doesn't say that a reply would have been in time without the wait. The alarm might still have been lost, or left too little time to decide.
 - With no timeline there are no frames, so `FIND` lists none and `FAULT` says `unheard`.
@@ -44,8 +43,7 @@
 - In a text, any bytes that aren't UTF-8 have to be escaped.
 
 ### Clients
-- Each reply to the board comes within 10 seconds of its request, or of the reply before it if that's later. That's on the largest record and timeline, whatever the arguments and however many requests are waiting. Connections take turns, a slow request at a time. So if dozens of the board's are busy at once, the reply before may be one on another of them.
-- In a burst, a reply to the board or a station may be held back for a tenth of a second, and then for one more request. If that one saves a change, it takes as long as the disk does.
+- In a burst, a reply to the board or a station may be held back for a tenth of a second, and then for one more request.
 - Several clients may sign in with the same role. Those of one side share its transmitter, its quota and its ids, and each is given every frame.
 
 ### Older folders

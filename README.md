@@ -1,15 +1,37 @@
 # Deep Space Link Reenactment
-A relay that joins a spacecraft simulator to a control console under a past incident's signal delays and blackouts. A review board loads the timeline and advances the clock. For any frame, it can then ask what the sender had already received, and how late a reply could have left to meet a deadline. It can also have a whole fault judged, from its first alarm to the command that was really sent.
+After a spacecraft has failed, a review board may want to know whether its controllers could have reacted in time. That depends on what they could have known, since a signal can take many minutes to cross, and an antenna may have been out.
 
-## Running it
+This relay lets the board play the incident again. The board loads a timeline of signal travel times, data rates and antenna outages. A control console and a spacecraft simulator then connect, and send each other messages, which are called frames. The relay delays or loses each frame as the real link would have, on a clock that only the board moves.
+
+For any frame, the board can ask what its sender had already received, and how late a reply could have left to meet a deadline. It can also have a whole fault judged, from its first alarm to the command that was really sent.
+
+Start with "Running a review". Board members will also want "What you can rely on", and whoever writes a console or a simulator will need "The protocol".
+
+## Running a review
+### Start the relay
+Type these lines in the project's folder. They build the relay, give each of the three roles a secret token, and start it. Leave it running, and press Ctrl-C when you want to stop it cleanly.
+
     stet build
     export TOKENS=board:demo-board-token,ground:demo-ground-token,spacecraft:demo-spacecraft-token
     tmp/main --listen 127.0.0.1:7400 --data data
 
-Use random tokens for a real review, with no spaces in them. The relay has no TLS, so keep it on this machine or behind a tunnel. The folder holds one reenactment, and survives a restart. For another, use a new folder. One that an older relay saved still opens, as NOTES.md describes, but that relay can't open it again afterward.
+It's ready once it prints `listening on 127.0.0.1:7400`. It also warns that a new folder has no data and no backup, which is expected. For a real review, use random tokens with no spaces in them. The relay doesn't encrypt its connections, so keep it on this machine or behind a tunnel.
 
-## An example
-The three clients each connect over TCP, with any program that sends lines. The console signs in as `ground`. Here `>` marks what a client sends, and `<` what it gets.
+The folder after `--data` holds the record of one reenactment, which survives a restart. Name a new folder for each reenactment, including the example below. A folder that an older relay saved still opens, as NOTES.md describes, but that relay can't open it again afterward.
+
+### Connect the three clients
+A client is any program that sends lines of text over TCP. To try the relay by hand, open three more terminals: one for the board, one for the simulator and one for the console. Each connects with this command:
+
+    nc 127.0.0.1 7400
+
+If you don't have `nc`, this does the same:
+
+    bash -c 'exec 3<>/dev/tcp/127.0.0.1/7400; cat <&3 & trap "kill $!" EXIT; cat >&3'
+
+A client has 60 seconds to begin its `HELLO`, so connect each one just before its first line below. The lines from `LOAD` to `END` have to come within 30 seconds, so paste them together.
+
+### An example
+Each line starts with the terminal that it belongs to, and the console's is `ground`. Type what follows a `>`. What follows a `<` is what the relay prints there.
 
     board>      HELLO demo-board-token
     board<      OK board
@@ -27,6 +49,7 @@ The three clients each connect over TCP, with any program that sends lines. The 
     spacecraft< OK spacecraft-1
     board>      ADVANCE 300
     board<      OK 300
+    spacecraft< CLOCK 300
     ground>     HELLO demo-ground-token
     ground<     OK ground sent=0
     ground<     CLOCK 300
@@ -34,6 +57,7 @@ The three clients each connect over TCP, with any program that sends lines. The 
     ground<     OK ground-1
     board>      ADVANCE 700
     board<      OK 700
+    spacecraft< CLOCK 700
     ground<     FRAME spacecraft-1 600.95 wheel 2 overheating
     ground<     CLOCK 700
     ground>     SEND 700 safe mode
@@ -48,14 +72,27 @@ The three clients each connect over TCP, with any program that sends lines. The 
     board>      FAULT spacecraft overheat safe 1800 9 60
     board<      OK in-time alarm=spacecraft-1 missed=0 known=600.95 earliest=660.95 latest=899.099999 usable=238.149999 response=met command=ground-2 took=99.05 provisional
 
-So the controllers ordered the slew while the alarm was still in flight. Once it arrived, they had 298 seconds to send a 9-byte command that would land by 1800, because their antenna was about to go out. With a minute to decide, they could use 238 of those, and they sent it after 99.
+In this timeline a signal takes 600 seconds to cross, and the ground's antenna is out from 900 to 1500. The spacecraft raises an alarm at 0, and the controllers send one command at 300 and another at 700. The board then asks three things:
+- `KNEW` shows that they ordered the slew while the alarm was still in flight, and ordered safe mode after it had arrived.
+- `LATEST` shows that once it arrived, they had 298 seconds to send a 9-byte command that would land by 1800. After that their antenna would have lost it.
+- `FAULT` allows them a minute to decide, which leaves 238 of those seconds. They sent the command after 99, and it meets the deadline. The answer is `provisional` because the clock hasn't reached the deadline yet.
+
+### Advice for a real review
+- **Give each side time to answer before you advance.** The clock never waits for a station, meaning the console or the simulator. If you jump past both an alarm and its deadline, `FAULT` gives a final `in-time … response=none` for a console that had no chance.
+- **Advance in even steps.** If you step to the `next` that `STATUS` gives, the clock's stops show a side which of its frames were received.
+- **Read the two frames that `FAULT` names,** by asking `FRAME` for each. It goes by text alone, so it would take `no overheating` for an alarm, or `leave safe mode` for the command.
+- **Check whether a side ran out of quota.** `FAULT` ignores quotas, as `LATEST` and `WINDOWS` do. So `response=none` may follow a command that the relay refused with `ERR full`.
+- **Stop the relay cleanly before you copy or restore its folder,** with Ctrl-C or SIGTERM, and wait for it to exit.
+- **If a slow client is cut off, have it dial in again.** That can happen to one that reads very slowly behind a backlog of frames, and it loses nothing.
 
 ## The protocol
 Each request is a line, and the first is `HELLO token`. Any line but a `SEND` may have up to 1,024 bytes. A time is in seconds from the start of the timeline, with up to six decimal places, and at most 1000000000. A side is `ground` or `spacecraft`. A frame's id is its sender and its number, as in `ground-2`.
 
 The relay hangs up without a word on a client that takes 30 seconds to finish a request, or 60 to begin its `HELLO`. It also does if a client stops reading for 60 seconds while its lines are backed up, so keep reading during a long burst of `SEND`s.
 
-A client may write many requests at once, and their replies keep that order. The board gets each within 10 seconds of its request, or of the reply before it if that's later, so long as the disk keeps up.
+A client may write many requests at once, and their replies keep that order. The board gets each within 10 seconds of its request, or of the reply before it if that's later. That holds on the largest record and timeline, whatever the arguments and however many requests are waiting. It has two limits:
+- **A slow disk.** Saving a change takes as long as the disk does, and the reply just before it in a burst may wait with it.
+- **Dozens of busy board connections.** Connections take turns, one slow request at a time. Replies keep coming, but one connection can then wait longer than 10 seconds for its turn.
 
 ### The timeline
 The board sends `LOAD`, up to 10,000 lines in any order, and `END`, all within 30 seconds. In the lines between, a `#` starts a comment. It can load another until the first frame is sent.
@@ -78,13 +115,13 @@ The board sends `LOAD`, up to 10,000 lines in any order, and `END`, all within 3
 | `FRAME id time payload` | From the relay: this frame arrived at that time. |
 | `CLOCK time` | From the relay: the clock has moved, and every frame that arrived by then has been given. |
 
-The relay's own lines may come before any reply, but never inside a list. A payload is the rest of its line. Any byte in it may be written as `%XX`, and `%` and line endings have to be. Each side may send 200,000 frames, and 128 MiB in all.
+The relay's own lines may come before any reply, but never inside a list. A payload is the rest of its line. Any byte in it may be written as `%XX`, and `%` and line endings have to be. Each side has a quota of 200,000 frames, and of 128 MiB in all.
 
 `SENT` has the lines, order and pages of the board's `FRAMES`, so it shows how long a frame waits for the transmitter:
 
     ground-2 sent=20 leaves=50 arrives=650.9 bytes=9 state=queued
 
-A frame is listed once its `SEND` has been answered `OK`. Its state is `lost-leaving` once the clock has reached the first moment at which the side's own outage touches it as it leaves. Otherwise it's `queued` before `leaves`, `in-flight` before `arrives`, and then `unknown`. It's never `received` or `lost-arriving`, since a sender has no way to know whether the other side's antenna was working.
+A side is taken to know the travel times and its own rates, even those still to come, so a frame is listed with its times as soon as its `SEND` has been answered `OK`. Its state is `lost-leaving` once the clock has reached the first moment at which the side's own outage touches it as it leaves. Otherwise it's `queued` before `leaves`, `in-flight` before `arrives`, and then `unknown`. It's never `received` or `lost-arriving`, since a sender has no way to know whether the other side's antenna was working.
 
 ### The board
 | Request | Reply |
@@ -149,17 +186,32 @@ The response is the first command sent at or after `known` that isn't lost, or f
 The reply ends with `provisional` while the clock is before the deadline, or before a judged alarm's ready.
 
 ### Errors
-A refused request gets `ERR` and a word, and changes nothing. src/refusal.stet explains most of the words. `ERR stale` means that a `SEND`'s time isn't the clock's. If the clock has moved, the new `CLOCK` line may come before that reply or after it. Once you have it, decide again what to send. A flawed timeline gets `ERR timeline` and the reason.
+A refused request gets `ERR` and one of these words. It changes nothing, except perhaps after `ERR down`.
 
-The relay closes the connection after a refused `HELLO`, and after `ERR unknown`, `ERR long` (too much input), `ERR busy` or `ERR down` (it couldn't save).
-
-After `ERR down` or no reply, a frame may have been taken. `sent=` counts it even if it was still being saved, but not if the relay has yet to get to it, as in a burst. So name the id in any `SEND` that you might have to repeat. A side's only client can then dial in again, and repeat those lines unchanged, from the first that `sent=` doesn't count. A `SEND` with no id is a new frame every time.
-
-| Reply to a `SEND` with an id | Meaning |
+| Word | Meaning |
 |-|-|
-| `ERR taken` | The record already has this very frame: its id, its time and its decoded payload. |
-| `ERR clash` | The record has that id, but with another time or payload. This frame wasn't sent. |
-| `ERR order` | The id is neither in the record nor the next. |
+| `token` | The token in `HELLO` is wrong. |
+| `busy` | The relay has no room for the connection, or your address has tried too many wrong tokens. Try again later. |
+| `unknown` | Your role has no such request, or the line has too many or too few words, or isn't UTF-8. Any first line but a `HELLO` gets this too. |
+| `long` | The line is over its limit, or the timeline has more than 10,000 lines. |
+| `down` | The relay couldn't save the change, or can't be sure that it did. |
+| `bad` | An argument is malformed or out of range, or is an id from the wrong side. |
+| `missing` | There's no such frame. Or the id that `HELLO` or `KNEW` is to go on from isn't one that had been received. |
+| `past` | `ADVANCE` would move the clock back. |
+| `timeline` | The timeline is flawed, and the rest of the line says how. |
+| `started` | A frame has been sent, so the timeline can't be replaced. |
+| `unloaded` | No frame can be sent until the board has loaded a timeline. |
+| `stale` | The time in `SEND` isn't the clock's. If the clock has moved, the new `CLOCK` line may come before this reply or after it. Once you have it, decide again what to send. |
+| `full` | The frame doesn't fit in what's left of its side's quota. |
+| `range` | The clock would run out before the frame had left. |
+| `taken` | The record already has this very frame: its id, its time and its decoded payload. |
+| `clash` | The record has that id, but with another time or payload. This frame wasn't sent. |
+| `order` | The id in `SEND` is neither in the record nor the next. |
+
+The relay closes the connection after any refused `HELLO`, and after `ERR unknown`, `ERR long`, `ERR busy` or `ERR down`.
+
+### Sending a frame again
+After `ERR down` or no reply, a frame may have been taken. `sent=` counts it even if it was still being saved, but not if the relay has yet to get to it, as in a burst. So name the id in any `SEND` that you might have to repeat. A side's only client can then dial in again, and repeat those lines unchanged, from the first that `sent=` doesn't count. A `SEND` with no id is a new frame every time.
 
 Two `SEND`s that are alike in id, time and payload count as one, even from two consoles. The relay can't tell the second from a repeat.
 

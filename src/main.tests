@@ -122,9 +122,14 @@ test "the example in README.md" {
   with_relay(() => {
     expect load("TRAVEL 0 600\nRATE ground 0 80\nRATE spacecraft 0 160\nOUTAGE ground 900 1500")
       == "OK"
-    send_at("0", "spacecraft", "wheel 2 overheating")
-    send_at("300", "ground", "start slew")
+    expect redial("spacecraft") == "OK spacecraft sent=0\nCLOCK 0"
+    expect ask("spacecraft", "SEND 0 wheel 2 overheating") == "OK spacecraft-1"
+    advance("300")
+    expect hear("spacecraft") == "CLOCK 300"
+    expect redial("ground") == "OK ground sent=0\nCLOCK 300"
+    expect ask("ground", "SEND 300 start slew") == "OK ground-1"
     advance("700")
+    expect hear("spacecraft") == "CLOCK 700"
     expect hear("ground") == "FRAME spacecraft-1 600.95 wheel 2 overheating\nCLOCK 700"
     expect ask("ground", "SEND 700 safe mode") == "OK ground-2"
 

@@ -85,6 +85,19 @@ In this timeline a signal takes 600 seconds to cross, and the ground's antenna i
 - **Stop the relay cleanly before you copy or restore its folder,** with Ctrl-C or SIGTERM, and wait for it to exit.
 - **If a slow client is cut off, have it dial in again.** That can happen to one that reads very slowly behind a backlog of frames, and it loses nothing.
 
+## What you can rely on
+The relay's main rules are proved. That means that a program has checked its code for every possible timeline and frame, and not just for some examples.
+
+- **No frame arrives too soon.** Each takes the time that the timeline gives it, and it's lost exactly when an outage touches it.
+- **Nobody is credited with what they couldn't have known.** A frame that was lost or still in flight never counts as known, and every frame that had arrived does.
+- **The chances to reply are exact.** A reply that leaves at the latest moment, or in a window, meets the deadline. One that leaves after the latest moment doesn't.
+- **A fault is judged by the rules that "Faults" gives below.** No command counts as a response unless the alarm had reached its sender.
+- **An answer that isn't marked `provisional` stands.** Nothing that happens later changes what `LATEST`, `WINDOWS` or `FAULT` has found.
+- **Neither side gets a hint.** What the relay tells a side doesn't depend on frames that haven't reached it, or on outages that are still to come. A frame that does arrive can show that earlier ones were lost.
+- **The past is fixed.** Only the board moves the clock, and never backward. No frame is changed once it's sent.
+
+The proofs have limits. They're about the record, and the answers that are worked out from it. Reading your request, writing out the reply and keeping the record through a crash are only tested. The proofs also assume that the folder is undamaged, and they can't tell whether your timeline is what really happened. "The proofs and the tests", at the end, gives each exact promise and every limit.
+
 ## The protocol
 Each request is a line, and the first is `HELLO token`. Any line but a `SEND` may have up to 1,024 bytes. A time is in seconds from the start of the timeline, with up to six decimal places, and at most 1000000000. A side is `ground` or `spacecraft`. A frame's id is its sender and its number, as in `ground-2`.
 
@@ -221,28 +234,41 @@ A console that shares its side can't go by `sent=`, which counts the others' fra
 - After `ERR down` or no reply, repeat that line unchanged, whatever `sent=` says and even if the clock has moved.
 - `OK` or `ERR taken` means that the frame is sent. After `ERR clash` or `ERR stale` it isn't, so send it with the next id and the clock's time. `SENT` shows which ids are in use.
 
-## What's proved
+## The proofs and the tests
+"What you can rely on" is the short form of this section.
+
+### What's proved
 The numbers are those of the rules in NOTES.md.
 
-1. No frame is recorded as arriving sooner than its sending time plus the travel time at that moment.
-2. Every saved frame has the times that the timeline gives it, for its own side, its own payload's size and its turn at the transmitter. It's lost exactly when an outage touches it at the sender's antenna as it leaves, or at the receiver's as it arrives.
-   - The record takes any well-formed frame, with its payload, unless it names an id that isn't next, there's no timeline, its time isn't the clock's, its side's quota is used up, or the clock would run out before it had left. A refused one changes nothing.
-3. The frames that are found for `KNEW` are just those that had reached the sender when it sent. Those found for a station are just those that have reached it. None is lost or still in flight, and they're in order of arrival.
-   - A response was sent only once the judged alarm had reached its sender, and is `met` exactly when it's received by the deadline.
-4. A reply that leaves at `latest` meets the deadline, and no later one does. `earliest` is the first moment at which the frame has arrived, and all that the replier sent before then has left. The verdict is `in-time` exactly when that's no later than `latest`, and `unreachable` only if no moment would do.
-   - If the verdict is `in-time` and the reply is really sent at `latest`, it's received by the deadline. That's unless the replier's quota is used up, or it has sent something else since the frame arrived.
-   - The windows hold exactly the moments from `earliest` on at which a reply would meet the deadline. They're in order, and none touches the next. `earliest` is the first moment at which the replier is ready, and all that it sent before then has left.
-   - A reply that's really sent at a moment from `earliest` on is received by the deadline exactly when that moment is in a window. That's unless the replier's quota is used up, or it has sent something else since it was ready.
-5. A station's welcome, the frames that it's given and the replies to its `SEND`, refusals included, depend on just these: the clock, whether a timeline is loaded, its own rates, queue and quota, the id, sending time and payload of each frame that its side has sent, and the id, arrival time and payload of each frame that has reached it.
-   - Nothing about the other side's antenna or frames changes the frames that are found for its `SENT`, or their times and states. They depend only on the clock, the travel times, its own frames and when its own antenna has been out so far. A frame's times do show travel times and rates that are still to come.
-   - Take two records with the same clock, rates and travel times, the same frames leaving at the same times, and the same outages up to the clock. A station's welcome, the frames that it's given, those found for its `SENT` and the replies to its `SEND` are the same in both, whatever outages are to come.
-6. Only a client that signed in with the board's token moves the clock or loads a timeline, and only a station sends a frame. The clock never goes back.
-7. Once a frame is sent, neither it nor the timeline changes.
-8. A frame that names its id is saved under that id or not at all, so it's never saved twice. It's refused as `taken` exactly when the record has that id with the same time and payload, and as `clash` when it has the id with another of either.
-   - When a `SEND` that names its id is accepted or refused as `taken`, the record has a frame with that id, time and payload.
-9. A frame's last bit leaves at the first microsecond by which its side's rates since its start have carried all its bits. The times in rules 2 and 4 follow from that.
-10. An `OK` from `LATEST`, `WINDOWS` or `FAULT` that isn't provisional never changes, whatever is sent later and however far the clock moves. Each is provisional exactly when "The protocol" above says so.
-11. The frames that are found for a page of `SENT` are exactly that side's next ones after the id, once and in order. Each has its recorded times and size, and the state that "The console and the simulator" above gives it.
+1. **Travel time.** No frame is recorded as arriving sooner than its sending time plus the travel time at that moment.
+2. **Times and losses.**
+   - Every saved frame has the times that the timeline gives it, for its own side, its own payload's size and its turn at the transmitter.
+   - It's lost exactly when an outage touches it at the sender's antenna as it leaves, or at the receiver's as it arrives.
+   - The record takes any well-formed frame, with its payload, except where "Errors" above says `taken`, `clash`, `order`, `unloaded`, `stale`, `full` or `range`. A refused frame changes nothing.
+3. **What a sender knew.**
+   - The frames that are found for `KNEW` are just those that had reached the sender when it sent. Those found for a station are just those that have reached it. None is lost or still in flight, and they're in order of arrival.
+   - A response was sent only once the judged alarm had reached its sender. It's `met` exactly when it's received by the deadline.
+4. **When a reply could have left.**
+   - A reply that leaves at `latest` meets the deadline, and no later one does.
+   - `earliest` is the first moment at which the replier is ready, and all that it sent before then has left. For `LATEST`, it's ready as soon as the frame arrives.
+   - The verdict is `in-time` exactly when `earliest` is no later than `latest`, and `unreachable` only if no moment would do.
+   - The windows hold exactly the moments from `earliest` on at which a reply would meet the deadline. They're in order, and none touches the next.
+   - If `LATEST` says `in-time` and the reply is really sent at `latest`, it's received by the deadline. One that's really sent from `earliest` on is received by the deadline exactly when it's sent in a window. Neither is promised if the replier's quota is used up, or if it has sent something else since it was ready.
+5. **What a station is told.**
+   - Its welcome, the frames that it's given and the replies to its `SEND`, refusals included, depend only on what it may know. That's the clock, whether a timeline is loaded, and its own rates, queue and quota. It's also the id, sending time and payload of each frame that its side has sent, and the id, arrival time and payload of each that has reached it.
+   - The frames that are found for its `SENT`, with their times and states, depend only on the clock, the travel times, its own frames and when its own antenna has been out so far. Nothing about the other side's antenna or frames changes them. Their times do show travel times and rates that are still to come.
+   - None of those depends on an outage to come. They're the same in any two records that have the same clock, rates and travel times, the same frames leaving at the same times, and the same outages up to the clock.
+6. **Who may do what.** Only a client that signed in with the board's token moves the clock or loads a timeline, and only a station sends a frame. The clock never goes back.
+7. **The past.** Once a frame is sent, neither it nor the timeline changes.
+8. **Sending again.**
+   - A frame that names its id is saved under that id or not at all, so it's never saved twice.
+   - It's refused as `taken` exactly when the record has that id with the same time and payload, and as `clash` when it has the id with another of either.
+   - When it's accepted or refused as `taken`, the record has a frame with that id, time and payload.
+9. **Rates.** A frame's last bit leaves at the first microsecond by which its side's rates since its start have carried all its bits. The times in rules 2 and 4 follow from that.
+10. **Final answers.** An `OK` from `LATEST`, `WINDOWS` or `FAULT` that isn't provisional never changes, whatever is sent later and however far the clock moves. Each is provisional exactly when "The protocol" above says so.
+11. **A side's own list.**
+    - The frames that are found for a page of `SENT` are exactly that side's next ones after the id, once and in order. That part is checked on every call, as described below.
+    - Each has its recorded times and size, and the state that "The console and the simulator" above gives it.
     - The code that answers `SENT` can only read the record, so it changes nothing there and uses no quota.
 
 These are proved too:
@@ -261,14 +287,18 @@ These are proved too:
   - The board's own code, which sees everything, passing it on by some other way than the record.
 - Rule 5 is proved for the functions in src/view.stet. It says nothing of how long a reply takes, or of a failure that both sides share, such as a full disk. A frame that does arrive can show that earlier ones were lost, as NOTES.md explains.
 
-## What's checked as it runs
-- That no frame comes twice in a page, and that a station is never given frames for a time beyond the clock. If either were false, the connection would end with no answer.
-- That a page of `FRAMES` or `SENT` has each of the next numbers, that each frame which `FIND`, `FAULT` or a repeated `SEND` reads is in the record, and so is any payload or timeline that's read with it. If one weren't, the connection would end with no answer.
-- Rules 1 and 7, and that the clock never goes back, are checked before each change is saved, as well as proved.
+### What's checked as it runs
+If one of these checks failed, the connection would end with no answer:
+- No frame comes twice in a page, and a page of `FRAMES` or `SENT` skips no number.
+- A station is never given frames for a time beyond the clock.
+- Each frame that `FIND`, `FAULT` or a repeated `SEND` reads is in the record. So is any payload or timeline that those or `SENT` read with a frame.
 
-## What's only tested
+Rules 1 and 7, and that the clock never goes back, are checked before each change is saved, as well as proved.
+
+### What's only tested
+Tests try these on chosen and random cases, but nothing proves them:
 - Reading timelines and requests, passing the right side and time to the proved functions, and writing replies, including `STATUS`, each frame's state as the board sees it, `margin`, `short` and the word `provisional`.
-- Cutting any list into pages, the word `more`, and going on from an id or a time.
+- Cutting the board's lists into pages, writing the word `more`, and going on from an id or a time.
 - The board's `FRAMES` and `FRAME`.
 - That `SENT`'s pages match those of `FRAMES`, that a frame is listed as soon as it's confirmed, and that no other line comes inside a list.
 - Opening an older folder, and converting its rates.

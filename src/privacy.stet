@@ -159,6 +159,7 @@ pub proof fn outages_to_come_are_unseen(one: State, other: State, side: Side) {
     one.sent_by(side.other()).received(number, one.clock)
       == other.sent_by(side.other()).received(number, one.clock)
   } by {
+    // The lemma goes one way, so it's used for each.
     arrives_in_both(one, other, side.other(), number)
     arrives_in_both(other, one, side.other(), number)
   }

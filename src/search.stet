@@ -82,6 +82,8 @@ pub fn attempts(channel: Channel, filter: Filter) -> Attempts {
   var first: Attempt? = none, missed: Size = 0
   for number in 1..channel.frames.size() + 1 {
     invariant missed == count_before(channel, filter, number)
+
+    // The search ends at the first attempt that gets through.
     invariant every earlier in 1..number { not gets_through(channel, filter, earlier) }
     invariant every earlier in 1..(first?.number else number) {
       not is_attempt(channel, filter, earlier)

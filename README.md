@@ -93,7 +93,7 @@ The relay's main rules are proved. That means that a program has checked its cod
 - **The chances to reply are exact.** A reply that leaves at the latest moment, or in a window, meets the deadline. One that leaves after the latest moment doesn't.
 - **A fault is judged by the rules that "Faults" gives below.** No command counts as a response unless the alarm had reached its sender.
 - **An answer that isn't marked `provisional` stands.** Nothing that happens later changes what `LATEST`, `WINDOWS` or `FAULT` has found.
-- **Neither side gets a hint.** What the relay tells a side doesn't depend on frames that haven't reached it, or on outages that are still to come. A frame that does arrive can show that earlier ones were lost.
+- **Neither side gets a hint.** What the relay tells a side doesn't depend on frames that haven't reached it, or on outages that are still to come. A frame that does arrive can show that earlier ones were lost, and so can a clock that you step from one arrival to the next.
 - **The past is fixed.** Only the board moves the clock, and never backward. No frame is changed once it's sent.
 
 The proofs have limits. They're about the record, and the answers that are worked out from it. Reading your request, writing out the reply and keeping the record through a crash are only tested. The proofs also assume that the folder is undamaged, and they can't tell whether your timeline is what really happened. "The proofs and the tests", at the end, gives each exact promise and every limit.

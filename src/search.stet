@@ -79,8 +79,10 @@ pub spec fn Attempts.are_right(self, channel: Channel, filter: Filter) -> Bool {
 pub fn attempts(channel: Channel, filter: Filter) -> Attempts {
   claim result.are_right(channel, filter)
 
+  // `after` may be any id, even one that was never sent.
+  skipped = (filter.after else 0).clamp(0, channel.frames.size())
   var first: Attempt? = none, missed: Size = 0
-  for number in 1..channel.frames.size() + 1 {
+  for number in skipped + 1..channel.frames.size() + 1 {
     invariant missed == count_before(channel, filter, number)
 
     // The search ends at the first attempt that gets through.
@@ -92,8 +94,6 @@ pub fn attempts(channel: Channel, filter: Filter) -> Attempts {
     invariant if first is some(it) {
       channel.frames.row(it.number) == it.frame and is_attempt(channel, filter, it.number)
     }
-
-    if filter.after is some(last) and number <= last { continue }
 
     frame = channel.frame_at(number)
     if not (filter.from <= frame.sent < filter.until) { continue }
